@@ -1,0 +1,99 @@
+// The cave's stone, as a grid of cells with y running down. A cell is either bedrock, or room that
+// calcite fills a unit at a time. Beyond the top and the sides there's only bedrock, and below the
+// last row is the lake.
+
+pub const width = 512
+pub const height = 256
+pub const cell_count = width * height
+
+// A cell turns solid once it holds this many units of mineral.
+pub const capacity = 1000
+
+pub type Fill = u32 where it <= capacity
+
+pub data Cell { x: Int, y: Int }
+
+pub fn Cell.offset(self, right: Int, down: Int) -> Cell { Cell { x: @x + right, y: @y + down } }
+pub fn Cell.above(self) -> Cell { @offset(0, -1) }
+pub fn Cell.below(self) -> Cell { @offset(0, 1) }
+pub fn Cell.is_inside(self) -> Bool { 0 <= @x < width and 0 <= @y < height }
+pub fn Cell.index(self) -> Int { @y * width + @x }
+
+// When and how a cell's latest calcite was laid. This only changes how it looks.
+pub data Layer { year: u32, is_curtain: Bool = false }
+
+pub type Stone {
+  pub readonly bedrock: List<Bool>,
+  pub readonly calcite: List<Fill>,
+  pub readonly years: List<u32>,
+  pub readonly curtains: List<Bool>,
+} where bedrock.size == calcite.size == years.size == curtains.size == cell_count
+
+pub fn Stone.new() -> Stone {
+  claim result.calcite.sum() == 0
+
+  Stone {
+    bedrock: List.filled(cell_count, false),
+    calcite: List.filled(cell_count, 0),
+    years: List.filled(cell_count, 0),
+    curtains: List.filled(cell_count, false),
+  }
+}
+
+pub fn Stone.is_bedrock(self, cell: Cell) -> Bool {
+  if cell.is_inside() { @bedrock[cell.index()] } else { cell.y < height }
+}
+
+pub fn Stone.calcite_at(self, cell: Cell) -> Fill {
+  if cell.is_inside() { @calcite[cell.index()] } else { 0 }
+}
+
+pub fn Stone.is_solid(self, cell: Cell) -> Bool {
+  @is_bedrock(cell) or @calcite_at(cell) == capacity
+}
+
+// How many of the cell's four sides touch solid stone.
+pub fn Stone.solid_sides(self, cell: Cell) -> Int {
+  Int(@is_solid(cell.above()))
+    + Int(@is_solid(cell.below()))
+    + Int(@is_solid(cell.offset(-1, 0)))
+    + Int(@is_solid(cell.offset(1, 0)))
+}
+
+// Turns as much of the offered mineral into calcite as the cell has room for, and returns how much
+// that was.
+pub fn Stone.deposit(edit self, cell: Cell, offered: Size, layer: Layer) -> Size {
+  claim result <= offered and @calcite.sum() == old @calcite.sum() + result
+
+  // Calcite never grows in midair, or inside other stone.
+  claim if result > 0 { old @solid_sides(cell) > 0 and not old @is_solid(cell) }
+  claim @bedrock == old @bedrock
+  claim every k in 0..cell_count {
+    @calcite[k] == (old @calcite)[k] + (if k == cell.y * width + cell.x { result } else { 0 })
+  }
+
+  if offered == 0 or not cell.is_inside() { return 0 }
+  if @is_solid(cell) or @solid_sides(cell) == 0 { return 0 }
+
+  index = cell.index()
+  taken = min(offered, capacity - Int(@calcite[index]))
+  @calcite[index] += u32(taken)
+  @years[index] = layer.year
+  @curtains[index] = layer.is_curtain
+  taken
+}
+
+pub type Material = air | bedrock
+
+// Replaces whatever is in the cell, and returns the mineral that it held.
+pub fn Stone.replace(edit self, cell: Cell, material: Material) -> Size {
+  claim @calcite.sum() == old @calcite.sum() - result
+  claim if cell.is_inside() { @is_solid(cell) == (material == :bedrock) }
+
+  if not cell.is_inside() { return 0 }
+  index = cell.index()
+  freed = @calcite[index]
+  @calcite[index] = 0
+  @bedrock[index] = material == :bedrock
+  freed
+}
