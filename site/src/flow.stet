@@ -1,0 +1,95 @@
+// Where water on the stone goes next. This depends only on the stone's shape at the moment, which
+// is how new stone reroutes later water.
+import ./stone { Cell, Stone }
+
+// Water can cling this many cells along an underside to reach a way down. An overhang that cuts
+// back any farther without dropping a cell is too steep for it to follow.
+pub const reach = 4
+
+pub table Side | sign: Int {
+  left         | -1
+  right        | 1
+}
+
+// `pool` is for water in a hollow, which has nowhere to go.
+pub type Move = down | along(Side) | let_go | pool
+
+// Whether water can hold on here: the cell is open, and touches stone by a side or a corner.
+pub fn can_cling(stone: Stone, cell: Cell) -> Bool {
+  claim result
+    == (not stone.is_solid(cell) and any right in -1..=1 {
+      any down in -1..=1 { stone.is_solid(cell.offset(right, down)) }
+    })
+
+  not stone.is_solid(cell)
+    and (stone.solid_sides(cell) > 0
+      or stone.is_solid(cell.offset(-1, -1))
+      or stone.is_solid(cell.offset(1, -1))
+      or stone.is_solid(cell.offset(-1, 1))
+      or stone.is_solid(cell.offset(1, 1)))
+}
+
+// Whether water could go `distance` cells to one side and then one down, clinging all the way.
+spec fn leads_down(stone: Stone, from: Cell, side: Side, distance: Int) -> Bool {
+  (every step in 1..=distance { can_cling(stone, from.offset(side.sign * step, 0)) })
+    and can_cling(stone, from.offset(side.sign * distance, 1))
+}
+
+// Whether water here has nothing under it, and no way to get any lower along the stone. Either the
+// stone ends on both sides, which makes this a low point, or it runs on level beyond reach.
+pub spec fn is_drip_point(stone: Stone, cell: Cell) -> Bool {
+  not stone.is_solid(cell.below())
+    and not can_cling(stone, cell.below())
+    and every distance in 1..=reach {
+      not leads_down(stone, cell, :left, distance) and not leads_down(stone, cell, :right, distance)
+    }
+}
+
+// `heading` is the way that the water is already going, which it keeps to when it has a choice.
+pub fn next_move(stone: Stone, cell: Cell, heading: Side) -> Move {
+  claim if result == :let_go { is_drip_point(stone, cell) }
+  claim (result == :down) == can_cling(stone, cell.below())
+  claim if result is :along(side) { can_cling(stone, cell.offset(side.sign, 0)) }
+  claim if result == :pool { stone.is_solid(cell.below()) }
+
+  if can_cling(stone, cell.below()) { return :down }
+  if not stone.is_solid(cell.below()) { return move_overhead(stone, cell, heading) }
+  if stone.is_solid(cell.offset(heading.sign, 0)) { :pool } else { :along(heading) }
+}
+
+// Water on an underside makes for the nearest way down. If there's none, it gathers in the middle.
+fn move_overhead(stone: Stone, cell: Cell, heading: Side) -> Move {
+  match (look_along(stone, cell, :left), look_along(stone, cell, :right)) {
+    (:way_down(left), :way_down(right)) if left == right => :along(heading)
+    (:way_down(left), :way_down(right)) => :along(if left < right { :left } else { :right })
+    (:way_down(_), _) => :along(:left)
+    (_, :way_down(_)) => :along(:right)
+    (:level(left), :level(right)) if left > right + 1 => :along(:left)
+    (:level(left), :level(right)) if right > left + 1 => :along(:right)
+    else => :let_go
+  }
+}
+
+// What lies to one side: a way down this many cells off, or only this many cells of level stone.
+type Outlook = way_down(Size) | level(Size)
+
+fn look_along(stone: Stone, from: Cell, side: Side) -> Outlook {
+  claim if result is :level(_) {
+    every distance in 1..=reach { not leads_down(stone, from, side, distance) }
+  }
+
+  claim result == :level(0) or can_cling(stone, from.offset(side.sign, 0))
+
+  for distance in 1..reach + 1 {
+    if not can_cling(stone, from.offset(side.sign * distance, 0)) { return :level(distance - 1) }
+    if can_cling(stone, from.offset(side.sign * distance, 1)) { return :way_down(distance) }
+  }
+
+  :level(reach)
+}
+
+// Water that comes down a wall spreads out from its foot.
+pub fn away_from_wall(stone: Stone, cell: Cell, heading: Side) -> Side {
+  if not stone.is_solid(cell.offset(heading.sign, 0)) { return heading }
+  if heading == :left { :right } else { :left }
+}
