@@ -1,0 +1,82 @@
+// The whole cave: its stone, its leaks and its drops. Other modules can change one only through
+// these methods, so its account of the mineral balances whatever they do.
+import random { Rng }
+import ./drop { Drop }
+import ./leak { Leak }
+import ./pace { Pace, habits }
+import ./stone { Cell, Material, Stone }
+
+pub const years_per_tick = 8
+
+// `seeped` counts the mineral that has come in by the leaks, and `drained` what has left.
+pub type Cave {
+  pub readonly stone: Stone,
+  pub readonly leaks: List<Leak> = [],
+  pub readonly drops: List<Drop> = [],
+  pub readonly seeped: Int = 0,
+  pub readonly drained: Int = 0,
+  pub readonly year: u32 = 0,
+  luck: Rng,
+}
+  // Every unit of mineral is in stone, in a drop or down the drain.
+  claim @seeped == @stone.calcite.sum() + @drops.sum(mineral_of) + @drained
+
+fn mineral_of(drop: Drop) -> Int { drop.mineral }
+
+// A cave with nothing in it, not even bedrock.
+pub fn Cave.new(seed: Int) -> Cave { Cave { stone: Stone(), luck: random.new(seed) } }
+
+// ## Time
+
+pub fn Cave.tick(edit self) {
+  // Water never takes stone away, and nothing comes back up the drain.
+  claim @stone.calcite.sum() >= old @stone.calcite.sum() and @drained >= old @drained
+
+  @year = @year.saturating_add(years_per_tick)
+  @move_drops()
+  @drain()
+  @drip()
+}
+
+fn Cave.move_drops(edit self) {
+  for edit drop in @drops {
+    drop.move(@stone)
+    drop.shed(edit @stone, @year)
+  }
+}
+
+// What a drop still carries goes down the drain when it reaches the lake, or is walled in.
+fn Cave.drain(edit self) {
+  for k in reverse 0..@drops.size {
+    if @drops[k].is_in_lake() or @drops[k].motion == :gone {
+      @drained += @drops.swap_remove(k).mineral
+    }
+  }
+}
+
+fn Cave.drip(edit self) {
+  for edit leak in @leaks {
+    drop = leak.drip(@stone, edit @luck) else continue
+    @seeped += pace.load
+    @drops.push(drop)
+  }
+}
+
+// ## What a visitor can change
+
+// Opens a leak, or changes the pace of the one that's already there.
+pub fn Cave.set_leak(edit self, x: Int, pace: Pace) {
+  match @leaks.find_where(leak => leak.x == x) {
+    some(k) => @leaks[k].pace = pace
+    none => @leaks.push(Leak { x, pace, waited: habits(pace).interval })
+  }
+}
+
+pub fn Cave.plug_leak(edit self, x: Int) { @leaks.retain(leak => leak.x != x) }
+
+// Calcite that's cut away or built over is washed down the drain.
+pub fn Cave.replace(edit self, cell: Cell, material: Material) {
+  claim @seeped == old @seeped
+
+  @drained += @stone.replace(cell, material)
+}
