@@ -4,6 +4,7 @@ import random { Rng }
 import ./drop { Drop }
 import ./leak { Leak }
 import ./pace { Pace, habits }
+import ./shedding
 import ./stone { Cell, Material, Stone }
 
 pub const years_per_tick = 8
@@ -41,7 +42,7 @@ pub fn Cave.tick(edit self) {
 fn Cave.move_drops(edit self) {
   for edit drop in @drops {
     drop.move(@stone)
-    drop.shed(edit @stone, @year)
+    shedding.shed(edit drop, edit @stone, @year)
   }
 }
 

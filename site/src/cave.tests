@@ -46,3 +46,79 @@ test "stone that's cut away goes down the drain" {
   cave.replace(Cell { x: 250, y: roof }, :air)
   expect cave.drained == before + stone.capacity
 }
+
+// ## What grows
+
+fn grown(pace: Pace, years: Int) -> Cave {
+  var cave = gallery()
+  cave.set_leak(250, pace)
+  wait_years(edit cave, years)
+  cave
+}
+
+// The columns in which a row is solid.
+fn solid_in_row(cave: Cave, y: Int) -> List<Int> {
+  List.filled_by(stone.width, x => x).filter(x => cave.stone.is_solid(Cell { x, y }))
+}
+
+fn mineral_in_rows(cave: Cave, top: Int, bottom: Int) -> Int {
+  cave.stone.calcite[top * stone.width..bottom * stone.width].sum()
+}
+
+test "the slowest leak grows a straight straw, three cells wide" {
+  cave = grown(1, 60_000)
+  for length in 0..50 { expect solid_in_row(cave, roof + length) == [249, 250, 251] }
+}
+
+test "a middling leak grows a cone over a stalagmite" {
+  cave = grown(5, 60_000)
+  expect solid_in_row(cave, roof + 5).size >= 2 * solid_in_row(cave, roof + 35).size > 0
+  expect 6 <= solid_in_row(cave, floor - 25).size <= 16
+}
+
+test "the fastest leak grows a mound that's wider than it's tall" {
+  cave = grown(9, 30_000)
+  expect solid_in_row(cave, floor - 10).size > 40 and solid_in_row(cave, floor - 40).is_empty()
+}
+
+test "the faster a leak is, the more of its stone is on the floor" {
+  percents = List.filled_by(9, k => {
+    cave = grown(k + 1, 20_000)
+    100 * mineral_in_rows(cave, 130, stone.height) / mineral_in_rows(cave, 0, stone.height)
+  })
+
+  expect percents == percents.sorted() and percents[0] < 20 and percents[8] > 95
+}
+
+test "a leak on a slope grows a curtain downhill of itself" {
+  var cave = gallery()
+  for x in 200..280 {
+    for y in roof..roof + (x - 200) * 2 / 3 { cave.replace(Cell { x, y }, :bedrock) }
+  }
+
+  cave.set_leak(215, 6)
+  wait_years(edit cave, 50_000)
+  downhill = Cell { x: 245, y: roof + 30 + 8 }
+  expect cave.stone.is_solid(downhill) and cave.stone.curtains[downhill.index()]
+  expect not cave.stone.is_solid(Cell { x: 203, y: roof + 4 })
+}
+
+test "once a pair has fused, no drop falls, and water runs down to the floor on both sides" {
+  var cave = grown(each(5, 7, 9), 120_000)
+  expect List
+    .filled_by(floor - roof, k => Cell { x: 250, y: roof + k })
+    .all(cell => cave.stone.is_solid(cell))
+
+  var wet_sides = Set<Bool>()
+  for _ in 0..2_000 {
+    cave.tick()
+    for drop in cave.drops {
+      // Water does fall from the ends of the floor.
+      if drop.at.y >= floor { continue }
+      expect not drop.is_falling()
+      if drop.at.y > floor - 20 { _ = wet_sides.add(drop.at.x < 250) }
+    }
+  }
+
+  expect wet_sides.size == 2
+}

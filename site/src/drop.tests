@@ -12,22 +12,6 @@ const room = """
 
 fn drop_at(at: Cell, pace: Pace) -> Drop { Drop { at, start: at, heading: :right, pace } }
 
-fn tick(edit drop: Drop, edit stone: Stone) {
-  drop.move(stone)
-  drop.shed(edit stone, 0)
-}
-
-fn left_overhead(pace: Pace) -> Int {
-  var cave = sketch(room), drop = drop_at(spot(7, 1), pace)
-  while not drop.is_falling() { tick(edit drop, edit cave) }
-  cave.calcite.sum()
-}
-
-test "a slow drop leaves most of its mineral overhead, and a fast one hardly any" {
-  expect left_overhead(1) > pace.load * 3 / 4
-  expect 0 < left_overhead(9) < pace.load / 20
-}
-
 test "a drop hangs for its leak's interval, and lands straight below" {
   cave = sketch(room)
   var drop = drop_at(spot(7, 1), 4)
@@ -50,12 +34,6 @@ test "a drop at top speed doesn't pass through a thin shelf" {
   var drop = Drop { ..drop_at(spot(0, each(-4..0)), 1), motion: :falling(100) }
   drop.move(sketch("#"))
   expect drop.at == spot(0, -1) and drop.motion == :running
-}
-
-test "a drop in a hollow leaves all that it has, and dries up" {
-  var well = sketch("#..#\n#..#\n#..#\n####"), drop = drop_at(spot(1, 0), 5)
-  for _ in 0..200 { tick(edit drop, edit well) }
-  expect drop.motion == :gone and well.calcite.sum() == pace.load
 }
 
 test "a drop that's walled in is gone" {

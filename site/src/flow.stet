@@ -59,13 +59,16 @@ pub fn next_move(stone: Stone, cell: Cell, heading: Side) -> Move {
 
 // Water on an underside makes for the nearest way down. If there's none, it gathers in the middle.
 fn move_overhead(stone: Stone, cell: Cell, heading: Side) -> Move {
+  // Of two middle cells it takes the even one. If it took the first that it came to, a pendant
+  // would lean toward the side that feeds it.
+  slack = if cell.x % 2 == 0 { 1 } else { 0 }
   match (look_along(stone, cell, :left), look_along(stone, cell, :right)) {
     (:way_down(left), :way_down(right)) if left == right => :along(heading)
     (:way_down(left), :way_down(right)) => :along(if left < right { :left } else { :right })
     (:way_down(_), _) => :along(:left)
     (_, :way_down(_)) => :along(:right)
-    (:level(left), :level(right)) if left > right + 1 => :along(:left)
-    (:level(left), :level(right)) if right > left + 1 => :along(:right)
+    (:level(left), :level(right)) if left > right + slack => :along(:left)
+    (:level(left), :level(right)) if right > left + slack => :along(:right)
     else => :let_go
   }
 }

@@ -5,6 +5,9 @@ import ./flow { Side }
 import ./pace { Pace, habits }
 import ./stone { Cell, Stone, height }
 
+// Water can seep sideways through this many cells of calcite. A thicker column chokes its leak.
+const farthest_seep = 20
+
 // `waited` is the ticks since its last drop.
 pub data Leak { x: Int, pace: Pace, waited: Size = 0 }
 
@@ -37,12 +40,15 @@ fn Leak.outlet(self, stone: Stone, edit luck: Rng) -> Cell? {
   tip = tip_below(stone, root, luck.between(longest / 2, longest))
   if tip is not none { return tip }
 
-  match (seep_out(stone, root, :left), seep_out(stone, root, :right)) {
-    // The shorter way gets more of the water.
-    (some(left), some(right)) => if luck.between(left.x, right.x) > @x { left } else { right }
-    (some(only), none) | (none, some(only)) => only
-    (none, none) => none
+  // Where neighbors have grown together, the water has to sink farther to find the air.
+  for depth in 0..height {
+    inside = root.offset(0, depth)
+    if stone.is_bedrock(inside) { return none }
+    if not stone.is_solid(inside) { return inside }
+    if seep_out(stone, inside, edit luck) is some(open) { return open }
   }
+
+  none
 }
 
 fn tip_below(stone: Stone, root: Cell, longest: Int) -> Cell? {
@@ -55,14 +61,23 @@ fn tip_below(stone: Stone, root: Cell, longest: Int) -> Cell? {
   none
 }
 
-// Follows the seam between the roof and the calcite to the open air.
-fn seep_out(stone: Stone, root: Cell, side: Side) -> Cell? {
-  var cell = root
-  while stone.is_solid(cell) {
+// Where water that's inside calcite comes out sideways. The shorter way gets more of it.
+fn seep_out(stone: Stone, inside: Cell, edit luck: Rng) -> Cell? {
+  match (air_beside(stone, inside, :left), air_beside(stone, inside, :right)) {
+    (some(left), some(right)) => {
+      if luck.between(left.x + 1, right.x) > inside.x { left } else { right }
+    }
+    (some(only), none) | (none, some(only)) => if luck.chance(0.1) { only } else { none }
+    (none, none) => none
+  }
+}
+
+fn air_beside(stone: Stone, inside: Cell, side: Side) -> Cell? {
+  for distance in 1..=farthest_seep {
+    cell = inside.offset(side.sign * distance, 0)
     if stone.is_bedrock(cell) { return none }
-    ahead = cell.offset(side.sign, 0)
-    cell = if stone.is_bedrock(ahead) { cell.below() } else { ahead }
+    if not stone.is_solid(cell) { return cell }
   }
 
-  cell
+  none
 }

@@ -13,19 +13,28 @@ pub data Habits { interval: Size, at_tip: Size, on_roof: Size, spread: Size, str
   where interval > 0 and spread > 0
 
 pub table habits(pace: Pace) -> Habits {
-  1 => Habits { interval: 96, at_tip: 2200, on_roof: 40, spread: 3, straw: 130 }
-  2 => Habits { interval: 66, at_tip: 1400, on_roof: 36, spread: 4, straw: 100 }
-  3 => Habits { interval: 45, at_tip: 800, on_roof: 32, spread: 5, straw: 60 }
-  4 => Habits { interval: 30, at_tip: 450, on_roof: 28, spread: 6, straw: 36 }
-  5 => Habits { interval: 21, at_tip: 260, on_roof: 22, spread: 8, straw: 24 }
-  6 => Habits { interval: 15, at_tip: 150, on_roof: 16, spread: 11, straw: 16 }
-  7 => Habits { interval: 11, at_tip: 80, on_roof: 11, spread: 15, straw: 12 }
-  8 => Habits { interval: 8, at_tip: 40, on_roof: 7, spread: 21, straw: 10 }
-  9 => Habits { interval: 6, at_tip: 18, on_roof: 4, spread: 30, straw: 8 }
+  1 => Habits { interval: 96, at_tip: 2300, on_roof: 50, spread: 3, straw: 150 }
+  2 => Habits { interval: 66, at_tip: 1400, on_roof: 42, spread: 3, straw: 100 }
+  3 => Habits { interval: 45, at_tip: 900, on_roof: 34, spread: 4, straw: 30 }
+  4 => Habits { interval: 30, at_tip: 600, on_roof: 27, spread: 5, straw: 14 }
+  5 => Habits { interval: 21, at_tip: 380, on_roof: 21, spread: 6, straw: 10 }
+  6 => Habits { interval: 15, at_tip: 220, on_roof: 16, spread: 9, straw: 8 }
+  7 => Habits { interval: 11, at_tip: 132, on_roof: 11, spread: 13, straw: 6 }
+  8 => Habits { interval: 8, at_tip: 72, on_roof: 7, spread: 19, straw: 5 }
+  9 => Habits { interval: 6, at_tip: 36, on_roof: 4, spread: 28, straw: 4 }
 }
 
 pub proof fn slower_leaks_leave_more_overhead(slow: Pace, fast: Pace) {
   require slow < fast
   claim habits(slow).interval > habits(fast).interval
   claim habits(slow).at_tip > habits(fast).at_tip and habits(slow).on_roof > habits(fast).on_roof
+}
+
+// Water spreads farther in wet ages than in dry ones, which gives a stalagmite its knuckles. These
+// are percentages of the usual spread.
+const wetness = [100, 130, 85, 70, 120, 95, 140, 75, 105, 65, 125]
+const years_per_age = 5_000
+
+pub fn spread_in(year: u32, pace: Pace) -> Int {
+  habits(pace).spread * wetness[year / years_per_age % wetness.size] / 100
 }

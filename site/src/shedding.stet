@@ -1,0 +1,112 @@
+// Where a drop leaves its mineral, and how much. Every formation's shape comes from this.
+import ./drop { Drop }
+import ./flow { Side }
+import ./pace { habits }
+import ./stone { Cell, Layer, Stone }
+
+// A film of water wraps right round a pendant or a column that's up to this many cells thick.
+const widest_wrap = 24
+
+// A drop in a hollow dries up, and leaves this many units at each tick.
+const drying_rate = 60
+
+pub fn shed(edit drop: Drop, edit stone: Stone, year: u32) {
+  claim drop.mineral + stone.calcite.sum() == old drop.mineral + old stone.calcite.sum()
+  claim drop.mineral <= old drop.mineral
+  claim identical(drop, Drop { ..old drop, mineral: drop.mineral })
+
+  if drop.mineral == 0 { return }
+  layer = Layer { year, is_curtain: drop.is_on_curtain() }
+  match drop.motion {
+    :hanging(_) => lengthen_tip(edit drop, edit stone, layer)
+    :running => coat(edit drop, edit stone, layer)
+    :pooled => drop.mineral -= stone.deposit(drop.at, min(drying_rate, drop.mineral), layer)
+    :falling(_) | :gone => {}
+  }
+}
+
+// Mineral settles round the rim of a hanging drop first, which makes a tube.
+fn lengthen_tip(edit drop: Drop, edit stone: Stone, layer: Layer) {
+  share = min(habits(drop.pace).at_tip / habits(drop.pace).interval, drop.mineral)
+  on_left = stone.deposit(drop.at.offset(-1, -1), share / 2, layer)
+  on_right = stone.deposit(drop.at.offset(1, -1), share / 2, layer)
+  on_tip = stone.deposit(drop.at, share - on_left - on_right, layer)
+  drop.mineral -= on_left + on_right + on_tip
+}
+
+// The picture is a slice through round formations, so water that's drawn on one side of a pendant
+// wets the other too. Without that, a pendant would lean toward the side that feeds it.
+fn coat(edit drop: Drop, edit stone: Stone, layer: Layer) {
+  var film = film_of(drop, layer.year)
+  if far_side(stone, drop.at) is some(opposite) {
+    drop.mineral -= settle(edit stone, opposite, film / 2, drop.mineral, layer)
+    film -= film / 2
+  }
+
+  drop.mineral -= settle(edit stone, drop.at, film, drop.mineral, layer)
+}
+
+// How much a running drop leaves on a cell of flat stone.
+fn film_of(drop: Drop, year: u32) -> Size {
+  run = (drop.at.x - drop.start.x).abs() + (drop.at.y - drop.start.y).abs()
+
+  // A curtain starts thin and deepens downhill, so its edge stays steep enough to follow.
+  if drop.is_on_curtain() { return 1 + habits(drop.pace).on_roof * min(run, 45) / 30 }
+  if not drop.has_landed {
+    return 1 + habits(drop.pace).on_roof * drop.mineral / pace.load
+  }
+
+  // Drops leave a landing place in two directions, so twice as many cross it as its neighbors. The
+  // last of the mineral is carried a long way, which tapers a stalagmite.
+  spread = pace.spread_in(year, drop.pace)
+  1 + drop.mineral / (if run == 0 { 2 * spread } else { max(spread - run / 4, run * 2 / 3) })
+}
+
+// The open cell on the other side of the calcite that's beside this one.
+fn far_side(stone: Stone, cell: Cell) -> Cell? {
+  side = if stone.is_solid(cell.offset(1, 0)) { Side.right } else { Side.left }
+  for distance in 1..=widest_wrap + 1 {
+    across = cell.offset(side.sign * distance, 0)
+    if stone.is_bedrock(across) { return none }
+    if not stone.is_solid(across) {
+      return if distance > 1 { across } else { none }
+    }
+  }
+
+  none
+}
+
+// Lays a film of mineral, and returns how much that took. Water is drawn into any nook beside it
+// and lingers there, which keeps the stone smooth and seals the last gap in a column.
+fn settle(edit stone: Stone, cell: Cell, film: Size, most: Size, layer: Layer) -> Size {
+  var nook = cell, longest = lingering(stone, cell)
+  for side in Side.all {
+    beside = back_of_crack(stone, cell.offset(side.sign, 0), side)
+    if lingering(stone, beside) > longest { (nook, longest) = (beside, lingering(stone, beside)) }
+  }
+
+  stone.deposit(nook, min(film * longest / 100, most), layer)
+}
+
+// How long water stays in a cell, as a percentage of how long it stays on flat stone.
+fn lingering(stone: Stone, cell: Cell) -> Size {
+  if stone.is_solid(cell) { return 0 }
+  sides = stone.solid_sides(cell)
+  if sides > 2 or is_crack(stone, cell) { 600 } else if sides == 2 { 140 } else { 100 }
+}
+
+// Whether this is the top of a gap that's only one or two cells high.
+fn is_crack(stone: Stone, cell: Cell) -> Bool {
+  stone.is_solid(cell.above())
+    and not stone.is_solid(cell)
+    and (stone.is_solid(cell.below()) or stone.is_solid(cell.offset(0, 2)))
+}
+
+fn back_of_crack(stone: Stone, opening: Cell, side: Side) -> Cell {
+  var cell = opening
+  while is_crack(stone, cell) and is_crack(stone, cell.offset(side.sign, 0)) {
+    cell = cell.offset(side.sign, 0)
+  }
+
+  cell
+}

@@ -1,0 +1,36 @@
+import ./pace { Pace }
+import ./sketches { sketch, spot }
+
+fn drop_at(at: Cell, pace: Pace) -> Drop { Drop { at, start: at, heading: :right, pace } }
+
+fn tick(edit drop: Drop, edit stone: Stone) {
+  drop.move(stone)
+  shed(edit drop, edit stone, 0)
+}
+
+fn left_overhead(pace: Pace) -> Int {
+  var cave = sketch("###############"), drop = drop_at(spot(7, 1), pace)
+  while not drop.is_falling() { tick(edit drop, edit cave) }
+  cave.calcite.sum()
+}
+
+test "a slow drop leaves most of its mineral overhead, and a fast one hardly any" {
+  expect left_overhead(1) > pace.load * 3 / 4
+  expect 0 < left_overhead(9) < pace.load / 20
+}
+
+test "a drop in a hollow leaves all that it has, and dries up" {
+  var well = sketch("#..#\n#..#\n#..#\n####"), drop = drop_at(spot(1, 0), 5)
+  for _ in 0..200 { tick(edit drop, edit well) }
+  expect drop.motion == :gone and well.calcite.sum() == pace.load
+}
+
+test "water on one side of a pendant coats both sides alike" {
+  var roof = sketch("#####"), drop = Drop { ..drop_at(spot(1, 4), 2), slant: 0 }
+  for row in 1..8 {
+    _ = roof.deposit(spot(2, row), stone.capacity, Layer { year: 0 })
+  }
+
+  shed(edit drop, edit roof, 0)
+  expect (roof.calcite_at(spot(1, 4)), roof.calcite_at(spot(3, 4))) == (22, 21)
+}
