@@ -13,11 +13,14 @@ pub type Fill = u32 where it <= capacity
 
 pub data Cell { x: Int, y: Int }
 
-pub fn Cell.offset(self, right: Int, down: Int) -> Cell { Cell { x: @x + right, y: @y + down } }
-pub fn Cell.above(self) -> Cell { @offset(0, -1) }
-pub fn Cell.below(self) -> Cell { @offset(0, 1) }
-pub fn Cell.is_inside(self) -> Bool { 0 <= @x < width and 0 <= @y < height }
-pub fn Cell.index(self) -> Int { @y * width + @x }
+pub inline fn Cell.offset(self, right: Int, down: Int) -> Cell {
+  Cell { x: @x + right, y: @y + down }
+}
+
+pub inline fn Cell.above(self) -> Cell { @offset(0, -1) }
+pub inline fn Cell.below(self) -> Cell { @offset(0, 1) }
+pub inline fn Cell.is_inside(self) -> Bool { 0 <= @x < width and 0 <= @y < height }
+pub inline fn Cell.index(self) -> Int { @y * width + @x }
 
 // When and how a cell's latest calcite was laid. This only changes how it looks.
 pub data Layer { year: u32, is_curtain: Bool = false }
@@ -40,20 +43,22 @@ pub fn Stone.new() -> Stone {
   }
 }
 
-pub fn Stone.is_bedrock(self, cell: Cell) -> Bool {
+pub inline fn Stone.is_bedrock(self, cell: Cell) -> Bool {
   if cell.is_inside() { @bedrock[cell.index()] } else { cell.y < height }
 }
 
-pub fn Stone.calcite_at(self, cell: Cell) -> Fill {
+pub inline fn Stone.calcite_at(self, cell: Cell) -> Fill {
   if cell.is_inside() { @calcite[cell.index()] } else { 0 }
 }
 
-pub fn Stone.is_solid(self, cell: Cell) -> Bool {
-  @is_bedrock(cell) or @calcite_at(cell) == capacity
+pub inline fn Stone.is_solid(self, cell: Cell) -> Bool {
+  if not cell.is_inside() { return cell.y < height }
+  index = cell.index()
+  @bedrock[index] or @calcite[index] == capacity
 }
 
 // How many of the cell's four sides touch solid stone.
-pub fn Stone.solid_sides(self, cell: Cell) -> Int {
+pub inline fn Stone.solid_sides(self, cell: Cell) -> Int {
   Int(@is_solid(cell.above()))
     + Int(@is_solid(cell.below()))
     + Int(@is_solid(cell.offset(-1, 0)))
