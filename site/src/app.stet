@@ -2,13 +2,18 @@
 import browser
 import gpu
 import graphics
+import shading { Vec2, vec2 }
 import ./picture
-import ./world { World }
-
-const step_seconds = 1.0 / 60.0
+import ./world { World, step_seconds }
 
 var screen: HTMLCanvasElement? = none
 var has_gpu: Bool? = none
+var pointer: Vec2? = none
+
+fn follow(event: PointerEvent) {
+  @pointer =
+    vec2(F32(event.x * 512 / max(event.width, 1)), F32(event.y * 320 / max(event.height, 1)))
+}
 
 // A browser may take its GPU away, as after a long sleep, and then have none for a while.
 task find_gpu {
@@ -36,7 +41,7 @@ task play {
     unspent = min(unspent + (now - last_frame) / 1000.0, 6.25 * step_seconds)
     last_frame = now
     while unspent >= step_seconds {
-      world.step()
+      world.step(@pointer)
       unspent -= step_seconds
     }
 
@@ -49,7 +54,12 @@ task play {
 
 view Page() {
   <main>
-    <canvas role="img" aria-label="A cave" on.mount={@screen = element}></canvas>
+    <canvas
+      role="img"
+      aria-label="A cave"
+      on.mount={@screen = element}
+      on.pointermove={follow(event)}
+    ></canvas>
     if @has_gpu == false { <p role="alert">"This page needs WebGPU."</p> }
   </main>
 }

@@ -1,27 +1,25 @@
-import test_tabs { BrowserTab, css, open_blank_tab, open_tab, wait }
+import test_tabs { css, open_tab, wait }
+import ./visitor { brightness, color_at, look, open_cave, point_at }
 
 with test_tabs
 
-// The window has this many pixels for each of the cave's cells.
-const scale = 2.0
-
-fn open_cave() -> BrowserTab {
-  tab = open_blank_tab()
-  tab.add_gpu()
-  tab.resize(1024, 640)
-  tab.visit("/")
-  wait(50ms)
-  tab
-}
-
-fn brightness(tab: BrowserTab, x: F64, y: F64) -> Int {
-  color = tab.color_at(css("canvas"), x * scale, y * scale)
-  Int(color.r) + color.g + color.b
-}
-
-test "a stalagmite stands out from the air beside it" {
+test "stone is drawn where it has grown, and the lamp shines through it" {
+  set_time_limit(180s)
   tab = open_cave()
-  expect brightness(tab, 92, 205) > brightness(tab, 130, 205) + 100
+  point_at(tab, 300, 130)
+  look(tab)
+  (stalagmite, air, rock) =
+    (color_at(tab, 58, 205), color_at(tab, 420, 170), color_at(tab, 250, 20))
+  expect stalagmite.r > 100 and stalagmite.r > stalagmite.b
+  expect air.b > air.r and air.b > 30
+  expect 15 < rock.r < 70 and (Int(rock.r) - rock.b).abs() < 12
+  expect brightness(tab, 300, 130) > 700
+  unlit_curtain = brightness(tab, 176, 64)
+
+  point_at(tab, 176, 76)
+  look(tab)
+  expect brightness(tab, 176, 64) > unlit_curtain + 100
+  expect brightness(tab, 300, 130) < 250
 }
 
 test "a browser without a GPU is told why there's no picture" {

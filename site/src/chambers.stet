@@ -6,7 +6,7 @@ import ./stone { Cell }
 
 // A chamber has been dripping for `head_start` years when the visitor arrives.
 pub table Chamber | title: Str       | head_start: Int {
-  great_hall      | "The Great Hall" | 50_000
+  great_hall      | "The Great Hall" | 64_000
   terraces        | "The Terraces"   | 20_000
   bare            | "A bare chamber" | 0
 }
@@ -50,5 +50,5 @@ fn level_at(outline: Outline, x: Int) -> Int? {
 
   (from, to) = (outline[next - 1], outline[next])
   level = F32(from.1) + F32((to.1 - from.1) * (x - from.0)) / F32(to.0 - from.0)
-  (level + noise(vec2(F32(x), level) * 0.07) * 4 - 2).to_int_clamped()
+  (level + noise(vec2(F32(x), level) * 0.19) * 3 - 1.5).to_int_clamped()
 }

@@ -49,7 +49,7 @@ pub fn Maps.draw(edit frame: Frame, stone: Stone) -> Maps {
   ages = draw_map(edit frame, :r32_float, (x, y) => mean_age(cells, x, y))
   across = draw_map(edit frame, :rgba16_float, (x, y) => blur(step => {
     texel = cover.load(x + step, y)
-    texel.rgb().with_alpha(texel.g)
+    texel.rgb().with_alpha(texel.g + texel.r * 0.7)
   }))
 
   bulk = draw_map(edit frame, :rgba16_float, (x, y) => blur(step => across.load(x, y + step)))
@@ -130,8 +130,10 @@ fn slopes(cover: Texture, bulk: Texture, x: Int, y: Int) -> Rgba {
 }
 
 // How far the calcite stands out of the picture. Adding up three blurs rounds off a straw and a
-// column alike.
+// column alike. Bedrock counts too, so that a formation has no rounded edge where it's rooted.
 fn bulge(cover: Texture, bulk: Texture, x: Int, y: Int) -> F32 {
-  blurred = bulk.load(x, y)
-  cover.load(x, y).g * 1.5 + blurred.a * 3.5 + (blurred.g - blurred.b * 0.85) * 13
+  (sharp, blurred) = (cover.load(x, y), bulk.load(x, y))
+  (sharp.g + sharp.r) * 1.5
+    + blurred.a * 3.5
+    + (blurred.g - blurred.b * 0.85 + blurred.r * 0.6) * 13
 }

@@ -1,23 +1,74 @@
-// Draws a frame.
+// Draws a frame: the stone's maps, then the light, then the scene, and last the glow over it.
 import browser
-import graphics { Frame }
-import shading { Camera2d, Rgb, Vec2, black, gray, smoothstep }
+import graphics { Frame, Texture }
+import shading { Camera2d, Rgb, Vec2, black, direction, exp, noise, smoothstep, transparent }
+import ./backdrop
+import ./bedrock
 import ./calcite
+import ./light { Light, flame }
 import ./maps { Maps }
 import ./world { World }
 
+const glow_samples = 32
+
+// Turning by this much each time spreads samples evenly around a point.
+const golden_angle: F32 = 2.4
+
 pub fn draw(world: World, canvas: HTMLCanvasElement) {
   var frame = Frame.new(canvas)
-  stone = Maps.draw(edit frame, world.cave.stone)
-  frame.render_to_screen(black, (edit pass) => {
-    pass.camera = Camera2d { top_left: Vec2.zero(), size: shading.vec2(512, 320) }
-    pass.fill(pixel => cave_at(pixel.position_2d(), stone))
+  camera = world.camera()
+  pixel_size = camera.size.y / F32(frame.height)
+  maps = Maps.draw(edit frame, world.cave.stone)
+  light = Light.cast(edit frame, maps, world.lamp, F32(world.seconds))
+
+  scene = frame.render_to_texture(frame.width, frame.height, transparent, (edit pass) => {
+    pass.camera = camera
+    pass.fill(pixel => scene_at(pixel.position_2d(), maps, light, pixel_size))
   })
+
+  glow = frame.render_to_texture(320, 200, transparent, (edit pass) => {
+    pass.fill(pixel => glow_at(pixel.uv, scene, camera))
+  })
+
+  frame.render_to_screen(black, (edit pass) => pass.fill(pixel => {
+    vignette = 1.2 - (pixel.uv - 0.5).length_squared() * 1.1
+    ((scene.sample(pixel.uv) + glow.sample(pixel.uv)).rgb() * vignette).map(film_curve)
+  }))
 }
 
-fn cave_at(at: Vec2, maps: Maps) -> Rgb {
-  cover = maps.cover_at(at)
-  black
-    .mix(calcite.color_at(at, maps), smoothstep(0.4, 0.6, cover.calcite))
-    .mix(gray(0.05), smoothstep(0.4, 0.6, cover.bedrock))
+fn scene_at(at: Vec2, maps: Maps, light: Light, pixel_size: F32) -> Rgb {
+  lamp = flame * (7 / (1 + (at - light.lamp).length_squared() * 0.9))
+  cave_at(at, maps, light, pixel_size) + lamp
 }
+
+fn cave_at(at: Vec2, maps: Maps, light: Light, pixel_size: F32) -> Rgb {
+  cover = maps.cover_at(at)
+  edge = pixel_size * 0.35
+  crags = (noise(at * 0.45) - 0.5) * 0.55
+  rock = smoothstep(0.5 - edge, 0.5 + edge, cover.bedrock * (1 + crags))
+  dripstone =
+    smoothstep(0.55 - edge, 0.55 + edge, cover.calcite + min(cover.bedrock, cover.calcite))
+
+  var color = black
+  if rock < 1 and dripstone < 1 { color = backdrop.color_at(at, maps, light) }
+  if rock < 1 and dripstone > 0 {
+    color = color.mix(calcite.color_at(at, maps, light), dripstone)
+  }
+
+  if rock > 0 { color = color.mix(bedrock.color_at(at, maps, light), rock) }
+  color
+}
+
+fn glow_at(uv: Vec2, scene: Texture, camera: Camera2d) -> Rgb {
+  var sum = black
+  for k in 0..glow_samples {
+    offset = direction(F32(k) * golden_angle) * (F32(k) * 9 / F32(glow_samples))
+    color = scene.sample(uv + offset / camera.size).rgb().min(shading.gray(1.5))
+    sum += color * smoothstep(0.3, 1.2, color.r)
+  }
+
+  sum * (0.25 / F32(glow_samples))
+}
+
+// Lets bright colors fade gently to white.
+fn film_curve(amount: F32) -> F32 { 1 - exp(amount * -1.3) }

@@ -24,7 +24,7 @@ pub const great_hall = Plan {
   ],
   shelves: [[(458, 186), (486, 172), (540, 140)]],
   leaks: [
-    (36, 2), (50, 1), (76, 7), (98, 1), (110, 4), (142, 6), (216, 5), (242, 1), (262, 6), (282, 2),
+    (36, 2), (50, 1), (76, 7), (98, 1), (110, 4), (142, 6), (216, 5), (242, 1), (258, 6), (282, 2),
     (306, 1), (320, 3), (334, 1), (346, 2), (368, 5), (402, 5), (458, 1), (478, 7),
   ],
 }

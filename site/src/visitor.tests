@@ -1,0 +1,38 @@
+// Steps for tests of the page. Places are given in the cave's cells.
+import test_tabs { BrowserTab, TestColor, css, open_blank_tab, wait }
+
+// The window has this many pixels for each cell.
+const scale = 1.5
+
+// A test's GPU is slow, so nothing is drawn except by `look`.
+pub fn open_cave() -> BrowserTab {
+  tab = open_blank_tab()
+  tab.add_gpu()
+  tab.resize(768, 480)
+  tab.set_gpu_drawing(false)
+  tab.visit("/")
+  wait(50ms)
+  tab
+}
+
+pub fn look(tab: BrowserTab) {
+  tab.set_gpu_drawing(true)
+  wait(34ms)
+  tab.set_gpu_drawing(false)
+}
+
+// Moves the pointer, and waits for the lamp to catch up.
+pub fn point_at(tab: BrowserTab, x: F64, y: F64) {
+  tab.point_at(css("canvas"), x * scale, y * scale)
+  wait(250ms)
+}
+
+pub fn color_at(tab: BrowserTab, x: F64, y: F64) -> TestColor {
+  tab.color_at(css("canvas"), x * scale, y * scale)
+}
+
+// From 0 for black to 765 for white.
+pub fn brightness(tab: BrowserTab, x: F64, y: F64) -> Int {
+  color = color_at(tab, x, y)
+  Int(color.r) + color.g + color.b
+}
