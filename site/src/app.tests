@@ -1,5 +1,5 @@
 import test_tabs { css, open_tab, wait }
-import ./visitor { brightness, color_at, look, open_cave, point_at }
+import ./visitor { brightness, color_at, has_water, look, open_cave, point_at }
 
 with test_tabs
 
@@ -20,6 +20,15 @@ test "stone is drawn where it has grown, and the lamp shines through it" {
   look(tab)
   expect brightness(tab, 176, 64) > unlit_curtain + 100
   expect brightness(tab, 300, 130) < 250
+}
+
+test "drops fall under a stalactite, and the lake mirrors the stone" {
+  set_time_limit(180s)
+  tab = open_cave()
+  look(tab)
+  expect has_water(tab, 258.5, 110, 170)
+  expect not has_water(tab, 268.5, 110, 170)
+  expect color_at(tab, 62, 282).r > color_at(tab, 20, 282).r + 30
 }
 
 test "a browser without a GPU is told why there's no picture" {

@@ -6,7 +6,7 @@ import ./maps { Maps }
 
 const far_haze = rgb(0.008, 0.06, 0.095)
 const near_dark = rgb(0.002, 0.005, 0.013)
-const warm_mist = rgb(0.17, 0.105, 0.055)
+const warm_mist = rgb(0.16, 0.085, 0.03)
 const gallery_count = 3
 
 pub fn color_at(at: Vec2, maps: Maps, light: Light) -> Rgb {

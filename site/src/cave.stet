@@ -34,15 +34,15 @@ pub fn Cave.tick(edit self) {
   claim @stone.calcite.sum() >= old @stone.calcite.sum() and @drained >= old @drained
 
   @year = @year.saturating_add(years_per_tick)
-  @move_drops()
   @drain()
+  @move_drops()
   @drip()
 }
 
 fn Cave.move_drops(edit self) {
   for edit drop in @drops {
-    drop.move(@stone)
     shedding.shed(edit drop, edit @stone, @year)
+    drop.move(@stone)
   }
 }
 

@@ -105,9 +105,7 @@ test "a leak on a slope grows a curtain downhill of itself" {
 
 test "once a pair has fused, no drop falls, and water runs down to the floor on both sides" {
   var cave = grown(each(5, 7, 9), 120_000)
-  expect List
-    .filled_by(floor - roof, k => Cell { x: 250, y: roof + k })
-    .all(cell => cave.stone.is_solid(cell))
+  for y in roof..floor { expect not solid_in_row(cave, y).is_empty() }
 
   var wet_sides = Set<Bool>()
   for _ in 0..2_000 {

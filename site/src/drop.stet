@@ -8,7 +8,7 @@ const ticks_to_speed_up = 7
 const top_speed = 5
 
 // A drop with this much slant is running along a curtain's edge.
-const curtain_slant = 6
+pub const curtain_slant = 6
 
 // A drop is `gone` once it has dried up, or been walled in.
 pub type Motion = running | hanging(ticks: Size) | falling(ticks: Size) | pooled | gone
@@ -23,11 +23,12 @@ pub data Drop {
   mineral: Size = pace.load,
   motion: Motion = :running,
   has_landed: Bool = false,
-  slant: Int = curtain_slant + 1,
+  slant: Int = 0,
 }
 
 pub fn Drop.is_falling(self) -> Bool { @motion is :falling(_) }
 pub fn Drop.is_on_curtain(self) -> Bool { @motion == :running and @slant >= curtain_slant }
+pub fn Drop.has_just_landed(self) -> Bool { @has_landed and @motion == :running and @at == @start }
 pub fn Drop.is_in_lake(self) -> Bool { @at.y >= stone.height }
 
 pub fn Drop.move(edit self, stone: Stone) {

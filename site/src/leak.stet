@@ -1,6 +1,6 @@
 // A leak is a crack that brings water straight down through the roof.
 import random { Rng }
-import ./drop { Drop }
+import ./drop { Drop, curtain_slant }
 import ./flow { Side }
 import ./pace { Pace, habits }
 import ./stone { Cell, Stone, height }
@@ -29,7 +29,11 @@ pub fn Leak.drip(edit self, stone: Stone, edit luck: Rng) -> Drop? {
   @waited = 0
 
   start = try @outlet(stone, edit luck)
-  Drop { at: start, start, heading: if luck.chance(0.5) { :left } else { :right }, pace: @pace }
+  heading = if luck.chance(0.5) { Side.left } else { Side.right }
+
+  // Water that comes straight down is on an underside from the start.
+  slant = if start.x == @x { curtain_slant + 1 } else { 0 }
+  Drop { at: start, start, heading, pace: @pace, slant }
 }
 
 // Water comes down the inside of a young straw. The longer that gets, the more often it backs up,

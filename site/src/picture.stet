@@ -5,8 +5,10 @@ import shading { Camera2d, Rgb, Vec2, black, direction, exp, noise, smoothstep, 
 import ./backdrop
 import ./bedrock
 import ./calcite
+import ./lake
 import ./light { Light, flame }
 import ./maps { Maps }
+import ./water
 import ./world { World }
 
 const glow_samples = 32
@@ -24,6 +26,7 @@ pub fn draw(world: World, canvas: HTMLCanvasElement) {
   scene = frame.render_to_texture(frame.width, frame.height, transparent, (edit pass) => {
     pass.camera = camera
     pass.fill(pixel => scene_at(pixel.position_2d(), maps, light, pixel_size))
+    water.draw(edit pass, world.cave.drops, world.spray.splashes, light)
   })
 
   glow = frame.render_to_texture(320, 200, transparent, (edit pass) => {
@@ -37,8 +40,11 @@ pub fn draw(world: World, canvas: HTMLCanvasElement) {
 }
 
 fn scene_at(at: Vec2, maps: Maps, light: Light, pixel_size: F32) -> Rgb {
-  lamp = flame * (7 / (1 + (at - light.lamp).length_squared() * 0.9))
-  cave_at(at, maps, light, pixel_size) + lamp
+  is_lake = at.y > lake.level
+  seen = if is_lake { lake.mirrored(at, light.seconds) } else { at }
+  lamp = flame * (7 / (1 + (seen - light.lamp).length_squared() * 1.2))
+  color = cave_at(seen, maps, light, pixel_size) + lamp
+  if is_lake { lake.tint(color, at) } else { color }
 }
 
 fn cave_at(at: Vec2, maps: Maps, light: Light, pixel_size: F32) -> Rgb {

@@ -26,7 +26,7 @@ test "a drop in a hollow leaves all that it has, and dries up" {
 }
 
 test "water on one side of a pendant coats both sides alike" {
-  var roof = sketch("#####"), drop = Drop { ..drop_at(spot(1, 4), 2), slant: 0 }
+  var roof = sketch("#####"), drop = drop_at(spot(1, 4), 2)
   for row in 1..8 {
     _ = roof.deposit(spot(2, row), stone.capacity, Layer { year: 0 })
   }

@@ -36,3 +36,13 @@ pub fn brightness(tab: BrowserTab, x: F64, y: F64) -> Int {
   color = color_at(tab, x, y)
   Int(color.r) + color.g + color.b
 }
+
+// Whether there's any of water's bright blue between two heights.
+pub fn has_water(tab: BrowserTab, x: F64, top: Int, bottom: Int) -> Bool {
+  for y in top..bottom by 2 {
+    color = color_at(tab, x, F64(y))
+    if color.b > 140 and color.b > color.r { return true }
+  }
+
+  false
+}
