@@ -22,6 +22,8 @@ pub inline fn Cell.below(self) -> Cell { @offset(0, 1) }
 pub inline fn Cell.is_inside(self) -> Bool { 0 <= @x < width and 0 <= @y < height }
 pub inline fn Cell.index(self) -> Int { @y * width + @x }
 
+pub fn Cell.neighbors(self) -> [Cell; 4] { [@above(), @below(), @offset(-1, 0), @offset(1, 0)] }
+
 // When and how a cell's latest calcite was laid. This only changes how it looks.
 pub data Layer { year: u32, is_curtain: Bool = false }
 

@@ -1,0 +1,70 @@
+// How a visitor's strokes reshape the rock.
+import ./cave { Cave }
+import ./leak
+import ./stone { Cell, Material, Stone, cell_count, height, width }
+
+// A ceiling keeps some rock over it for leaks to come through, and stays clear of the floor.
+const highest_ceiling = 14
+const lowest_ceiling = 176
+
+pub const brush_radius = 5
+
+// Makes the roof follow a line, whether that's above or below where it is now.
+pub fn draw_ceiling(edit cave: Cave, from: Cell, to: Cell) {
+  for point in line(from, to) {
+    old_roof = leak.mouth(cave.stone, point.x)?.y else height
+    new_roof = point.y.clamp(highest_ceiling, lowest_ceiling)
+    for y in old_roof..new_roof { reshape(edit cave, Cell { x: point.x, y }, :bedrock) }
+    for y in new_roof..min(old_roof, lowest_ceiling) {
+      reshape(edit cave, Cell { x: point.x, y }, :air)
+    }
+  }
+}
+
+// Lays rock along a line, or cuts away whatever is there.
+pub fn brush(edit cave: Cave, from: Cell, to: Cell, material: Material) {
+  for point in line(from, to) {
+    for down in -brush_radius..=brush_radius {
+      for right in -brush_radius..=brush_radius {
+        if right * right + down * down > brush_radius * (brush_radius + 1) { continue }
+        reshape(edit cave, point.offset(right, down), material)
+      }
+    }
+  }
+}
+
+// The outermost cells are left alone, so that the cave always has walls and a roof.
+fn reshape(edit cave: Cave, cell: Cell, material: Material) {
+  if 0 < cell.x < width - 1 and cell.y > 0 { cave.replace(cell, material) }
+}
+
+fn line(from: Cell, to: Cell) -> List<Cell> {
+  (right, down) = (to.x - from.x, to.y - from.y)
+  steps = max(max(right.abs(), down.abs()), 1)
+  List.filled_by(steps + 1, step => from.offset(right * step / steps, down * step / steps))
+}
+
+// Sends any calcite that has lost its hold on the bedrock down the drain, and returns its cells.
+pub fn crumble_loose(edit cave: Cave) -> List<Cell> {
+  loose = find_loose(cave.stone)
+  for cell in loose { cave.replace(cell, :air) }
+  loose
+}
+
+fn find_loose(stone: Stone) -> List<Cell> {
+  var calcite = List<Cell>()
+  for k, fill in stone.calcite {
+    if fill > 0 { calcite.push(Cell { x: k % width, y: k / width }) }
+  }
+
+  // A hold spreads from the bedrock through solid calcite.
+  var is_held = List.filled(cell_count, false)
+  var reached = calcite.filter(cell => cell.neighbors().any(next => stone.is_bedrock(next)))
+  while reached.pop() is some(cell) {
+    if stone.calcite_at(cell) == 0 or is_held[cell.index()] { continue }
+    is_held[cell.index()] = true
+    if stone.is_solid(cell) { reached.extend(cell.neighbors()) }
+  }
+
+  calcite.filter(cell => not is_held[cell.index()])
+}

@@ -1,0 +1,62 @@
+import ./chambers { Chamber }
+import ./pace { Pace }
+
+fn roof_at(cave: Cave, x: Int) -> Int? { leak.mouth(cave.stone, x)?.y }
+
+test "the roof follows a stroke both down and up, and stays as it was elsewhere" {
+  var cave = Chamber.bare.build(1)
+  beside = (roof_at(cave, 99), roof_at(cave, 201))
+  draw_ceiling(edit cave, Cell { x: 100, y: 20 }, Cell { x: 200, y: 120 })
+  for x in 100..=200 { expect roof_at(cave, x) == x - 80 }
+  expect not cave.stone.is_solid(Cell { x: 100, y: 55 })
+  expect (roof_at(cave, 99), roof_at(cave, 201)) == beside
+}
+
+test "a stroke off the edge of the picture leaves a roof, a floor and both walls" {
+  (y, expected) = each((-300, 14), (900, 176))
+  var cave = Chamber.bare.build(1)
+  draw_ceiling(edit cave, Cell { x: -50, y }, Cell { x: 600, y })
+  expect roof_at(cave, 100) == expected and cave.stone.is_solid(Cell { x: 100, y: 245 })
+  expect roof_at(cave, 0) is none and roof_at(cave, width - 1) is none
+}
+
+test "a straw that's cut through loses its end down the drain, and keeps its stump" {
+  var cave = Chamber.bare.build(1)
+  draw_ceiling(edit cave, Cell { x: 80, y: 60 }, Cell { x: 120, y: 60 })
+  cave.set_leak(100, 1)
+  for _ in 0..6_000 { cave.tick() }
+  expect crumble_loose(edit cave).is_empty()
+
+  brush(edit cave, Cell { x: 90, y: 80 }, Cell { x: 110, y: 80 }, :air)
+  drained = cave.drained
+  expect crumble_loose(edit cave).has(Cell { x: 100, y: 95 })
+  expect cave.stone.is_solid(Cell { x: 100, y: 70 })
+  expect not cave.stone.is_solid(Cell { x: 100, y: 95 })
+  expect cave.drained > drained + 30 * stone.capacity
+}
+
+// Deeds keep to a small patch of the roof, so that they meet each other's water and stone.
+type Near = Int where 0 <= it <= 40
+type Deed = open(Near, Pace) | ceiling(Near, Near, Near, Near) | paint(Near, Near, Material)
+
+fn near(x: Near, y: Near) -> Cell { Cell { x: 100 + x, y: 55 + y } }
+
+test "whatever a visitor does, every drop is gone some time after the leaks are plugged" (
+  deeds: [Deed; 6],
+) {
+  set_time_limit(120s)
+  var cave = Chamber.bare.build(1)
+  for deed in deeds {
+    match deed {
+      :open(x, pace) => cave.set_leak(near(x, 0).x, pace)
+      :ceiling(x, y, to_x, to_y) => draw_ceiling(edit cave, near(x, y), near(to_x, to_y))
+      :paint(x, y, material) => brush(edit cave, near(x, y), near(x, y), material)
+    }
+
+    for _ in 0..60 { cave.tick() }
+  }
+
+  for x in 0..=40 { cave.plug_leak(near(x, 0).x) }
+  for _ in 0..2_000 { cave.tick() }
+  expect cave.drops.is_empty()
+}
