@@ -1,5 +1,5 @@
 import test_tabs { css, open_tab, wait }
-import ./visitor { brightness, color_at, has_water, look, open_cave, point_at }
+import ./visitor { brightness, color_at, has_water, look, open_cave, point_at, tap }
 
 with test_tabs
 
@@ -29,6 +29,30 @@ test "drops fall under a stalactite, and the lake mirrors the stone" {
   expect has_water(tab, 258.5, 110, 170)
   expect not has_water(tab, 268.5, 110, 170)
   expect color_at(tab, 62, 282).r > color_at(tab, 20, 282).r + 30
+}
+
+test "a tap opens a leak, which is marked in the roof until it's plugged" {
+  set_time_limit(180s)
+  tab = open_cave()
+  expect tab.texts(css(".pace")) == ["New leaks are steady: stalactites"]
+    and tab.is_disabled("Plug")
+
+  tap(tab, 90, 150)
+  tab.type("Drip rate", "9")
+  point_at(tab, 300, 130)
+  look(tab)
+  expect tab.texts(css(".pace")) == ["This leak is pouring: mounds"]
+  expect has_water(tab, 90.5, 44, 50)
+
+  tab.click("Plug")
+  look(tab)
+  expect not has_water(tab, 90.5, 44, 50) and tab.is_disabled("Plug")
+}
+
+test "choosing a leak shows its pace" {
+  tab = open_cave()
+  tap(tab, 78, 40)
+  expect tab.value("Drip rate") == "7"
 }
 
 test "a browser without a GPU is told why there's no picture" {

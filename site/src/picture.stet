@@ -5,6 +5,7 @@ import shading { Camera2d, Rgb, Vec2, black, direction, exp, noise, smoothstep, 
 import ./backdrop
 import ./bedrock
 import ./calcite
+import ./cracks
 import ./lake
 import ./light { Light, flame }
 import ./maps { Maps }
@@ -16,9 +17,8 @@ const glow_samples = 32
 // Turning by this much each time spreads samples evenly around a point.
 const golden_angle: F32 = 2.4
 
-pub fn draw(world: World, canvas: HTMLCanvasElement) {
+pub fn draw(world: World, camera: Camera2d, canvas: HTMLCanvasElement) {
   var frame = Frame.new(canvas)
-  camera = world.camera()
   pixel_size = camera.size.y / F32(frame.height)
   maps = Maps.draw(edit frame, world.cave.stone)
   light = Light.cast(edit frame, maps, world.lamp, F32(world.seconds))
@@ -26,6 +26,7 @@ pub fn draw(world: World, canvas: HTMLCanvasElement) {
   scene = frame.render_to_texture(frame.width, frame.height, transparent, (edit pass) => {
     pass.camera = camera
     pass.fill(pixel => scene_at(pixel.position_2d(), maps, light, pixel_size))
+    cracks.draw(edit pass, world.cave, world.chosen)
     water.draw(edit pass, world.cave.drops, world.spray.splashes, light)
   })
 

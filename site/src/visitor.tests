@@ -27,6 +27,13 @@ pub fn point_at(tab: BrowserTab, x: F64, y: F64) {
   wait(250ms)
 }
 
+pub fn tap(tab: BrowserTab, x: F64, y: F64) {
+  point_at(tab, x, y)
+  tab.pointer_down()
+  tab.pointer_up()
+  wait(100ms)
+}
+
 pub fn color_at(tab: BrowserTab, x: F64, y: F64) -> TestColor {
   tab.color_at(css("canvas"), x * scale, y * scale)
 }

@@ -1,21 +1,29 @@
-// Everything that changes as a visitor watches.
-import shading { Camera2d, Vec2, vec2 }
+// Everything that changes as a visitor watches, and what they can do to it.
+import shading { Vec2, vec2 }
 import ./cave { Cave }
 import ./chambers { Chamber }
+import ./leak { Leak }
+import ./pace { Pace }
 import ./spray { Spray }
+import ./stone { Cell }
 
 pub const step_seconds = 1.0 / 60.0
 
+// A tap this many cells from a leak, or closer, chooses it and doesn't open another.
+const choosing_distance = 4
+
+// `chosen` is the x of the leak that the controls apply to.
 pub type World {
   pub readonly cave: Cave,
   pub readonly spray: Spray = Spray(),
+  pub readonly chosen: Int? = none,
   pub readonly lamp: Vec2 = stroll(0),
   pub readonly seconds: F64 = 0,
 }
 
-pub fn World.new() -> World { World { cave: Chamber.great_hall.build(1) } }
+pub type Deed = tap_roof(at: Vec2, pace: Pace) | set_pace(Pace) | plug
 
-pub fn World.camera(self) -> Camera2d { Camera2d { top_left: Vec2.zero(), size: vec2(512, 320) } }
+pub fn World.new(chamber: Chamber) -> World { World { cave: chamber.build(1) } }
 
 pub fn World.step(edit self, pointer: Vec2?) {
   @seconds += step_seconds
@@ -27,5 +35,30 @@ pub fn World.step(edit self, pointer: Vec2?) {
 
 // Until someone takes the lamp, it strolls round the chamber by itself.
 fn stroll(seconds: F64) -> Vec2 {
-  vec2(F32(256 + (seconds * 0.09 - 0.42).sin() * 190), F32(135 - (seconds * 0.21).cos() * 42))
+  vec2(F32(256 + (seconds * 0.07 - 0.5).sin() * 190), F32(130 - (seconds * 0.17).cos() * 38))
+}
+
+pub fn World.apply(edit self, deed: Deed) {
+  match deed {
+    :tap_roof(at, pace) => @open_or_choose(cell_at(at).x, pace)
+    :set_pace(pace) => if @chosen is some(x) { @cave.set_leak(x, pace) }
+    :plug => if @chosen.take() is some(x) { @cave.plug_leak(x) }
+  }
+}
+
+pub fn World.chosen_leak(self) -> Leak? { @cave.leaks.first_where(leak => leak.x == @chosen) }
+
+fn World.open_or_choose(edit self, x: Int, pace: Pace) {
+  nearest = @cave.leaks.map(leak => leak.x).min_by(other => (other - x).abs())
+  if nearest is some(other) and (other - x).abs() <= choosing_distance {
+    @chosen = other
+  } else if leak.mouth(@cave.stone, x) is not none {
+    @cave.set_leak(x, pace)
+    @chosen = x
+  }
+}
+
+// A drag can go on far outside the window, but needn't be followed far.
+fn cell_at(at: Vec2) -> Cell {
+  Cell { x: at.x.floor().to_int_clamped(-1000, 1500), y: at.y.floor().to_int_clamped(-1000, 1500) }
 }

@@ -1,0 +1,102 @@
+// The page's state: what the visitor has chosen, and the loop that carries it to the world.
+import browser
+import gpu
+import graphics
+import shading { Vec2 }
+import extra/gestures
+import ./framing { Framing }
+import ./pace { Pace }
+import ./picture
+import ./world { Deed, World, step_seconds }
+
+pub var has_gpu: Bool? = none
+pub var pace: Pace = 3
+pub var has_chosen_leak = false
+
+var framing = Framing()
+var fingers = gestures.Pointers()
+var pointer: Vec2? = none
+
+// What the visitor has done since the last frame.
+var deeds: List<Deed> = []
+
+// ## The loop
+
+// A browser may take its GPU away, as after a long sleep, and then have none for a while.
+task find_gpu {
+  loop {
+    @has_gpu = await gpu.start()
+    if @has_gpu == true {
+      await gpu.lost()
+      @has_gpu = none
+    }
+
+    await sleep(2s)
+  }
+}
+
+// The world keeps nothing on the GPU, so the cave outlives it.
+pub fn play(canvas: HTMLCanvasElement) {
+  var world = World(:great_hall)
+  var last_frame = await Window.next_frame(), unspent = step_seconds / 4.0
+  loop {
+    now = await Window.next_frame()
+    @framing.resize(F64(canvas.client_width), F64(canvas.client_height))
+    carry_out_deeds(edit world)
+
+    // Steps are all the same length. A hidden tab gets no frames, so the gap is limited.
+    unspent = min(unspent + (now - last_frame) / 1000.0, 6.25 * step_seconds)
+    last_frame = now
+    while unspent >= step_seconds {
+      world.step(@pointer)
+      unspent -= step_seconds
+    }
+
+    if @has_gpu == true {
+      graphics.resize_to_display(canvas, most_pixels: 2_500_000)
+      picture.draw(world, @framing.camera(), canvas)
+    }
+  }
+}
+
+fn carry_out_deeds(edit world: World) {
+  if @deeds.is_empty() { return }
+  for deed in replace(edit @deeds, []) { world.apply(deed) }
+  @has_chosen_leak = world.chosen is not none
+  if world.chosen_leak() is some(leak) { @pace = leak.pace }
+}
+
+// ## The controls
+
+pub fn set_pace(wanted: Pace) {
+  @pace = wanted
+  @deeds.push(:set_pace(wanted))
+}
+
+pub fn plug_leak() { @deeds.push(:plug) }
+
+// ## The pointer
+
+pub fn press(event: PointerEvent) {
+  @fingers.press(event)
+  @pointer = @framing.place_at(event.x, event.y)
+}
+
+pub fn move(event: PointerEvent) {
+  if @fingers.move(event) is some(motion) { @framing.follow(motion) }
+  @pointer = @framing.place_at(event.x, event.y)
+}
+
+pub fn lift(event: PointerEvent) {
+  is_tap = @fingers.lift(event)
+  if is_tap {
+    @deeds.push(:tap_roof(@framing.place_at(event.x, event.y), @pace))
+  }
+}
+
+pub fn cancel(event: PointerEvent) { @fingers.cancel(event) }
+
+pub fn turn_wheel(event: PointerEvent) {
+  @framing.follow(gestures.wheel(event, always_zooms: true))
+  @pointer = @framing.place_at(event.x, event.y)
+}

@@ -1,0 +1,28 @@
+fn leaks_of(world: World) -> List<(Int, Int)> {
+  world.cave.leaks.map(leak => (leak.x, Int(leak.pace)))
+}
+
+test "a tap opens a leak, or chooses one that's close by" {
+  var world = World(:bare)
+  world.apply(:tap_roof(vec2(100.5, 90), 2))
+  world.apply(:tap_roof(vec2(105.5, 90), 7))
+  world.apply(:tap_roof(vec2(96.5, 20), 9))
+  expect leaks_of(world) == [(100, 2), (105, 7)] and world.chosen == 100
+}
+
+test "only the chosen leak is changed or plugged" {
+  var world = World(:bare)
+  world.apply(:tap_roof(vec2(100, 90), 2))
+  world.apply(:tap_roof(vec2(200, 90), 2))
+  world.apply(:set_pace(8))
+  expect leaks_of(world) == [(100, 2), (200, 8)]
+
+  for deed in [Deed.plug, :plug, :set_pace(5)] { world.apply(deed) }
+  expect leaks_of(world) == [(100, 2)] and world.chosen is none
+}
+
+test "a tap beyond the walls opens nothing" {
+  var world = World(:bare)
+  world.apply(:tap_roof(vec2(each(-30, 0, 511, 1e9), 90), 2))
+  expect world.cave.leaks.is_empty()
+}
