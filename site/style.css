@@ -15,9 +15,11 @@ canvas {
 
 .no-gpu { position: fixed; inset: 45% 0 auto; text-align: center; }
 
+footer { position: fixed; inset: auto 0.5rem 0.75rem; pointer-events: none; }
+.hint { margin: 0 0 0.4rem; color: #c5d6df; font-size: 13px; text-align: center; text-shadow: 0 0 6px black, 0 1px 2px black; }
+
 .controls {
-  position: fixed;
-  inset: auto 0.5rem 0.75rem;
+  pointer-events: auto;
   display: flex;
   flex-wrap: wrap;
   gap: 0.5rem 1.25rem;

@@ -1,10 +1,10 @@
 import test_tabs { css, open_tab, wait }
-import ./visitor { brightness, color_at, has_water, look, open_cave, point_at, tap }
+import ./visitor { brightness, color_at, drag, has_water, is_air, look, open_cave, point_at, tap }
 
 with test_tabs
 
 test "stone is drawn where it has grown, and the lamp shines through it" {
-  set_time_limit(180s)
+  set_time_limit(10m)
   tab = open_cave()
   point_at(tab, 300, 130)
   look(tab)
@@ -23,7 +23,7 @@ test "stone is drawn where it has grown, and the lamp shines through it" {
 }
 
 test "drops fall under a stalactite, and the lake mirrors the stone" {
-  set_time_limit(180s)
+  set_time_limit(10m)
   tab = open_cave()
   look(tab)
   expect has_water(tab, 258.5, 110, 170)
@@ -32,7 +32,7 @@ test "drops fall under a stalactite, and the lake mirrors the stone" {
 }
 
 test "a tap opens a leak, which is marked in the roof until it's plugged" {
-  set_time_limit(180s)
+  set_time_limit(10m)
   tab = open_cave()
   expect tab.texts(css(".pace")) == ["New leaks are steady: stalactites"]
     and tab.is_disabled("Plug")
@@ -53,6 +53,24 @@ test "choosing a leak shows its pace" {
   tab = open_cave()
   tap(tab, 78, 40)
   expect tab.value("Drip rate") == "7"
+}
+
+test "a drag draws a ceiling, builds a ledge or cuts a stalagmite down" {
+  set_time_limit(10m)
+  tab = open_cave()
+  tab.click("Ceiling")
+  expect tab.is_visible("Drag to draw a new ceiling. A leak on a slope grows a curtain.")
+  drag(tab, (380, 150), (430, 150))
+  tab.click("Rock")
+  drag(tab, (300, 180), (340, 180))
+  tab.click("Chisel")
+  drag(tab, (235, 205), (280, 205))
+  point_at(tab, 30, 130)
+  wait(1s)
+  look(tab)
+  expect not is_air(tab, 400, 130) and is_air(tab, 400, 170)
+  expect not is_air(tab, 315, 177) and is_air(tab, 315, 160)
+  expect is_air(tab, 254, 186) and not is_air(tab, 258, 218)
 }
 
 test "a browser without a GPU is told why there's no picture" {

@@ -1,5 +1,7 @@
 // The bar of controls along the bottom of the page.
+import icons { Icon }
 import ./pace { Pace }
+import ./tools { Tool }
 import ./visit
 
 table likely_result(pace: Pace) -> Str {
@@ -10,9 +12,29 @@ table likely_result(pace: Pace) -> Str {
 }
 
 pub view Controls() {
-  <footer class="controls">
-    <LeakControls/>
+  <footer>
+    <p class="hint">{visit.tool.hint}</p>
+    <div class="controls">
+      <ToolButtons/>
+      <LeakControls/>
+    </div>
   </footer>
+}
+
+view ToolButtons() {
+  <div class="segmented" role="group" aria-label="Tools">
+    for tool in Tool.all {
+      <button aria-pressed={visit.tool == tool} on.click={visit.pick_up(tool)}>
+        match tool {
+          :leak => <Icon name={icons.droplet}/>
+          :ceiling => <Icon name={icons.spline}/>
+          :rock => <Icon name={icons.mountain}/>
+          :chisel => <Icon name={icons.pickaxe}/>
+        }
+        {tool.label}
+      </button>
+    }
+  </div>
 }
 
 view LeakControls() {

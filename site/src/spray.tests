@@ -1,7 +1,7 @@
 import ./chambers { Chamber }
 
 test "a drop makes one splash, on the floor or on the lake, which then fades" {
-  (x, is_on_lake) = each((100, false), (256, true))
+  (x, kind) = each((100, Kind.on_stone), (256, Kind.on_lake))
   var cave = Chamber.bare.build(1), spray = Spray()
   cave.set_leak(x, 9)
   for _ in 0..300 {
@@ -10,7 +10,7 @@ test "a drop makes one splash, on the floor or on the lake, which then fades" {
     spray.notice(cave.drops)
   }
 
-  expect spray.splashes.map(splash => splash.is_on_lake) == [is_on_lake]
+  expect spray.splashes.map(splash => splash.kind) == [kind]
   spray.fade(3)
   expect spray.splashes.is_empty()
 }

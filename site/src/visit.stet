@@ -7,15 +7,20 @@ import extra/gestures
 import ./framing { Framing }
 import ./pace { Pace }
 import ./picture
+import ./tools { Tool }
 import ./world { Deed, World, step_seconds }
 
 pub var has_gpu: Bool? = none
+pub var tool = Tool.leak
 pub var pace: Pace = 3
 pub var has_chosen_leak = false
 
 var framing = Framing()
 var fingers = gestures.Pointers()
 var pointer: Vec2? = none
+
+// How far the stroke that's being drawn has got.
+var stroke_end: Vec2? = none
 
 // What the visitor has done since the last frame.
 var deeds: List<Deed> = []
@@ -68,6 +73,8 @@ fn carry_out_deeds(edit world: World) {
 
 // ## The controls
 
+pub fn pick_up(wanted: Tool) { @tool = wanted }
+
 pub fn set_pace(wanted: Pace) {
   @pace = wanted
   @deeds.push(:set_pace(wanted))
@@ -78,23 +85,42 @@ pub fn plug_leak() { @deeds.push(:plug) }
 // ## The pointer
 
 pub fn press(event: PointerEvent) {
+  if event.button != 0 { return }
   @fingers.press(event)
   @pointer = @framing.place_at(event.x, event.y)
+  @stroke_end = if @tool != :leak and @fingers.count() == 1 { @pointer } else { none }
 }
 
+// A drag moves the view, unless it's one finger with a tool that draws.
 pub fn move(event: PointerEvent) {
-  if @fingers.move(event) is some(motion) { @framing.follow(motion) }
+  if @fingers.move(event) is some(motion) {
+    if @stroke_end is none { @framing.follow(motion) } else { extend_stroke(event) }
+  }
+
   @pointer = @framing.place_at(event.x, event.y)
 }
 
 pub fn lift(event: PointerEvent) {
   is_tap = @fingers.lift(event)
-  if is_tap {
+  if is_tap and @tool == :leak {
     @deeds.push(:tap_roof(@framing.place_at(event.x, event.y), @pace))
   }
+
+  extend_stroke(event)
+  @stroke_end = none
 }
 
-pub fn cancel(event: PointerEvent) { @fingers.cancel(event) }
+pub fn cancel(event: PointerEvent) {
+  @fingers.cancel(event)
+  @stroke_end = none
+}
+
+fn extend_stroke(event: PointerEvent) {
+  from = @stroke_end else return
+  to = @framing.place_at(event.x, event.y)
+  @deeds.push(:stroke(@tool, from, to))
+  @stroke_end = to
+}
 
 pub fn turn_wheel(event: PointerEvent) {
   @framing.follow(gestures.wheel(event, always_zooms: true))

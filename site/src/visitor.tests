@@ -10,26 +10,35 @@ pub fn open_cave() -> BrowserTab {
   tab.add_gpu()
   tab.resize(768, 480)
   tab.set_gpu_drawing(false)
+  tab.set_frame_rate(10)
   tab.visit("/")
-  wait(50ms)
+  wait(300ms)
   tab
 }
 
 pub fn look(tab: BrowserTab) {
   tab.set_gpu_drawing(true)
-  wait(34ms)
+  wait(100ms)
   tab.set_gpu_drawing(false)
 }
 
 // Moves the pointer, and waits for the lamp to catch up.
 pub fn point_at(tab: BrowserTab, x: F64, y: F64) {
   tab.point_at(css("canvas"), x * scale, y * scale)
-  wait(250ms)
+  wait(300ms)
 }
 
 pub fn tap(tab: BrowserTab, x: F64, y: F64) {
   point_at(tab, x, y)
   tab.pointer_down()
+  tab.pointer_up()
+  wait(100ms)
+}
+
+pub fn drag(tab: BrowserTab, from: (F64, F64), to: (F64, F64)) {
+  point_at(tab, from.0, from.1)
+  tab.pointer_down()
+  point_at(tab, to.0, to.1)
   tab.pointer_up()
   wait(100ms)
 }
@@ -52,4 +61,10 @@ pub fn has_water(tab: BrowserTab, x: F64, top: Int, bottom: Int) -> Bool {
   }
 
   false
+}
+
+// Away from the lamp, the air is far bluer than any stone.
+pub fn is_air(tab: BrowserTab, x: F64, y: F64) -> Bool {
+  color = color_at(tab, x, y)
+  Int(color.b) > Int(color.r) + 25
 }

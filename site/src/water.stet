@@ -1,29 +1,34 @@
 // Draws the drops, their splashes and the rings that they make on the lake.
 import gpu
 import graphics { RenderPass }
-import shading { Quad, Rgba, Vec2, exp, random, rgb, saturate, sin, smoothstep, vec2 }
+import shading { Quad, Rgb, Rgba, Vec2, exp, random, rgb, saturate, sin, smoothstep, vec2 }
 import ./drop { Drop }
 import ./lake
 import ./light { Light }
 import ./pace { habits }
-import ./spray { Splash, center, ripple_seconds, splash_seconds }
+import ./spray { Splash, center }
 
 pub const blue = rgb(0.25, 0.72, 1.1)
+const chip_color = rgb(0.7, 0.42, 0.18)
 const droplets_per_splash = 5
+const splash_seconds = spray.Kind.on_stone.seconds
 const widest_ring = vec2(26, 4.5)
 
 // A bead of water, which trails off toward its tail.
-data Bead { head: Vec2, tail: Vec2, radius: F32, brightness: F32 }
+data Bead { head: Vec2, tail: Vec2, radius: F32, brightness: F32, color: Rgb = blue }
 
 pub fn draw(edit pass: RenderPass, drops: [Drop], splashes: [Splash], light: Light) {
   var beads = drops.map(bead_of)
   for splash in splashes {
-    if splash.age > splash_seconds { continue }
-    for k in 0..droplets_per_splash { beads.push(droplet(splash, k)) }
+    if splash.kind == :chip {
+      beads.push(chip(splash))
+    } else if splash.age < splash_seconds {
+      for k in 0..droplets_per_splash { beads.push(droplet(splash, k)) }
+    }
   }
 
   pass.draw_quads(
-    gpu.Buffer.of(splashes.filter(splash => splash.is_on_lake)),
+    gpu.Buffer.of(splashes.filter(splash => splash.kind == :on_lake)),
     :add,
     splash => Quad.rectangle(ring_center(splash), widest_ring * 2, 0),
     (pixel, splash) => rings_at(pixel.position_2d(), splash),
@@ -72,18 +77,25 @@ fn droplet(splash: Splash, k: Int) -> Bead {
   }
 }
 
+fn chip(splash: Splash) -> Bead {
+  thrown = vec2(random(splash.seed) * 16 - 8, random(splash.seed +% 1) * 20)
+  head = splash.at + thrown * splash.age + vec2(0, 150 * splash.age * splash.age)
+  brightness = if head.y < lake.level { 1 - splash.age / splash.kind.seconds } else { 0 }
+  Bead { head, tail: head - vec2(0.3, 0.6), radius: 0.8, brightness, color: chip_color }
+}
+
 fn Bead.color_at(self, at: Vec2, light: Light) -> Rgba {
   along = saturate((at - @tail).dot(@head - @tail) / (@head - @tail).length_squared())
   off_center = (at - @tail.mix(@head, along)).length() / (@radius * (0.5 + along * 0.5))
   sparkle = exp((at - @head + @radius * 0.25).length_squared() * -7 / (@radius * @radius))
-  color = blue + (light.lamplight(at) * 3 + 1) * sparkle
+  color = @color + (light.lamplight(at) * 3 + 1) * sparkle
   color.with_alpha(smoothstep(1.25, 0.7, off_center) * @brightness * (0.15 + along * along * 0.85))
 }
 
 fn ring_center(splash: Splash) -> Vec2 { splash.at + vec2(0, splash.age * 1.6) }
 
 fn rings_at(at: Vec2, splash: Splash) -> Rgba {
-  progress = splash.age / ripple_seconds
+  progress = splash.age / splash.kind.seconds
   behind = progress - ((at - ring_center(splash)) / widest_ring).length()
   crests = sin(behind * 24).powi(4) * smoothstep(0, 0.03, behind) * smoothstep(0.35, 0, behind)
   on_water = smoothstep(0, 0.5, at.y - lake.level)

@@ -4,8 +4,10 @@ import ./cave { Cave }
 import ./chambers { Chamber }
 import ./leak { Leak }
 import ./pace { Pace }
+import ./sculpting
 import ./spray { Spray }
 import ./stone { Cell }
+import ./tools { Tool }
 
 pub const step_seconds = 1.0 / 60.0
 
@@ -19,9 +21,14 @@ pub type World {
   pub readonly chosen: Int? = none,
   pub readonly lamp: Vec2 = stroll(0),
   pub readonly seconds: F64 = 0,
+  was_sculpted: Bool = false,
 }
 
-pub type Deed = tap_roof(at: Vec2, pace: Pace) | set_pace(Pace) | plug
+pub type Deed =
+  | tap_roof(at: Vec2, pace: Pace)
+  | set_pace(Pace)
+  | plug
+  | stroke(tool: Tool, from: Vec2, to: Vec2)
 
 pub fn World.new(chamber: Chamber) -> World { World { cave: chamber.build(1) } }
 
@@ -29,6 +36,7 @@ pub fn World.step(edit self, pointer: Vec2?) {
   @seconds += step_seconds
   @lamp = if pointer is some(at) { @lamp.mix(at, 0.4) } else { @lamp.mix(stroll(@seconds), 0.02) }
   @spray.fade(F32(step_seconds))
+  if replace(edit @was_sculpted, false) { @spray.shatter(sculpting.crumble_loose(edit @cave)) }
   @cave.tick()
   @spray.notice(@cave.drops)
 }
@@ -43,7 +51,19 @@ pub fn World.apply(edit self, deed: Deed) {
     :tap_roof(at, pace) => @open_or_choose(cell_at(at).x, pace)
     :set_pace(pace) => if @chosen is some(x) { @cave.set_leak(x, pace) }
     :plug => if @chosen.take() is some(x) { @cave.plug_leak(x) }
+    :stroke(tool, from, to) => @sculpt(tool, cell_at(from), cell_at(to))
   }
+}
+
+fn World.sculpt(edit self, tool: Tool, from: Cell, to: Cell) {
+  match tool {
+    :leak => return
+    :ceiling => sculpting.draw_ceiling(edit @cave, from, to)
+    :rock => sculpting.brush(edit @cave, from, to, :bedrock)
+    :chisel => sculpting.brush(edit @cave, from, to, :air)
+  }
+
+  @was_sculpted = true
 }
 
 pub fn World.chosen_leak(self) -> Leak? { @cave.leaks.first_where(leak => leak.x == @chosen) }

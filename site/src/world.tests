@@ -26,3 +26,22 @@ test "a tap beyond the walls opens nothing" {
   world.apply(:tap_roof(vec2(each(-30, 0, 511, 1e9), 90), 2))
   expect world.cave.leaks.is_empty()
 }
+
+test "each tool's stroke does its own work" {
+  (tool, is_solid_on_line, is_solid_above) =
+    each((Tool.ceiling, false, true), (Tool.rock, true, false), (Tool.leak, false, false))
+  var world = World(:bare)
+  world.apply(:stroke(tool, vec2(90, 150), vec2(110, 150)))
+  expect world.cave.stone.is_solid(Cell { x: 100, y: 150 }) == is_solid_on_line
+  expect world.cave.stone.is_solid(Cell { x: 100, y: 120 }) == is_solid_above
+}
+
+test "a straw whose roof is chiseled away falls in chips" {
+  var world = World(:bare)
+  world.apply(:tap_roof(vec2(100, 90), 1))
+  for _ in 0..4_000 { world.step(none) }
+  world.apply(:stroke(:chisel, vec2(80, 62), vec2(120, 62)))
+  world.step(none)
+  expect world.cave.stone.calcite[..150 * stone.width].sum() == 0
+  expect world.spray.splashes.any(splash => splash.kind == :chip)
+}
