@@ -13,7 +13,7 @@ canvas {
   touch-action: none;
 }
 
-.no-gpu { position: fixed; inset: 45% 0 auto; text-align: center; }
+.no-gpu { position: fixed; inset: 45% 0 auto; text-align: center; pointer-events: none; }
 
 footer { position: fixed; inset: auto 0.5rem 0.75rem; pointer-events: none; }
 .hint { margin: 0 0 0.4rem; color: #c5d6df; font-size: 13px; text-align: center; text-shadow: 0 0 6px black, 0 1px 2px black; }
@@ -35,3 +35,30 @@ footer { position: fixed; inset: auto 0.5rem 0.75rem; pointer-events: none; }
 
 .leak-controls { display: flex; gap: 0.75rem; align-items: center; }
 .leak-controls label { gap: 0; width: 13.5rem; font-size: 12px; white-space: nowrap; }
+
+.plaque {
+  position: fixed;
+  inset: 0 0 auto;
+  display: flex;
+  flex-wrap: wrap;
+  gap: 0.25rem 1rem;
+  align-items: center;
+  justify-content: space-between;
+  padding: 0.5rem 1.1rem 0.9rem;
+  color: #f3e3c8;
+  background: linear-gradient(rgb(0 0 0 / 65%), transparent);
+  font-variant-numeric: tabular-nums;
+  pointer-events: none;
+}
+
+.plaque > div { display: flex; gap: 1rem; align-items: baseline; }
+.plaque :is(h1, p, dl, dd) { margin: 0; }
+.plaque h1 { font-size: 1.5rem; font-style: italic; font-weight: 400; }
+.plaque dl { display: flex; gap: 0; }
+.plaque dl > div { display: block; min-width: 5.5rem; text-align: right; }
+.plaque dt { color: #b5aa9b; font-size: 11px; }
+.plaque dl > :nth-child(1) dd { color: #f2bb6d; }
+.plaque dl > :nth-child(2) dd { color: #8fd3f7; }
+.plaque dl > :nth-child(3) dd { color: #8fb0bd; }
+
+.toasts { --toasts-inset: auto 1rem 5.5rem auto; }

@@ -1,6 +1,8 @@
 // The page: the cave on a canvas, with its controls over it.
 import browser
+import widgets/toasts
 import ./controls { Controls }
+import ./plaque { Plaque }
 import ./visit
 
 view Page() {
@@ -16,6 +18,8 @@ view Page() {
       on.wheel.prevent={visit.turn_wheel(event)}
     ></canvas>
     if visit.has_gpu == false { <p role="alert" class="no-gpu">"This page needs WebGPU."</p> }
+    if visit.survey is some(survey) { <Plaque survey={survey}/> }
     <Controls/>
+    <toasts.ToastList/>
   </main>
 }

@@ -1,5 +1,8 @@
-import test_tabs { css, open_tab, wait }
-import ./visitor { brightness, color_at, drag, has_water, is_air, look, open_cave, point_at, tap }
+import test_tabs { becomes_true, css, open_tab, wait }
+import ./visitor {
+  brightness, color_at, drag, enter, has_water, is_air, look, open_cave, open_without_gpu, point_at,
+  tap,
+}
 
 with test_tabs
 
@@ -50,7 +53,8 @@ test "a tap opens a leak, which is marked in the roof until it's plugged" {
 }
 
 test "choosing a leak shows its pace" {
-  tab = open_cave()
+  set_time_limit(10m)
+  tab = open_without_gpu()
   tap(tab, 78, 40)
   expect tab.value("Drip rate") == "7"
 }
@@ -71,6 +75,51 @@ test "a drag draws a ceiling, builds a ledge or cuts a stalagmite down" {
   expect not is_air(tab, 400, 130) and is_air(tab, 400, 170)
   expect not is_air(tab, 315, 177) and is_air(tab, 315, 160)
   expect is_air(tab, 254, 186) and not is_air(tab, 258, 218)
+}
+
+test "the plaque follows one drop's mineral into the stone and down the drain" {
+  set_time_limit(10m)
+  tab = open_without_gpu()
+  expect tab.is_visible("Drip by Drip")
+  expect tab.texts(css("dt")) == ["In stone", "In drops", "Drained", "All mineral"]
+
+  tab.click("Pause")
+  enter(tab, "A bare chamber")
+  expect tab.texts(css(".age")) == ["0 years"] and tab.texts(css("dd")) == ["0", "0", "0", "0"]
+
+  tab.click("Ceiling")
+  drag(tab, (230, 100), (280, 100))
+  tab.click("Leak")
+  tap(tab, 256, 150)
+  tab.click("Watch")
+  wait(400ms)
+  tab.click("Pause")
+  tab.click("Plug")
+  wait(400ms)
+
+  // The drop appears in the first of those 24 ticks, sheds 1 unit in the next, and then 20 in each
+  // of the 45 for which it hangs.
+  expect tab.texts(css("dd")) == ["441", "1,959", "0", "2,400"]
+
+  tab.click("Watch")
+  wait(3s)
+  expect tab.texts(css("dd")) == ["901", "0", "1,499", "2,400"]
+}
+
+test "hurrying closes columns and passes a hundred thousand years" {
+  set_time_limit(10m)
+  tab = open_without_gpu()
+  tab.click("Pause")
+  enter(tab, "The Great Hall")
+  expect tab.texts(css(".age")) == ["60,000 years"]
+
+  tab.click("Hurry")
+  expect becomes_true(
+    7s,
+    () => tab.is_visible("A column has closed. Water runs down its side now."),
+  )
+  expect tab.has_text(css(".age"), "years · 1 column")
+  expect becomes_true(9s, () => tab.is_visible("The cave is 100,000 years old."))
 }
 
 test "a browser without a GPU is told why there's no picture" {

@@ -27,6 +27,8 @@ fn mineral_of(drop: Drop) -> Int { drop.mineral }
 // A cave with nothing in it, not even bedrock.
 pub fn Cave.new(seed: Int) -> Cave { Cave { stone: Stone(), luck: random.new(seed) } }
 
+pub fn Cave.mineral_in_drops(self) -> Int { @drops.sum(mineral_of) }
+
 // ## Time
 
 pub fn Cave.tick(edit self) {

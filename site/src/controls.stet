@@ -1,8 +1,11 @@
 // The bar of controls along the bottom of the page.
 import icons { Icon }
+import widgets/menus
+import ./chambers { Chamber }
 import ./pace { Pace }
 import ./tools { Tool }
 import ./visit
+import ./world { Speed }
 
 table likely_result(pace: Pace) -> Str {
   1..=2 => "slow: straws"
@@ -17,6 +20,8 @@ pub view Controls() {
     <div class="controls">
       <ToolButtons/>
       <LeakControls/>
+      <SpeedButtons/>
+      <ChamberMenu/>
     </div>
   </footer>
 }
@@ -57,4 +62,28 @@ view LeakControls() {
       "Plug"
     </button>
   </div>
+}
+
+view SpeedButtons() {
+  <div class="segmented" role="group" aria-label="Time">
+    for speed in Speed.all {
+      <button aria-pressed={visit.speed == speed} on.click={visit.set_speed(speed)}>
+        match speed {
+          :pause => <Icon name={icons.pause}/>
+          :watch => <Icon name={icons.play}/>
+          :hurry => <Icon name={icons.fast_forward}/>
+        }
+        {speed.label}
+      </button>
+    }
+  </div>
+}
+
+view ChamberMenu() {
+  <menus.Menu class="ghost small">
+    view label() { "New cave" }
+    for chamber in Chamber.all {
+      <menus.MenuItem on.click={visit.enter(chamber)}>{chamber.title}</menus.MenuItem>
+    }
+  </menus.Menu>
 }

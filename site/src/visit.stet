@@ -4,13 +4,21 @@ import gpu
 import graphics
 import shading { Vec2 }
 import extra/gestures
+import widgets/toasts
+import ./chambers { Chamber }
 import ./framing { Framing }
 import ./pace { Pace }
 import ./picture
+import ./survey { Survey }
 import ./tools { Tool }
-import ./world { Deed, World, step_seconds }
+import ./world { Deed, Speed, World, step_seconds }
+
+const milliseconds_between_surveys = 190.0
+const milestone_years = 100_000
 
 pub var has_gpu: Bool? = none
+pub var survey: Survey? = none
+pub var speed = Speed.watch
 pub var tool = Tool.leak
 pub var pace: Pace = 3
 pub var has_chosen_leak = false
@@ -44,6 +52,7 @@ task find_gpu {
 pub fn play(canvas: HTMLCanvasElement) {
   var world = World(:great_hall)
   var last_frame = await Window.next_frame(), unspent = step_seconds / 4.0
+  var last_survey = last_frame
   loop {
     now = await Window.next_frame()
     @framing.resize(F64(canvas.client_width), F64(canvas.client_height))
@@ -53,8 +62,13 @@ pub fn play(canvas: HTMLCanvasElement) {
     unspent = min(unspent + (now - last_frame) / 1000.0, 6.25 * step_seconds)
     last_frame = now
     while unspent >= step_seconds {
-      world.step(@pointer)
+      world.step(@speed, @pointer)
       unspent -= step_seconds
+    }
+
+    if @survey is none or now - last_survey > milliseconds_between_surveys {
+      report(Survey.of(world.cave))
+      last_survey = now
     }
 
     if @has_gpu == true {
@@ -71,7 +85,26 @@ fn carry_out_deeds(edit world: World) {
   if world.chosen_leak() is some(leak) { @pace = leak.pace }
 }
 
+fn report(latest: Survey) {
+  earlier = replace(edit @survey, latest) else return
+  if latest.columns > earlier.columns {
+    toasts.show("A column has closed. Water runs down its side now.")
+  }
+
+  milestone = latest.year / milestone_years * milestone_years
+  if milestone > earlier.year {
+    toasts.show("The cave is {milestone.with_commas()} years old.")
+  }
+}
+
 // ## The controls
+
+pub fn set_speed(wanted: Speed) { @speed = wanted }
+
+pub fn enter(chamber: Chamber) {
+  @deeds.push(:enter(chamber))
+  @survey = none
+}
 
 pub fn pick_up(wanted: Tool) { @tool = wanted }
 

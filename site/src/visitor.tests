@@ -4,16 +4,29 @@ import test_tabs { BrowserTab, TestColor, css, open_blank_tab, wait }
 // The window has this many pixels for each cell.
 const scale = 1.5
 
+// For tests that only read the page's text.
+pub fn open_without_gpu() -> BrowserTab { visit_page(open_blank_tab()) }
+
 // A test's GPU is slow, so nothing is drawn except by `look`.
 pub fn open_cave() -> BrowserTab {
   tab = open_blank_tab()
   tab.add_gpu()
-  tab.resize(768, 480)
   tab.set_gpu_drawing(false)
+  visit_page(tab)
+}
+
+fn visit_page(take tab: BrowserTab) -> BrowserTab {
+  tab.resize(768, 480)
   tab.set_frame_rate(10)
   tab.visit("/")
   wait(300ms)
   tab
+}
+
+pub fn enter(tab: BrowserTab, chamber: Str) {
+  tab.click("New cave")
+  tab.click(chamber)
+  wait(300ms)
 }
 
 pub fn look(tab: BrowserTab) {

@@ -11,6 +11,15 @@ import ./tools { Tool }
 
 pub const step_seconds = 1.0 / 60.0
 
+pub table Speed | label: Str | ticks_per_step: Size {
+  pause         | "Pause"    | 0
+  watch         | "Watch"    | 1
+  hurry         | "Hurry"    | 10
+}
+
+// A cave that's streaming with water hurries less, so that the page keeps up.
+const most_moves_per_step = 4_000
+
 // A tap this many cells from a leak, or closer, chooses it and doesn't open another.
 const choosing_distance = 4
 
@@ -28,17 +37,20 @@ pub type Deed =
   | tap_roof(at: Vec2, pace: Pace)
   | set_pace(Pace)
   | plug
+  | enter(Chamber)
   | stroke(tool: Tool, from: Vec2, to: Vec2)
 
 pub fn World.new(chamber: Chamber) -> World { World { cave: chamber.build(1) } }
 
-pub fn World.step(edit self, pointer: Vec2?) {
+pub fn World.step(edit self, speed: Speed, pointer: Vec2?) {
   @seconds += step_seconds
   @lamp = if pointer is some(at) { @lamp.mix(at, 0.4) } else { @lamp.mix(stroll(@seconds), 0.02) }
   @spray.fade(F32(step_seconds))
   if replace(edit @was_sculpted, false) { @spray.shatter(sculpting.crumble_loose(edit @cave)) }
-  @cave.tick()
-  @spray.notice(@cave.drops)
+  for _ in 0..min(speed.ticks_per_step, 1 + most_moves_per_step / (1 + @cave.drops.size)) {
+    @cave.tick()
+    @spray.notice(@cave.drops)
+  }
 }
 
 // Until someone takes the lamp, it strolls round the chamber by itself.
@@ -51,6 +63,7 @@ pub fn World.apply(edit self, deed: Deed) {
     :tap_roof(at, pace) => @open_or_choose(cell_at(at).x, pace)
     :set_pace(pace) => if @chosen is some(x) { @cave.set_leak(x, pace) }
     :plug => if @chosen.take() is some(x) { @cave.plug_leak(x) }
+    :enter(chamber) => self = World { cave: chamber.build(1), lamp: @lamp, seconds: @seconds }
     :stroke(tool, from, to) => @sculpt(tool, cell_at(from), cell_at(to))
   }
 }

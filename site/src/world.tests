@@ -39,9 +39,16 @@ test "each tool's stroke does its own work" {
 test "a straw whose roof is chiseled away falls in chips" {
   var world = World(:bare)
   world.apply(:tap_roof(vec2(100, 90), 1))
-  for _ in 0..4_000 { world.step(none) }
+  for _ in 0..4_000 { world.step(:watch, none) }
   world.apply(:stroke(:chisel, vec2(80, 62), vec2(120, 62)))
-  world.step(none)
+  world.step(:watch, none)
   expect world.cave.stone.calcite[..150 * stone.width].sum() == 0
   expect world.spray.splashes.any(splash => splash.kind == :chip)
+}
+
+test "a step is worth no years, eight or eighty" {
+  (speed, years) = each((Speed.pause, 0), (Speed.watch, 8), (Speed.hurry, 80))
+  var world = World(:bare)
+  world.step(speed, none)
+  expect world.cave.year == years
 }
