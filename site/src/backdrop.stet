@@ -21,8 +21,8 @@ pub fn color_at(at: Vec2, maps: Maps, light: Light) -> Rgb {
   }
 
   mist = 0.6 + 0.8 * noise(at * vec2(0.02, 0.035) + vec2(light.seconds * 0.05, 0))
-  beams = light.lamplight(at) * warm_mist * (mist * (0.7 + color.b * 8))
-  color * (1 - maps.bulk_at(at).bedrock) * (1 - light.nearness(at) * 0.8) + beams
+  beams = light.lamplight(at) * warm_mist * (mist * (0.9 + color.b * 8) * light.nearness(at).sqrt())
+  color * (1 - maps.bulk_at(at).bedrock) * (1 - light.nearness(at) * 0.6) + beams
 }
 
 // How much of a point is hidden by one gallery's roof and floor.

@@ -56,7 +56,7 @@ fn Light.toward_lamp(self, at: Vec2) -> Vec3 {
 pub fn Light.falling_on(self, at: Vec2, normal: Vec3) -> Rgb {
   floodlight * saturate(normal.dot(vec3(-0.6, -0.35, 0.72))).powi(3)
     + lake_glow * (0.12 + saturate(normal.dot(vec3(0.75, 0.65, 0.05))))
-    + @lamplight(at) * (1.5 * saturate(normal.dot(@toward_lamp(at))))
+    + @lamplight(at) * (1.1 * saturate(normal.dot(@toward_lamp(at))))
 }
 
 // The highlights on a wet surface.

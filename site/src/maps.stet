@@ -16,6 +16,9 @@ pub data Cover { bedrock: F32, calcite: F32, curtain: F32 }
 // Which way the calcite faces, and how many cells thick it is from front to back.
 pub data Relief { normal: Vec3, thickness: F32 }
 
+// When the calcite was laid, and how tightly its layers are packed.
+pub data Age { millennia: F32, change_per_cell: F32 }
+
 pub fn Maps.cover_at(self, at: Vec2) -> Cover {
   texel = @cover.sample(at / grid_size)
   Cover { bedrock: texel.r, calcite: texel.g, curtain: texel.b }
@@ -32,21 +35,23 @@ pub fn Maps.relief_at(self, at: Vec2) -> Relief {
   Relief { normal: vec3(texel.r, texel.g, 1).normalize_or_zero(), thickness: texel.b }
 }
 
-// When the calcite was laid, in thousands of years. Not every GPU can blend 32-bit texels itself.
-pub fn Maps.age_at(self, at: Vec2) -> F32 {
+// Not every GPU can blend 32-bit texels itself.
+pub fn Maps.age_at(self, at: Vec2) -> Age {
   corner = (at - 0.5).map(shading.floor)
   (x, y) = (corner.x.to_int_clamped(0, width), corner.y.to_int_clamped(0, height))
   part = at - 0.5 - corner
   upper = @ages.load(x, y).mix(@ages.load(x + 1, y), part.x)
   lower = @ages.load(x, y + 1).mix(@ages.load(x + 1, y + 1), part.x)
-  upper.mix(lower, part.y).r
+  texel = upper.mix(lower, part.y)
+  Age { millennia: texel.r, change_per_cell: texel.g }
 }
 
 pub fn Maps.draw(edit frame: Frame, stone: Stone) -> Maps {
-  words = gpu.Buffer.of(List.filled_by(cell_count, k => pack(stone, k)))
+  words = gpu.Buffer.of(pack(stone))
   cells = draw_map(edit frame, :rgba32_float, (x, y) => unpack(words.items()[y * width + x]))
   cover = draw_map(edit frame, :rgba16_float, (x, y) => soften(cells, x, y).rgb().opaque())
-  ages = draw_map(edit frame, :r32_float, (x, y) => mean_age(cells, x, y))
+  mean_ages = draw_map(edit frame, :r32_float, (x, y) => mean_age(cells, x, y))
+  ages = draw_map(edit frame, :rg32_float, (x, y) => age_and_change(mean_ages, x, y))
   across = draw_map(edit frame, :rgba16_float, (x, y) => blur(step => {
     texel = cover.load(x + step, y)
     texel.rgb().with_alpha(texel.g + texel.r * 0.7)
@@ -72,11 +77,17 @@ inline fn draw_map(
 
 // A cell goes to the GPU as one word. From the low end, it has a bit for bedrock, a bit for
 // curtains, 10 bits of calcite, and its year in steps of eight.
-fn pack(stone: Stone, k: Int) -> u32 {
-  u32(stone.bedrock[k])
-    | (u32(stone.curtains[k]) << 1)
-    | (stone.calcite[k] << 2)
-    | ((stone.years[k] >> 3) <<% 12)
+fn pack(stone: Stone) -> List<u32> {
+  var words = List.filled(cell_count, u32(0))
+  for k, calcite in stone.calcite {
+    words[k] = if calcite == 0 {
+      u32(stone.bedrock[k])
+    } else {
+      (u32(stone.curtains[k]) << 1) | (calcite << 2) | ((stone.years[k] >> 3) <<% 12)
+    }
+  }
+
+  words
 }
 
 // The curtain and the age are weighted by the calcite, so that they can be averaged.
@@ -105,6 +116,12 @@ fn mean_age(cells: Texture, x: Int, y: Int) -> Rgba {
   }
 
   rgba(sum.a / max(sum.g, 0.00001), 0, 0, 1)
+}
+
+fn age_and_change(ages: Texture, x: Int, y: Int) -> Rgba {
+  across = ages.load(x + 1, y).r - ages.load(x - 1, y).r
+  down = ages.load(x, y + 1).r - ages.load(x, y - 1).r
+  rgba(ages.load(x, y).r, vec2(across, down).length() / 2, 0, 1)
 }
 
 // Blurs the colors widely along one line, and the alpha by less.

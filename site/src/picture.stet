@@ -44,13 +44,13 @@ fn scene_at(at: Vec2, maps: Maps, light: Light, pixel_size: F32) -> Rgb {
   is_lake = at.y > lake.level
   seen = if is_lake { lake.mirrored(at, light.seconds) } else { at }
   lamp = flame * (7 / (1 + (seen - light.lamp).length_squared() * 1.2))
-  color = cave_at(seen, maps, light, pixel_size) + lamp
+  color = cave_at(seen, maps, light, if is_lake { pixel_size * 2.5 } else { pixel_size }) + lamp
   if is_lake { lake.tint(color, at) } else { color }
 }
 
 fn cave_at(at: Vec2, maps: Maps, light: Light, pixel_size: F32) -> Rgb {
   cover = maps.cover_at(at)
-  edge = pixel_size * 0.35
+  edge = min(pixel_size * 0.35, 0.4)
   crags = (noise(at * 0.45) - 0.5) * 0.55
   rock = smoothstep(0.5 - edge, 0.5 + edge, cover.bedrock * (1 + crags))
   dripstone =
@@ -59,7 +59,7 @@ fn cave_at(at: Vec2, maps: Maps, light: Light, pixel_size: F32) -> Rgb {
   var color = black
   if rock < 1 and dripstone < 1 { color = backdrop.color_at(at, maps, light) }
   if rock < 1 and dripstone > 0 {
-    color = color.mix(calcite.color_at(at, maps, light), dripstone)
+    color = color.mix(calcite.color_at(at, maps, light, pixel_size), dripstone)
   }
 
   if rock > 0 { color = color.mix(bedrock.color_at(at, maps, light), rock) }

@@ -73,7 +73,7 @@ fn droplet(splash: Splash, k: Int) -> Bead {
     head,
     tail: head - thrown * 0.015,
     radius: 0.42,
-    brightness: 1 - splash.age / splash_seconds,
+    brightness: if head.y < lake.level { 1 - splash.age / splash_seconds } else { 0 },
   }
 }
 
