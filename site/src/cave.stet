@@ -48,7 +48,7 @@ fn Cave.move_drops(edit self) {
   }
 }
 
-// What a drop still carries goes down the drain when it reaches the lake, or is walled in.
+// What a drop still carries goes down the drain when it reaches the lake, or is gone into the rock.
 fn Cave.drain(edit self) {
   for k in reverse 0..@drops.size {
     if @drops[k].is_in_lake() or @drops[k].motion == :gone {

@@ -7,7 +7,7 @@ import ./stone { Cell }
 // A chamber has been dripping for `head_start` years when the visitor arrives.
 pub table Chamber | title: Str       | head_start: Int {
   great_hall      | "The Great Hall" | 60_000
-  terraces        | "The Terraces"   | 20_000
+  terraces        | "The Terraces"   | 40_000
   bare            | "A bare chamber" | 0
 }
 

@@ -16,11 +16,14 @@ test "a bare chamber has a roof, a floor and a way to the lake, but no calcite" 
   expect bare.calcite.sum() == 0
 }
 
-test "drops don't pile up, even after half a million years" {
+test "after half a million years there's still room and water, and drops haven't piled up" {
   set_time_limit(120s)
   var cave = each(Chamber.great_hall, Chamber.terraces).build(1)
   while cave.year < 500_000 {
     cave.tick()
     expect cave.drops.size < 400
   }
+
+  room = cave.stone.bedrock.count(is_rock => not is_rock) * stone.capacity
+  expect cave.stone.calcite.sum() < room * 3 / 4 and cave.drops.size > 20
 }

@@ -10,8 +10,10 @@ const top_speed = 5
 // A drop with this much slant is running along a curtain's edge.
 pub const curtain_slant = 6
 
-// A drop is `gone` once it has dried up, or been walled in.
-pub type Motion = running | hanging(ticks: Size) | falling(ticks: Size) | pooled | gone
+const ticks_to_soak_away = 6
+
+// A drop is `gone` once it has soaked into the floor of a hollow, or been walled in.
+pub type Motion = running | hanging(ticks: Size) | falling(ticks: Size) | pooled(ticks: Size) | gone
 
 // `start` is where it came out of the stone, or where it last landed. `slant` builds up while it
 // runs across an underside, and fades while it runs any other way.
@@ -34,7 +36,7 @@ pub fn Drop.is_in_lake(self) -> Bool { @at.y >= stone.height }
 pub fn Drop.move(edit self, stone: Stone) {
   spec before = old self
   spec was_clinging =
-    before.motion is :running | :hanging(_) | :pooled and not stone.is_solid(before.at)
+    before.motion is :running | :hanging(_) | :pooled(_) and not stone.is_solid(before.at)
   spec had_a_wall =
     stone.is_solid(before.at.offset(-1, 0)) or stone.is_solid(before.at.offset(1, 0))
 
@@ -88,6 +90,7 @@ fn Drop.fall(edit self, stone: Stone, ticks: Size) {
 
 fn Drop.follow_stone(edit self, stone: Stone) {
   hung = if @motion is :hanging(ticks) { ticks } else { 0 }
+  lain = if @motion is :pooled(ticks) { ticks } else { 0 }
   @motion = :running
 
   match flow.next_move(stone, @at, @heading) {
@@ -102,6 +105,6 @@ fn Drop.follow_stone(edit self, stone: Stone) {
     :let_go if hung < habits(@pace).interval and can_cling(stone, @at) =>
       @motion = :hanging(hung + 1)
     :let_go => @motion = :falling(0)
-    :pool => @motion = if @mineral == 0 { :gone } else { :pooled }
+    :pool => @motion = if lain < ticks_to_soak_away { :pooled(lain + 1) } else { :gone }
   }
 }

@@ -13,8 +13,8 @@ pub data Habits { interval: Size, at_tip: Size, on_roof: Size, spread: Size, str
   where interval > 0 and spread > 0
 
 pub table habits(pace: Pace) -> Habits {
-  1 => Habits { interval: 96, at_tip: 2300, on_roof: 50, spread: 3, straw: 150 }
-  2 => Habits { interval: 66, at_tip: 1400, on_roof: 42, spread: 3, straw: 100 }
+  1 => Habits { interval: 96, at_tip: 2300, on_roof: 50, spread: 3, straw: 220 }
+  2 => Habits { interval: 66, at_tip: 1400, on_roof: 42, spread: 3, straw: 130 }
   3 => Habits { interval: 45, at_tip: 900, on_roof: 34, spread: 4, straw: 30 }
   4 => Habits { interval: 30, at_tip: 600, on_roof: 27, spread: 5, straw: 14 }
   5 => Habits { interval: 21, at_tip: 380, on_roof: 21, spread: 6, straw: 10 }

@@ -2,13 +2,13 @@
 import ./drop { Drop }
 import ./flow { Side }
 import ./pace { habits }
-import ./stone { Cell, Layer, Stone }
+import ./stone { Cell, Layer, Stone, capacity }
 
-// A film of water wraps right round a pendant or a column that's up to this many cells thick.
-const widest_wrap = 24
+// A film of water wraps right round a pendant or a column that's thinner than this.
+const widest_wrap = 30
 
-// A drop in a hollow dries up, and leaves this many units at each tick.
-const drying_rate = 60
+// A drop that lies in a hollow leaves this many units at each tick.
+const pool_rate = 12
 
 pub fn shed(edit drop: Drop, edit stone: Stone, year: u32) {
   claim drop.mineral + stone.calcite.sum() == old drop.mineral + old stone.calcite.sum()
@@ -20,7 +20,7 @@ pub fn shed(edit drop: Drop, edit stone: Stone, year: u32) {
   match drop.motion {
     :hanging(_) => lengthen_tip(edit drop, edit stone, layer)
     :running => coat(edit drop, edit stone, layer)
-    :pooled => drop.mineral -= stone.deposit(drop.at, min(drying_rate, drop.mineral), layer)
+    :pooled(_) => drop.mineral -= stone.deposit(drop.at, min(pool_rate, drop.mineral), layer)
     :falling(_) | :gone => {}
   }
 }
@@ -37,8 +37,11 @@ fn lengthen_tip(edit drop: Drop, edit stone: Stone, layer: Layer) {
 // The picture is a slice through round formations, so water that's drawn on one side of a pendant
 // wets the other too. Without that, a pendant would lean toward the side that feeds it.
 fn coat(edit drop: Drop, edit stone: Stone, layer: Layer) {
-  var film = film_of(drop, layer.year)
-  if far_side(stone, drop.at) is some(opposite) {
+  side = if stone.is_solid(drop.at.offset(1, 0)) { Side.right } else { Side.left }
+  girth = girth_beside(stone, drop.at, side)
+  var film = film_of(drop, girth, layer.year)
+  if 0 < girth < widest_wrap {
+    opposite = drop.at.offset(side.sign * (girth + 1), 0)
     drop.mineral -= settle(edit stone, opposite, film / 2, drop.mineral, layer)
     film -= film / 2
   }
@@ -47,13 +50,16 @@ fn coat(edit drop: Drop, edit stone: Stone, layer: Layer) {
 }
 
 // How much a running drop leaves on a cell of flat stone.
-fn film_of(drop: Drop, year: u32) -> Size {
+fn film_of(drop: Drop, girth: Size, year: u32) -> Size {
   run = (drop.at.x - drop.start.x).abs() + (drop.at.y - drop.start.y).abs()
 
   // A curtain starts thin and deepens downhill, so its edge stays steep enough to follow.
-  if drop.is_on_curtain() { return 1 + habits(drop.pace).on_roof * min(run, 45) / 30 }
+  if drop.is_on_curtain() { return 1 + habits(drop.pace).on_roof * min(run, 24) / 15 }
+
+  // The same water is spread thinner round a stout pendant, so an old cave doesn't just fill up.
   if not drop.has_landed {
-    return 1 + habits(drop.pace).on_roof * drop.mineral / pace.load
+    slender = habits(drop.pace).on_roof * drop.mineral / pace.load
+    return slender * (widest_wrap - girth).clamp(2, 20) / 20
   }
 
   // Drops leave a landing place in two directions, so twice as many cross it as its neighbors. The
@@ -62,18 +68,13 @@ fn film_of(drop: Drop, year: u32) -> Size {
   1 + drop.mineral / (if run == 0 { 2 * spread } else { max(spread - run / 4, run * 2 / 3) })
 }
 
-// The open cell on the other side of the calcite that's beside this one.
-fn far_side(stone: Stone, cell: Cell) -> Cell? {
-  side = if stone.is_solid(cell.offset(1, 0)) { Side.right } else { Side.left }
-  for distance in 1..=widest_wrap + 1 {
-    across = cell.offset(side.sign * distance, 0)
-    if stone.is_bedrock(across) { return none }
-    if not stone.is_solid(across) {
-      return if distance > 1 { across } else { none }
-    }
+// How many cells thick the calcite is on one side of a cell, counting no farther than a film wraps.
+fn girth_beside(stone: Stone, cell: Cell, side: Side) -> Size {
+  for girth in 0..widest_wrap {
+    if stone.calcite_at(cell.offset(side.sign * (girth + 1), 0)) < capacity { return girth }
   }
 
-  none
+  widest_wrap
 }
 
 // Lays a film of mineral, and returns how much that took. Water is drawn into any nook beside it

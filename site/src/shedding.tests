@@ -4,8 +4,8 @@ import ./sketches { sketch, spot }
 fn drop_at(at: Cell, pace: Pace) -> Drop { Drop { at, start: at, heading: :right, pace } }
 
 fn tick(edit drop: Drop, edit stone: Stone) {
-  drop.move(stone)
   shed(edit drop, edit stone, 0)
+  drop.move(stone)
 }
 
 fn left_overhead(pace: Pace) -> Int {
@@ -19,10 +19,12 @@ test "a slow drop leaves most of its mineral overhead, and a fast one hardly any
   expect 0 < left_overhead(9) < pace.load / 20
 }
 
-test "a drop in a hollow leaves all that it has, and dries up" {
-  var well = sketch("#..#\n#..#\n#..#\n####"), drop = drop_at(spot(1, 0), 5)
+test "a drop in a hollow leaves a little, and soaks away" {
+  var well = sketch("#..#\n#..#\n#..#\n####"), drop = drop_at(spot(2, 2), 5)
   for _ in 0..200 { tick(edit drop, edit well) }
-  expect drop.motion == :gone and well.calcite.sum() == pace.load
+
+  // That's one coat in a corner, and six ticks of lying there.
+  expect drop.motion == :gone and well.calcite.sum() == 29 + 6 * 12
 }
 
 test "water on one side of a pendant coats both sides alike" {
@@ -32,5 +34,5 @@ test "water on one side of a pendant coats both sides alike" {
   }
 
   shed(edit drop, edit roof, 0)
-  expect (roof.calcite_at(spot(1, 4)), roof.calcite_at(spot(3, 4))) == (22, 21)
+  expect (roof.calcite_at(spot(1, 4)), roof.calcite_at(spot(3, 4))) == (21, 21)
 }
