@@ -33,6 +33,7 @@ footer { position: fixed; inset: auto 0.5rem 0.75rem; pointer-events: none; }
   background: rgb(6 12 20 / 78%);
 }
 
+.extras { display: flex; align-items: center; }
 .leak-controls { display: flex; gap: 0.75rem; align-items: center; }
 .leak-controls label { gap: 0; width: 13.5rem; font-size: 12px; white-space: nowrap; }
 
@@ -62,3 +63,13 @@ footer { position: fixed; inset: auto 0.5rem 0.75rem; pointer-events: none; }
 .plaque dl > :nth-child(3) dd { color: #8fb0bd; }
 
 .toasts { --toasts-inset: auto 1rem 5.5rem auto; }
+
+@media (max-width: 600px) {
+  .plaque h1 { font-size: 1.25rem; }
+  .plaque dl { flex-basis: 100%; justify-content: space-between; font-size: 12px; }
+  .plaque dl > div { min-width: 0; flex: 1; text-align: left; }
+  .controls { gap: 0.3rem 0.5rem; padding: 0.4rem; }
+  .controls .segmented svg { display: none; }
+  .controls .segmented button { padding-inline: 0.5rem; }
+  .toasts { --toasts-inset: 5rem 1rem auto auto; }
+}

@@ -1,12 +1,14 @@
 // The page: the cave on a canvas, with its controls over it.
 import browser
 import widgets/toasts
+import widgets/tooltips
 import ./controls { Controls }
+import ./keys
 import ./plaque { Plaque }
 import ./visit
 
 view Page() {
-  <main class="dark">
+  <main class="dark" on.keydown={keys.press(event)}>
     <canvas
       role="img"
       aria-label="A cave in which dripping water builds straws, curtains, stalagmites and columns."
@@ -21,5 +23,6 @@ view Page() {
     if visit.survey is some(survey) { <Plaque survey={survey}/> }
     <Controls/>
     <toasts.ToastList/>
+    <tooltips.Tooltips/>
   </main>
 }

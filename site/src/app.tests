@@ -122,6 +122,36 @@ test "hurrying closes columns and passes a hundred thousand years" {
   expect becomes_true(9s, () => tab.is_visible("The cave is 100,000 years old."))
 }
 
+test "the keys in the guide find a leak, slow it, plug it and pause" {
+  set_time_limit(10m)
+  tab = open_without_gpu()
+  tab.click("Guide")
+  tab.click("Keys")
+  expect tab.is_visible("Use the tool at the lamp")
+  tab.click("Back to the cave")
+
+  // The lamp starts at 256, and the leak at 216 has a pace of 5.
+  for _ in 0..7 { tab.press("left") }
+  tab.press("u")
+  wait(200ms)
+  tab.press("s")
+  wait(200ms)
+  expect tab.value("Drip rate") == "4" and not tab.is_disabled("Plug")
+
+  for key in ["x", "p", "4"] { tab.press(key) }
+  wait(200ms)
+  expect tab.is_disabled("Plug")
+  expect tab.texts(css("[aria-pressed=true]")) == ["Chisel", "Pause"]
+}
+
+test "the arrow keys still move the slider" {
+  set_time_limit(10m)
+  tab = open_without_gpu()
+  point_at(tab, 100, 100)
+  tab.press_in("Drip rate", "right")
+  expect tab.value("Drip rate") == "4"
+}
+
 test "a browser without a GPU is told why there's no picture" {
   tab = open_tab("/")
   wait(50ms)

@@ -2,6 +2,7 @@
 import icons { Icon }
 import widgets/menus
 import ./chambers { Chamber }
+import ./guide { Guide }
 import ./pace { Pace }
 import ./tools { Tool }
 import ./visit
@@ -21,7 +22,10 @@ pub view Controls() {
       <ToolButtons/>
       <LeakControls/>
       <SpeedButtons/>
-      <ChamberMenu/>
+      <div class="extras">
+        <ChamberMenu/>
+        <Guide/>
+      </div>
     </div>
   </footer>
 }
@@ -56,6 +60,7 @@ view LeakControls() {
         max="9"
         value={visit.pace}
         on.input={visit.set_pace(value)}
+        on.keydown={if event.key.starts_with("Arrow") { event.stop_propagation() }}
       />
     </label>
     <button class="small" disabled={not visit.has_chosen_leak} on.click={visit.plug_leak()}>

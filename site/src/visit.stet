@@ -2,7 +2,7 @@
 import browser
 import gpu
 import graphics
-import shading { Vec2 }
+import shading { Vec2, vec2 }
 import extra/gestures
 import widgets/toasts
 import ./chambers { Chamber }
@@ -14,6 +14,7 @@ import ./tools { Tool }
 import ./world { Deed, Speed, World, step_seconds }
 
 const milliseconds_between_surveys = 190.0
+const cells_per_key_press: F32 = 6
 const milestone_years = 100_000
 
 pub var has_gpu: Bool? = none
@@ -114,6 +115,27 @@ pub fn set_pace(wanted: Pace) {
 }
 
 pub fn plug_leak() { @deeds.push(:plug) }
+
+// ## The keyboard
+
+pub fn carry_lamp(right: Int, down: Int) {
+  shown = @framing.camera()
+  moved = lamp_place() + vec2(F32(right), F32(down)) * cells_per_key_press
+  @pointer = moved.max(shown.top_left).min(shown.top_left + shown.size)
+}
+
+// A stroke is as long as a key moves the lamp, so that one joins up with the next.
+pub fn use_tool_at_lamp() {
+  (at, half) = (lamp_place(), vec2(cells_per_key_press / 2, 0))
+  @pointer = at
+  @deeds.push(if @tool == :leak { :tap_roof(at, @pace) } else { :stroke(@tool, at - half, at + half) })
+}
+
+// Someone who hasn't pointed anywhere takes up the lamp in the middle of the window.
+fn lamp_place() -> Vec2 {
+  shown = @framing.camera()
+  @pointer else (shown.top_left + shown.size / 2)
+}
 
 // ## The pointer
 

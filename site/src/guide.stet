@@ -1,0 +1,31 @@
+// A button that opens a short guide to the cave.
+import icons { Icon }
+import widgets/dialog
+import widgets/shortcuts
+import ./keys
+
+pub view Guide() {
+  var is_open = false
+
+  <button class="ghost icon" aria-label="Guide" data-tip="Guide" on.click={@is_open = true}>
+    <Icon name={icons.info}/>
+  </button>
+  if @is_open {
+    <dialog.Dialog aria-label="A guide to the cave" on.close={@is_open = false}>
+      <h2 tabindex="-1" autofocus>"A guide to the cave"</h2>
+      <p>"Every drop brings the same mineral. One that hangs for long leaves most of it overhead, and one that's hurried along takes it to the floor."</p>
+      <ul>
+        <li><b>"Straws"</b>" grow from slow leaks in a level roof."</li>
+        <li><b>"Curtains"</b>" grow where water clings down a slope."</li>
+        <li><b>"Mounds"</b>" grow under fast leaks."</li>
+        <li><b>"Columns"</b>" close when a pendant meets its stalagmite."</li>
+      </ul>
+      <p>"Hold the lamp to the stone to see its bands. Scroll or pinch to look closer."</p>
+      <details>
+        <summary>"Keys"</summary>
+        <shortcuts.Sheet commands={keys.commands}/>
+      </details>
+      <button on.click={@is_open = false}>"Back to the cave"</button>
+    </dialog.Dialog>
+  }
+}

@@ -1,0 +1,39 @@
+// Keyboard shortcuts.
+import widgets/shortcuts { Command }
+import ./pace { Pace }
+import ./tools { Tool }
+import ./visit
+import ./world { Speed }
+
+pub type Key = carry(right: Int, down: Int) | use_tool | pick_up(Tool) | change_pace(Int) | plug | toggle(Speed)
+
+pub const commands: List<Command<Key>> = [
+  Command { id: :carry(-1, 0), label: "Carry the lamp left", keys: "left" },
+  Command { id: :carry(1, 0), label: "Carry the lamp right", keys: "right" },
+  Command { id: :carry(0, -1), label: "Raise the lamp", keys: "up" },
+  Command { id: :carry(0, 1), label: "Lower the lamp", keys: "down" },
+  Command { id: :use_tool, label: "Use the tool at the lamp", keys: "u" },
+  Command { id: :pick_up(:leak), label: "Open leaks", keys: "1" },
+  Command { id: :pick_up(:ceiling), label: "Draw the ceiling", keys: "2" },
+  Command { id: :pick_up(:rock), label: "Build with rock", keys: "3" },
+  Command { id: :pick_up(:chisel), label: "Chisel stone away", keys: "4" },
+  Command { id: :change_pace(-1), label: "Drip slower", keys: "s" },
+  Command { id: :change_pace(1), label: "Drip faster", keys: "f" },
+  Command { id: :plug, label: "Plug the leak", keys: "x" },
+  Command { id: :toggle(:hurry), label: "Hurry, or stop hurrying", keys: "h" },
+  Command { id: :toggle(:pause), label: "Pause, or go on", keys: "p" },
+]
+
+var listener = shortcuts.Listener()
+
+pub fn press(event: KeyEvent) {
+  key = @listener.press(event, commands) else return
+  match key {
+    :carry(right, down) => visit.carry_lamp(right, down)
+    :use_tool => visit.use_tool_at_lamp()
+    :pick_up(tool) => visit.pick_up(tool)
+    :change_pace(by) => if Pace.of(visit.pace + by) is some(changed) { visit.set_pace(changed) }
+    :plug => visit.plug_leak()
+    :toggle(speed) => visit.set_speed(if visit.speed == speed { :watch } else { speed })
+  }
+}
