@@ -50,12 +50,13 @@ fn Cave.move_drops(edit self) {
 
 // What a drop still carries goes down the drain when it reaches the lake, or is gone into the rock.
 fn Cave.drain(edit self) {
-  for k in reverse 0..@drops.size {
-    if @drops[k].is_in_lake() or @drops[k].motion == :gone {
-      @drained += @drops.swap_remove(k).mineral
-    }
-  }
+  claim @drops == (old @drops).filter(drop => drop.at.y < stone.height and drop.motion != :gone)
+
+  @drained += @drops.filter(drop => has_left(drop)).sum(mineral_of)
+  @drops.retain(drop => not has_left(drop))
 }
+
+fn has_left(drop: Drop) -> Bool { drop.is_in_lake() or drop.motion == :gone }
 
 fn Cave.drip(edit self) {
   for edit leak in @leaks {

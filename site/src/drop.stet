@@ -46,9 +46,25 @@ pub fn Drop.move(edit self, stone: Stone) {
   // Water lets go only where it can't follow the stone any lower.
   claim if @is_falling() and not before.is_falling() { is_drip_point(stone, before.at) }
 
+  // Until then it stays on the stone, and goes at most a cell at a time.
+  claim if was_clinging and not @is_falling() {
+    can_cling(stone, @at) and (@at.x - before.at.x).abs() + (@at.y - before.at.y).abs() <= 1
+  }
+
   // Water on a wall, such as a column's side, runs down it.
   claim if was_clinging and had_a_wall and not stone.is_solid(before.at.below()) {
     @motion == :running and @at == before.at.below()
+  }
+
+  // It falls straight down, and never through stone.
+  claim if before.is_falling() and not stone.is_solid(before.at) {
+    @at.x == before.at.x
+      and every y in before.at.y..@at.y { not stone.is_solid(Cell { x: @at.x, y }) }
+  }
+
+  // It never vanishes in midair, or from under a roof.
+  claim if @motion == :gone and before.motion != :gone {
+    stone.is_solid(before.at) or stone.is_solid(before.at.below())
   }
 
   // Water never climbs, unless stone has grown where it was.

@@ -13,7 +13,9 @@ pub view Guide() {
   if @is_open {
     <dialog.Dialog aria-label="A guide to the cave" on.close={@is_open = false}>
       <h2 tabindex="-1" autofocus>"A guide to the cave"</h2>
-      <p>"Every drop brings the same mineral. One that hangs for long leaves most of it overhead, and one that's hurried along takes it to the floor."</p>
+      <p>
+        "Every drop brings the same mineral. One that hangs for long leaves most of it overhead, and one that's hurried along takes it to the floor."
+      </p>
       <ul>
         <li><b>"Straws"</b>" grow from slow leaks in a level roof."</li>
         <li><b>"Curtains"</b>" grow where water clings down a slope."</li>

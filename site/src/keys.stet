@@ -5,7 +5,13 @@ import ./tools { Tool }
 import ./visit
 import ./world { Speed }
 
-pub type Key = carry(right: Int, down: Int) | use_tool | pick_up(Tool) | change_pace(Int) | plug | toggle(Speed)
+pub type Key =
+  | carry(right: Int, down: Int)
+  | use_tool
+  | pick_up(Tool)
+  | change_pace(Int)
+  | plug
+  | toggle(Speed)
 
 pub const commands: List<Command<Key>> = [
   Command { id: :carry(-1, 0), label: "Carry the lamp left", keys: "left" },

@@ -54,6 +54,8 @@ pub inline fn Stone.calcite_at(self, cell: Cell) -> Fill {
 }
 
 pub inline fn Stone.is_solid(self, cell: Cell) -> Bool {
+  claim result == (@is_bedrock(cell) or @calcite_at(cell) == capacity)
+
   if not cell.is_inside() { return cell.y < height }
   index = cell.index()
   @bedrock[index] or @calcite[index] == capacity

@@ -128,7 +128,9 @@ pub fn carry_lamp(right: Int, down: Int) {
 pub fn use_tool_at_lamp() {
   (at, half) = (lamp_place(), vec2(cells_per_key_press / 2, 0))
   @pointer = at
-  @deeds.push(if @tool == :leak { :tap_roof(at, @pace) } else { :stroke(@tool, at - half, at + half) })
+  @deeds.push(
+    if @tool == :leak { :tap_roof(at, @pace) } else { :stroke(@tool, at - half, at + half) }
+  )
 }
 
 // Someone who hasn't pointed anywhere takes up the lamp in the middle of the window.
