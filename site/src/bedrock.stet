@@ -1,7 +1,7 @@
 // How the limestone looks.
 import shading { Rgb, Vec2, fract, mix, noise, rgb, smoothstep, vec2, vec3 }
 import ./light { Light }
-import ./maps { Maps }
+import ./maps { Maps, inside_walls }
 
 const slate = rgb(0.05, 0.06, 0.085)
 const buff = rgb(0.13, 0.105, 0.095)
@@ -17,7 +17,8 @@ pub fn color_at(at: Vec2, maps: Maps, light: Light) -> Rgb {
   here = bulge(at, maps)
   normal = vec3(here - bulge(at + vec2(0.5, 0), maps), here - bulge(at + vec2(0, 0.5), maps), 0.5)
     .normalize_or_zero()
-  exposure = mix(0.4, 1.7, smoothstep(0.98, 0.5, maps.bulk_at(at).bedrock))
+  nearness = smoothstep(0.98, 0.5, maps.bulk_at(at).bedrock) * smoothstep(-14, 2, inside_walls(at))
+  exposure = mix(0.4, 1.7, nearness)
   (color * light.falling_on(at, normal) + light.glint(at, normal) * 0.02) * exposure
 }
 

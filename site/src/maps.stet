@@ -8,6 +8,9 @@ import ./stone { Stone, capacity, cell_count, height, width }
 // Places in the picture are measured in cells.
 pub const grid_size = vec2(F32(width), F32(height))
 
+// How far a point is from the nearer side of the grid. It's negative beyond that side.
+pub fn inside_walls(at: Vec2) -> F32 { min(at.x, grid_size.x - at.x) }
+
 pub type Maps { cover: Texture, ages: Texture, bulk: Texture, relief: Texture }
 
 // How much of each there is around a point, from 0 to 1. Their edges are at about a half.
