@@ -1,7 +1,7 @@
 import test_tabs { becomes_true, css, open_tab, wait }
 import ./visitor {
-  brightness, color_at, drag, enter, has_water, is_air, look, open_cave, open_without_gpu, point_at,
-  tap,
+  brightest_in_row, brightness, color_at, drag, enter, has_water, is_air, look, open_cave,
+  open_without_gpu, point_at, tap,
 }
 
 with test_tabs
@@ -25,12 +25,14 @@ test "stone is drawn where it has grown, and the lamp shines through it" {
   expect brightness(tab, 300, 130) < 250
 }
 
-test "drops fall under a stalactite, and the lake mirrors the stone" {
+test "drops fall under a stalactite, and the lake ripples and mirrors the stone" {
   set_time_limit(10m)
   tab = open_cave()
+  wait(3s)
   look(tab)
   expect has_water(tab, 258.5, 110, 170)
   expect not has_water(tab, 268.5, 110, 170)
+  expect brightest_in_row(tab, 257.5, 305, 345) > brightest_in_row(tab, 257.5, 400, 440) + 60
   expect color_at(tab, 62, 282).r > color_at(tab, 20, 282).r + 30
 }
 
@@ -150,6 +152,34 @@ test "the arrow keys still move the slider" {
   point_at(tab, 100, 100)
   tab.press_in("Drip rate", "right")
   expect tab.value("Drip rate") == "4"
+}
+
+test "the wheel zooms in on a stalagmite's bands" {
+  set_time_limit(10m)
+  tab = open_cave()
+  tab.click("Pause")
+  look(tab)
+  expect is_air(tab, 254, 170) and not is_air(tab, 254, 184)
+
+  // The wheel turns in the middle of the window, so the stalagmite's top moves down.
+  for _ in 0..3 { tab.scroll_by(css("canvas"), 0, -600) }
+  point_at(tab, 20, 60)
+  look(tab)
+  expect is_air(tab, 254, 184) and not is_air(tab, 254, 235)
+  blues = List.filled_by(12, k => Int(color_at(tab, 262, F64(215 + 3 * k)).b)).sorted()
+  expect blues[11] > blues[0] + 40
+}
+
+test "the cave outlives the GPU" {
+  set_time_limit(10m)
+  tab = open_cave()
+  tab.click("Rock")
+  drag(tab, (300, 180), (340, 180))
+  point_at(tab, 30, 130)
+  tab.lose_gpu(missing_for: 1s)
+  wait(3s)
+  look(tab)
+  expect not is_air(tab, 315, 177) and is_air(tab, 315, 160)
 }
 
 test "a browser without a GPU is told why there's no picture" {

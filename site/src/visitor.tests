@@ -81,3 +81,9 @@ pub fn is_air(tab: BrowserTab, x: F64, y: F64) -> Bool {
   color = color_at(tab, x, y)
   Int(color.b) > Int(color.r) + 25
 }
+
+pub fn brightest_in_row(tab: BrowserTab, y: F64, left: Int, right: Int) -> Int {
+  var brightest = 0
+  for x in left..right by 2 { brightest = max(brightest, brightness(tab, F64(x), y)) }
+  brightest
+}
