@@ -64,12 +64,15 @@ footer { position: fixed; inset: auto 0.5rem 0.75rem; pointer-events: none; }
 
 .toasts { --toasts-inset: auto 1rem 5.5rem auto; }
 
+@media (max-width: 1100px) {
+  .controls { gap: 0.3rem 0.5rem; padding: 0.4rem; }
+  .controls .segmented svg { display: none; }
+  .controls .segmented button { padding-inline: 0.5rem; }
+}
+
 @media (max-width: 600px) {
   .plaque h1 { font-size: 1.25rem; }
   .plaque dl { flex-basis: 100%; justify-content: space-between; font-size: 12px; }
   .plaque dl > div { min-width: 0; flex: 1; text-align: left; }
-  .controls { gap: 0.3rem 0.5rem; padding: 0.4rem; }
-  .controls .segmented svg { display: none; }
-  .controls .segmented button { padding-inline: 0.5rem; }
   .toasts { --toasts-inset: 5rem 1rem auto auto; }
 }
