@@ -1,6 +1,6 @@
 import test_tabs { becomes_true, css, open_tab, wait }
 import ./visitor {
-  brightest_in_row, brightness, color_at, drag, enter, has_water, is_air, look, open_cave,
+  brightest_in, brightness, color_at, drag, enter, has_water, is_air, look, open_cave,
   open_without_gpu, point_at, tap,
 }
 
@@ -32,7 +32,7 @@ test "drops fall under a stalactite, and the lake ripples and mirrors the stone"
   look(tab)
   expect has_water(tab, 258.5, 110, 170)
   expect not has_water(tab, 268.5, 110, 170)
-  expect brightest_in_row(tab, 257.5, 305, 345) > brightest_in_row(tab, 257.5, 400, 440) + 60
+  expect brightest_in(tab, (310, 257), (335, 258)) > brightest_in(tab, (400, 257), (425, 258)) + 60
   expect color_at(tab, 62, 282).r > color_at(tab, 20, 282).r + 30
 }
 
@@ -180,6 +180,41 @@ test "the cave outlives the GPU" {
   wait(3s)
   look(tab)
   expect not is_air(tab, 315, 177) and is_air(tab, 315, 160)
+}
+
+test "a ledge casts a shadow, and stone glows where the lamp's rays don't reach its face" {
+  set_time_limit(10m)
+  tab = open_cave()
+  tab.click("Pause")
+  point_at(tab, 320, 160)
+  look(tab)
+  in_beam = color_at(tab, 320, 198).r
+
+  tab.click("Rock")
+  drag(tab, (300, 180), (340, 180))
+  point_at(tab, 320, 160)
+  look(tab)
+  expect color_at(tab, 320, 198).r + 15 < in_beam
+
+  // From inside a stalagmite, the stone itself shades what's farther down.
+  point_at(tab, 60, 175)
+  look(tab)
+  expect color_at(tab, 60, 204).r > 180
+}
+
+test "drops splash on a stalagmite, and a severed straw falls in chips" {
+  set_time_limit(10m)
+  tab = open_cave()
+  tab.click("Chisel")
+  point_at(tab, 36, 68)
+  wait(500ms)
+  tap(tab, 36, 68)
+  wait(400ms)
+  look(tab)
+
+  // The straw ended at 110, and only splashes throw water to the left of the stalagmite's drip.
+  expect brightest_in(tab, (32, 126), (41, 132)) > 350
+  expect brightest_in(tab, (56, 153), (63, 158)) > 350
 }
 
 test "a browser without a GPU is told why there's no picture" {

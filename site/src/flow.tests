@@ -1,4 +1,5 @@
 import ./sketches { sketch, spot }
+import ./stone { Layer, capacity }
 
 // Follows water from a cell until it lets go or pools, and returns which it did, and where.
 fn follow(stone: Stone, start: Cell, first_heading: Side) -> (Move, Cell) {
@@ -70,4 +71,10 @@ test "water runs down a column's side, past its waist, and pools against a rim" 
     #########
     """)
   expect follow(column, spot(6, 1), each(Side.all)) == (:pool, spot(7, 5))
+}
+
+test "a knob of new calcite catches water that used to run past" {
+  var slope = sketch("##########\n...#######\n......####\n.........#")
+  for row in 2..5 { _ = slope.deposit(spot(4, row), capacity, Layer { year: 0 }) }
+  expect follow(slope, spot(0, 1), each(Side.all)) == (:let_go, spot(4, 5))
 }

@@ -27,7 +27,7 @@ pub fn draw(world: World, camera: Camera2d, canvas: HTMLCanvasElement) {
     pass.camera = camera
     pass.fill(pixel => scene_at(pixel.position_2d(), maps, light, pixel_size))
     cracks.draw(edit pass, world.cave, world.chosen)
-    water.draw(edit pass, world.cave.drops, world.spray.splashes, light)
+    water.draw(edit pass, world.cave.drops, world.spray, light)
   })
 
   glow = frame.render_to_texture(320, 200, transparent, (edit pass) => {

@@ -16,7 +16,11 @@ const most_chips = 500
 
 pub data Splash { at: Vec2, kind: Kind, seed: u32, age: F32 = 0 }
 
-pub type Spray { pub readonly splashes: List<Splash> = [], next_seed: u32 = 0 }
+pub type Spray {
+  pub readonly splashes: List<Splash> = [],
+  pub readonly chips: List<Splash> = [],
+  next_seed: u32 = 0,
+}
 
 pub fn Spray.new() -> Spray { Spray {} }
 
@@ -38,12 +42,18 @@ pub fn Spray.shatter(edit self, cells: [Cell]) {
 
 fn Spray.add(edit self, cell: Cell, kind: Kind) {
   @next_seed = @next_seed +% 16
-  @splashes.push(Splash { at: center(cell), kind, seed: @next_seed })
+  edit list = if kind == :chip { @chips } else { @splashes }
+  list.push(Splash { at: center(cell), kind, seed: @next_seed })
 }
 
 pub fn Spray.fade(edit self, seconds: F32) {
-  for edit splash in @splashes { splash.age += seconds }
-  @splashes.retain(splash => splash.age < splash.kind.seconds)
+  age(edit @splashes, seconds)
+  age(edit @chips, seconds)
+}
+
+fn age(edit splashes: List<Splash>, seconds: F32) {
+  for edit splash in splashes { splash.age += seconds }
+  splashes.retain(splash => splash.age < splash.kind.seconds)
 }
 
 pub fn center(cell: Cell) -> Vec2 { vec2(F32(cell.x), F32(cell.y)) + 0.5 }

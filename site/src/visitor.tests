@@ -82,8 +82,13 @@ pub fn is_air(tab: BrowserTab, x: F64, y: F64) -> Bool {
   Int(color.b) > Int(color.r) + 25
 }
 
-pub fn brightest_in_row(tab: BrowserTab, y: F64, left: Int, right: Int) -> Int {
+pub fn brightest_in(tab: BrowserTab, top_left: (Int, Int), bottom_right: (Int, Int)) -> Int {
   var brightest = 0
-  for x in left..right by 2 { brightest = max(brightest, brightness(tab, F64(x), y)) }
+  for y in top_left.1..bottom_right.1 {
+    for x in top_left.0..bottom_right.0 {
+      brightest = max(brightest, brightness(tab, F64(x), F64(y) + 0.5))
+    }
+  }
+
   brightest
 }

@@ -6,29 +6,27 @@ import ./drop { Drop }
 import ./lake
 import ./light { Light }
 import ./pace { habits }
-import ./spray { Splash, center }
+import ./spray { Kind, Splash, Spray, center }
 
 pub const blue = rgb(0.25, 0.72, 1.1)
 const chip_color = rgb(0.7, 0.42, 0.18)
 const droplets_per_splash = 5
-const splash_seconds = spray.Kind.on_stone.seconds
+const splash_seconds = Kind.on_stone.seconds
 const widest_ring = vec2(26, 4.5)
 
 // A bead of water, which trails off toward its tail.
 data Bead { head: Vec2, tail: Vec2, radius: F32, brightness: F32, color: Rgb = blue }
 
-pub fn draw(edit pass: RenderPass, drops: [Drop], splashes: [Splash], light: Light) {
-  var beads = drops.map(bead_of)
-  for splash in splashes {
-    if splash.kind == :chip {
-      beads.push(chip(splash))
-    } else if splash.age < splash_seconds {
+pub fn draw(edit pass: RenderPass, drops: [Drop], spray: Spray, light: Light) {
+  var beads = drops.map(bead_of) + spray.chips.map(chip)
+  for splash in spray.splashes {
+    if splash.age < splash_seconds {
       for k in 0..droplets_per_splash { beads.push(droplet(splash, k)) }
     }
   }
 
   pass.draw_quads(
-    gpu.Buffer.of(splashes.filter(splash => splash.kind == :on_lake)),
+    gpu.Buffer.of(spray.splashes.filter(splash => splash.kind == :on_lake)),
     :add,
     splash => Quad.rectangle(ring_center(splash), widest_ring * 2, 0),
     (pixel, splash) => rings_at(pixel.position_2d(), splash),

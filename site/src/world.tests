@@ -43,7 +43,7 @@ test "a straw whose roof is chiseled away falls in chips" {
   world.apply(:stroke(:chisel, vec2(80, 62), vec2(120, 62)))
   world.step(:watch, none)
   expect world.cave.stone.calcite[..150 * stone.width].sum() == 0
-  expect world.spray.splashes.any(splash => splash.kind == :chip)
+  expect not world.spray.chips.is_empty()
 }
 
 test "a step is worth no years, eight or eighty" {
