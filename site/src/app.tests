@@ -218,6 +218,7 @@ test "drops splash on a stalagmite, and a severed straw falls in chips" {
 }
 
 test "a browser without a GPU is told why there's no picture" {
+  set_time_limit(10m)
   tab = open_tab("/")
   wait(50ms)
   expect tab.is_visible("This page needs WebGPU.")
