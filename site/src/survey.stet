@@ -1,7 +1,7 @@
 // The figures that the page shows about a cave.
 import ./cave { Cave }
 import ./leak
-import ./stone { Stone, capacity, width }
+import ./stone { Cell, Stone, capacity, width }
 
 // Calcite that joins two rocks closer than this is only a crust.
 const shortest_column = 24
@@ -29,21 +29,49 @@ pub fn Survey.of(cave: Cave) -> Survey {
   }
 }
 
+// ## Columns
+
+// A line of solid calcite, one cell wide, that runs from the roof straight down to rock. `bottom`
+// is the row of that rock.
+data Shaft { x: Int, top: Int, bottom: Int }
+
 // Columns that have grown together count as one.
 fn count_columns(stone: Stone) -> Int {
-  closed = List.filled_by(width, x => is_closed(stone, x))
-  var columns = 0
-  for x in 1..width {
-    if closed[x] and not closed[x - 1] { columns += 1 }
+  var columns = 0, previous: Shaft? = none
+  for x in 0..width {
+    shaft = shaft_at(stone, x) else continue
+    if not (previous is some(left) and are_one_column(stone, left, shaft)) { columns += 1 }
+    previous = shaft
   }
 
   columns
 }
 
-// Whether solid calcite runs straight down from the roof to the rock below.
-fn is_closed(stone: Stone, x: Int) -> Bool {
-  top = leak.mouth(stone, x) else return false
-  var cell = top
-  while stone.calcite_at(cell) == capacity { cell = cell.below() }
-  stone.is_bedrock(cell) and cell.y - top.y >= shortest_column
+fn shaft_at(stone: Stone, x: Int) -> Shaft? {
+  top = (try leak.mouth(stone, x)).y
+  var bottom = top
+  while stone.calcite_at(Cell { x, y: bottom }) == capacity { bottom += 1 }
+  if bottom - top < shortest_column or not stone.is_bedrock(Cell { x, y: bottom }) { return none }
+  Shaft { x, top, bottom }
+}
+
+// Neighbors trap pockets of air as they fuse, and columns that stand well apart still share the
+// crust on the floor. So two are one if calcite joins them for over a quarter of their height.
+fn are_one_column(stone: Stone, left: Shaft, right: Shaft) -> Bool {
+  (top, bottom) = (max(left.top, right.top), min(left.bottom, right.bottom))
+  var joined_rows = 0
+  for y in top..bottom {
+    if is_all_calcite(stone, left.x + 1, right.x, y) { joined_rows += 1 }
+    if 4 * joined_rows > bottom - top { return true }
+  }
+
+  false
+}
+
+fn is_all_calcite(stone: Stone, from_x: Int, to_x: Int, y: Int) -> Bool {
+  for x in from_x..to_x {
+    if stone.calcite_at(Cell { x, y }) < capacity { return false }
+  }
+
+  true
 }

@@ -1,6 +1,6 @@
 import ./chambers { Chamber }
 import ./sculpting
-import ./stone { Cell }
+import ./stone { Layer }
 
 test "a column counts from when it closes until it's cut" {
   var cave = Chamber.bare.build(1)
@@ -21,4 +21,66 @@ test "a new drop's mineral is all in the drop" {
   cave.set_leak(100, 1)
   cave.tick()
   expect Survey.of(cave) == Survey { year: 8, in_drops: 2400, seeped: 2400 }
+}
+
+// ## Neighbors
+
+const floor = 100
+
+// Posts of calcite, one cell wide, from the top of the grid to a floor of rock.
+fn posts(places: [Int], length: Int = floor) -> Stone {
+  var built = Stone()
+  for x in 0..width { _ = built.replace(Cell { x, y: length }, :bedrock) }
+  for x in places { lay_calcite(edit built, (x, 0), (x + 1, length)) }
+  built
+}
+
+fn lay_calcite(edit built: Stone, top_left: (Int, Int), bottom_right: (Int, Int)) {
+  for y in top_left.1..bottom_right.1 {
+    for x in top_left.0..bottom_right.0 {
+      _ = built.deposit(Cell { x, y }, capacity, Layer { year: 0 })
+    }
+  }
+}
+
+test "calcite is a column only if it's 24 cells tall, and stands on rock" {
+  expect count_columns(posts([100], length: 23)) == 0
+  expect count_columns(posts([100], length: 24)) == 1
+  expect count_columns(posts([100], length: stone.height)) == 0
+}
+
+test "posts are one column if they touch, and two if there's air all the way between them" {
+  expect count_columns(posts([100, 101, 102])) == 1
+  expect count_columns(posts([100, 102])) == 2
+}
+
+test "neighbors are one column once they're joined for over a quarter of their height" {
+  (rows, expected) = each((25, 2), (26, 1))
+  top = each(0, 40, floor - rows)
+  var pair = posts([100, 110])
+  lay_calcite(edit pair, (101, top), (110, top + rows))
+  expect count_columns(pair) == expected
+}
+
+test "neighbors that nearly meet are still two" {
+  var pair = posts([100, 110])
+  lay_calcite(edit pair, (101, 10), (110, 90))
+  gap = each(101, 105, 109)
+  for y in 0..floor { _ = pair.replace(Cell { x: gap, y }, :air) }
+  expect count_columns(pair) == 2
+}
+
+test "a pocket of air doesn't split a column in two" {
+  var column = posts([100, 101, 102])
+  _ = column.replace(Cell { x: 101, y: 50 }, :air)
+  expect count_columns(column) == 1
+}
+
+test "the Great Hall's fused neighbors count as one" {
+  set_time_limit(120s)
+  var cave = Chamber.great_hall.build(1)
+  while cave.year < 300_000 { cave.tick() }
+
+  // They stand at 36, 50 to 73, 98 to 108, 217, 240 to 267, 362, 438 and 466.
+  expect Survey.of(cave).columns == 8
 }
