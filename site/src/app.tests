@@ -1,7 +1,7 @@
 import test_tabs { becomes_true, css, open_tab, wait }
 import ./visitor {
   brightest_in, brightness, color_at, drag, enter, has_water, is_air, look, open_cave,
-  open_without_gpu, point_at, tap,
+  open_without_gpu, pinch, point_at, tap, touch,
 }
 
 with test_tabs
@@ -168,6 +168,40 @@ test "the wheel zooms in on a stalagmite's bands" {
   expect is_air(tab, 254, 184) and not is_air(tab, 254, 235)
   blues = List.filled_by(12, k => Int(color_at(tab, 262, F64(215 + 3 * k)).b)).sorted()
   expect blues[11] > blues[0] + 40
+}
+
+test "a pinch zooms in about its middle and out again, and taps land on what's shown" {
+  set_time_limit(10m)
+  tab = open_without_gpu()
+  tab.click("Pause")
+  pinch(tab, (150, 150), 20, 40)
+  expect tab.is_disabled("Plug")
+
+  // The leak at 258 has a pace of 6. It's now shown at 366, where the leak has a pace of 5.
+  tap(tab, 366, 150)
+  expect tab.value("Drip rate") == "6"
+
+  pinch(tab, (150, 150), 60, 10)
+  tap(tab, 366, 150)
+  expect tab.value("Drip rate") == "5"
+}
+
+test "a pinch with the chisel in hand cuts nothing, though one finger does" {
+  set_time_limit(10m)
+  tab = open_without_gpu()
+  tab.click("Pause")
+  tab.click("Chisel")
+  wait(300ms)
+  figures = tab.texts(css("dd"))
+
+  // The first finger starts on a stalagmite.
+  pinch(tab, (278, 205), 20, 10)
+  wait(300ms)
+  expect tab.texts(css("dd")) == figures
+
+  touch(tab, 258, 205)
+  wait(300ms)
+  expect tab.texts(css("dd")) != figures
 }
 
 test "the cave outlives the GPU" {

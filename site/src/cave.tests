@@ -120,3 +120,89 @@ test "once a pair has fused, no drop falls, and water runs down to the floor on 
 
   expect wet_sides.size == 2
 }
+
+// ## Columns in other places
+
+fn lay_rock(edit cave: Cave, x: Int, top: Int, bottom: Int) {
+  for y in top..bottom { cave.replace(Cell { x, y }, :bedrock) }
+}
+
+// Every place above the floor where water let go, and where it ran without ever having fallen.
+data Trails { let_go: List<Cell>, ran: List<Cell> }
+
+fn watch_water(edit cave: Cave) -> Trails {
+  var trails = Trails { let_go: [], ran: [] }
+  for _ in 0..1_000 {
+    cave.tick()
+    for drop in cave.drops {
+      if drop.at.y >= floor { continue }
+      if drop.motion == :falling(0) { trails.let_go.push(drop.at) }
+      if drop.motion == :running and not drop.has_landed { trails.ran.push(drop.at) }
+    }
+  }
+
+  trails
+}
+
+// Whether water ran from the roof to this row, somewhere between two values of x.
+fn Trails.reaches(self, row: Int, from_x: Int, to_x: Int) -> Bool {
+  @ran.any(cell => cell.y == row and from_x < cell.x < to_x)
+}
+
+test "under a slope, water drips until its column closes, and then runs all the way down" {
+  set_time_limit(120s)
+  (twelfths, pace) = each((1, 5), (2, 5), (2, 9), (8, 7), (8, 9))
+  var cave = gallery()
+  downhill = each(-1, 1)
+  for run in 0..100 {
+    lay_rock(edit cave, 250 + downhill * (run - 50), roof, roof + run * twelfths / 12)
+  }
+
+  cave.set_leak(250, pace)
+  wait_years(edit cave, 20_000)
+  early = watch_water(edit cave)
+  expect not early.let_go.is_empty() and not early.reaches(floor - 20, 100, 400)
+
+  wait_years(edit cave, 140_000)
+  late = watch_water(edit cave)
+  expect late.let_go == [] and late.reaches(floor - 20, 100, 400)
+}
+
+test "water runs down both sides of a column on a ledge, and drips only from under the ledge" {
+  (ledge_top, ledge_bottom) = (130, 138)
+  var cave = gallery()
+
+  // The shorter ledge ends under the column, which spills over its edge.
+  for x in 200..each(256, 300) { lay_rock(edit cave, x, ledge_top, ledge_bottom) }
+  cave.set_leak(250, each(5, 7, 9))
+  expect watch_water(edit cave).let_go.any(cell => cell.y < ledge_top)
+
+  wait_years(edit cave, 72_000)
+  late = watch_water(edit cave)
+  expect not late.let_go.is_empty() and late.let_go.all(cell => cell.y >= ledge_bottom)
+  expect late.reaches(ledge_top, 100, 250) and late.reaches(ledge_top, 250, 400)
+}
+
+test "water runs down neighboring columns, whether they've grown together or stand apart" {
+  set_time_limit(120s)
+  (pace, neighbor) = (each(5, 7, 9), each(262, 290))
+  var cave = gallery()
+  for x in [250, neighbor] { cave.set_leak(x, pace) }
+  wait_years(edit cave, 120_000)
+
+  late = watch_water(edit cave)
+  expect late.let_go == []
+  expect late.reaches(floor - 20, 100, 250) and late.reaches(floor - 20, neighbor, 400)
+  expect late.reaches(roof + 30, 250, neighbor) == (neighbor == 290)
+}
+
+test "a straw goes on dripping beside a column that has closed" {
+  var cave = gallery()
+  cave.set_leak(250, 5)
+  cave.set_leak(264, 1)
+  wait_years(edit cave, 120_000)
+
+  late = watch_water(edit cave)
+  expect not late.let_go.is_empty() and late.let_go.all(cell => cell.x == 264)
+  expect late.reaches(floor - 10, 100, 250) and late.reaches(floor - 10, 250, 264)
+}

@@ -56,6 +56,28 @@ pub fn drag(tab: BrowserTab, from: (F64, F64), to: (F64, F64)) {
   wait(100ms)
 }
 
+pub fn touch(tab: BrowserTab, x: F64, y: F64) {
+  tab.finger_down(css("canvas"), x * scale, y * scale)
+  tab.finger_up()
+  wait(100ms)
+}
+
+// Puts two fingers down side by side, and slides them until each is `to` cells from their middle.
+pub fn pinch(tab: BrowserTab, middle: (F64, F64), from: F64, to: F64) {
+  (x, y) = middle
+  fingers = [(1, -1.0), (2, 1.0)]
+  for (finger, side) in fingers {
+    tab.finger_down(css("canvas"), (x + side * from) * scale, y * scale, finger: finger)
+  }
+
+  for (finger, side) in fingers {
+    tab.finger_move(css("canvas"), (x + side * to) * scale, y * scale, finger: finger)
+  }
+
+  for (finger, _) in fingers { tab.finger_up(finger: finger) }
+  wait(100ms)
+}
+
 pub fn color_at(tab: BrowserTab, x: F64, y: F64) -> TestColor {
   tab.color_at(css("canvas"), x * scale, y * scale)
 }
