@@ -42,7 +42,12 @@ fn coat(edit drop: Drop, edit stone: Stone, layer: Layer) {
   var film = film_of(drop, girth, layer.year)
   if 0 < girth < widest_wrap {
     opposite = drop.at.offset(side.sign * (girth + 1), 0)
-    drop.mineral -= settle(edit stone, opposite, film / 2, drop.mineral, layer)
+
+    // A crust on bedrock has no other side.
+    if not stone.is_bedrock(opposite) {
+      drop.mineral -= settle(edit stone, opposite, film / 2, drop.mineral, layer)
+    }
+
     film -= film / 2
   }
 

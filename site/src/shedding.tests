@@ -36,3 +36,13 @@ test "water on one side of a pendant coats both sides alike" {
   shed(edit drop, edit roof, 0)
   expect (roof.calcite_at(spot(1, 4)), roof.calcite_at(spot(3, 4))) == (21, 21)
 }
+
+test "water on a crusted wall leaves nothing on the wall's dry side" {
+  var wall = sketch("#\n#\n#")
+  wet_side = each(-1, 1)
+  _ = wall.deposit(spot(wet_side, 1), capacity, Layer { year: 0 })
+
+  var drop = drop_at(spot(2 * wet_side, 1), 2)
+  shed(edit drop, edit wall, 0)
+  expect wall.calcite_at(drop.at) > 0 and wall.calcite_at(spot(-wet_side, 1)) == 0
+}
