@@ -1,4 +1,6 @@
 // The page: the cave on a canvas, with its controls over it.
+must only panic explicitly
+
 import browser
 import widgets/toasts
 import widgets/tooltips

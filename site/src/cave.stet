@@ -5,7 +5,7 @@ import ./drop { Drop }
 import ./leak { Leak }
 import ./pace { Pace, habits }
 import ./shedding
-import ./stone { Cell, Material, Stone }
+import ./stone { Cell, GridX, Material, Stone }
 
 pub const years_per_tick = 8
 
@@ -21,6 +21,7 @@ pub type Cave {
 }
   // Every unit of mineral is in stone, in a drop or down the drain.
   claim @seeped == @stone.calcite.sum() + @drops.sum(mineral_of) + @drained
+  claim @drained >= 0
 
 fn mineral_of(drop: Drop) -> Int { drop.mineral }
 
@@ -34,6 +35,7 @@ pub fn Cave.mineral_in_drops(self) -> Int { @drops.sum(mineral_of) }
 pub fn Cave.tick(edit self) {
   // Water never takes stone away, and nothing comes back up the drain.
   claim @stone.calcite.sum() >= old @stone.calcite.sum() and @drained >= old @drained
+  claim @year == (old @year).saturating_add(years_per_tick)
 
   @year = @year.saturating_add(years_per_tick)
   @drain()
@@ -42,6 +44,8 @@ pub fn Cave.tick(edit self) {
 }
 
 fn Cave.move_drops(edit self) {
+  proved require every drop in @drops { not drop.is_in_lake() }
+
   for edit drop in @drops {
     shedding.shed(edit drop, edit @stone, @year)
     drop.move(@stone)
@@ -61,15 +65,18 @@ fn has_left(drop: Drop) -> Bool { drop.is_in_lake() or drop.motion == :gone }
 fn Cave.drip(edit self) {
   for edit leak in @leaks {
     drop = leak.drip(@stone, edit @luck) else continue
-    @seeped += pace.load
+    @seeped = @seeped.checked_add(pace.load) else account_is_full()
     @drops.push(drop)
   }
 }
 
+// With a leak at every x, it would take years of hurrying to get here.
+pub fn account_is_full() -> never { panic("more mineral has come in than an Int can count") }
+
 // ## What a visitor can change
 
 // Opens a leak, or changes the pace of the one that's already there.
-pub fn Cave.set_leak(edit self, x: Int, pace: Pace) {
+pub fn Cave.set_leak(edit self, x: GridX, pace: Pace) {
   match @leaks.find_where(leak => leak.x == x) {
     some(k) => @leaks[k].pace = pace
     none => @leaks.push(Leak { x, pace, waited: habits(pace).interval })

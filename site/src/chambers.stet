@@ -1,7 +1,7 @@
 // The chambers that a visitor can start from.
 import shading { noise, vec2 }
 import ./cave { Cave }
-import ./plans { Outline, Plan }
+import ./plans { Coordinate, Outline, Plan }
 import ./stone { Cell }
 
 // A chamber has been dripping for `head_start` years when the visitor arrives.
@@ -22,7 +22,12 @@ pub fn Chamber.build(self, seed: Int) -> Cave {
   var cave = Cave(seed)
   lay_bedrock(edit cave, plan)
   for (x, pace) in plan.leaks { cave.set_leak(x, pace) }
-  while cave.year < @head_start { cave.tick() }
+  while cave.year < @head_start {
+    decreases @head_start - cave.year
+
+    cave.tick()
+  }
+
   cave
 }
 
@@ -44,11 +49,11 @@ fn fill(edit cave: Cave, x: Int, top: Int, bottom: Int) {
 }
 
 // The outline's y at x, roughened a little, or none beyond its ends.
-fn level_at(outline: Outline, x: Int) -> Int? {
+fn level_at(outline: Outline, x: Int) -> Coordinate? {
   next = try outline.find_where(corner => corner.0 > x)
   if next == 0 { return none }
 
   (from, to) = (outline[next - 1], outline[next])
   level = F32(from.1) + F32((to.1 - from.1) * (x - from.0)) / F32(to.0 - from.0)
-  (level + noise(vec2(F32(x), level) * 0.19) * 3 - 1.5).to_int_clamped()
+  (level + noise(vec2(F32(x), level) * 0.19) * 3 - 1.5).to_int_clamped(-1_000, 1_000)
 }

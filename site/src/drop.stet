@@ -6,11 +6,15 @@ import ./stone { Cell, Stone }
 // A falling drop gains a cell a tick in speed for each of these that it has been in the air.
 const ticks_to_speed_up = 7
 const top_speed = 5
+const ticks_to_top_speed = (top_speed - 1) * ticks_to_speed_up
 
 // A drop with this much slant is running along a curtain's edge.
 pub const curtain_slant = 6
 
 const ticks_to_soak_away = 6
+
+pub type Mineral = Int where 0 <= it <= pace.load
+pub type Slant = Int where 0 <= it <= 2 * curtain_slant
 
 // A drop is `gone` once it has soaked into the floor of a hollow, or been walled in.
 pub type Motion = running | hanging(ticks: Size) | falling(ticks: Size) | pooled(ticks: Size) | gone
@@ -22,11 +26,11 @@ pub data Drop {
   start: Cell,
   heading: Side,
   pace: Pace,
-  mineral: Size = pace.load,
+  mineral: Mineral = pace.load,
   motion: Motion = :running,
   has_landed: Bool = false,
-  slant: Int = 0,
-}
+  slant: Slant = 0,
+} where at.is_in_cave() and start.is_in_cave()
 
 pub fn Drop.is_falling(self) -> Bool { @motion is :falling(_) }
 pub fn Drop.is_on_curtain(self) -> Bool { @motion == :running and @slant >= curtain_slant }
@@ -34,6 +38,8 @@ pub fn Drop.has_just_landed(self) -> Bool { @has_landed and @motion == :running 
 pub fn Drop.is_in_lake(self) -> Bool { @at.y >= stone.height }
 
 pub fn Drop.move(edit self, stone: Stone) {
+  proved require not @is_in_lake()
+
   spec before = old self
   spec was_clinging =
     before.motion is :running | :hanging(_) | :pooled(_) and not stone.is_solid(before.at)
@@ -82,6 +88,8 @@ pub fn Drop.move(edit self, stone: Stone) {
 
 // The drop's cell has turned to stone, which pushes it into an open neighbor.
 fn Drop.make_way(edit self, stone: Stone) {
+  proved require not @is_in_lake()
+
   ahead = @at.offset(@heading.sign, 0)
   behind = @at.offset(-@heading.sign, 0)
   match [@at.below(), ahead, @at.above(), behind].first_where(cell => not stone.is_solid(cell)) {
@@ -91,7 +99,7 @@ fn Drop.make_way(edit self, stone: Stone) {
 }
 
 fn Drop.fall(edit self, stone: Stone, ticks: Size) {
-  @motion = :falling(ticks + 1)
+  @motion = :falling(min(ticks + 1, ticks_to_top_speed))
   for _ in 0..min(1 + ticks / ticks_to_speed_up, top_speed) {
     if @is_in_lake() { return }
     if stone.is_solid(@at.below()) {
@@ -105,6 +113,8 @@ fn Drop.fall(edit self, stone: Stone, ticks: Size) {
 }
 
 fn Drop.follow_stone(edit self, stone: Stone) {
+  proved require not @is_in_lake()
+
   hung = if @motion is :hanging(ticks) { ticks } else { 0 }
   lain = if @motion is :pooled(ticks) { ticks } else { 0 }
   @motion = :running

@@ -16,6 +16,7 @@ pub type Move = down | along(Side) | let_go | pool
 
 // Whether water can hold on here: the cell is open, and touches stone by a side or a corner.
 pub fn can_cling(stone: Stone, cell: Cell) -> Bool {
+  proved require cell.is_near_cave()
   claim result
     == (not stone.is_solid(cell) and any right in -1..=1 {
       any down in -1..=1 { stone.is_solid(cell.offset(right, down)) }
@@ -47,6 +48,7 @@ pub spec fn is_drip_point(stone: Stone, cell: Cell) -> Bool {
 
 // `heading` is the way that the water is already going, which it keeps to when it has a choice.
 pub fn next_move(stone: Stone, cell: Cell, heading: Side) -> Move {
+  proved require cell.is_in_cave()
   claim if result == :let_go { is_drip_point(stone, cell) }
   claim (result == :down) == can_cling(stone, cell.below())
   claim if result is :along(side) { can_cling(stone, cell.offset(side.sign, 0)) }
@@ -59,6 +61,8 @@ pub fn next_move(stone: Stone, cell: Cell, heading: Side) -> Move {
 
 // Water on an underside makes for the nearest way down. If there's none, it gathers in the middle.
 fn move_overhead(stone: Stone, cell: Cell, heading: Side) -> Move {
+  proved require cell.is_in_cave()
+
   // Of two middle cells it takes the even one. If it took the first that it came to, a pendant
   // would lean toward the side that feeds it.
   slack = if cell.x % 2 == 0 { 1 } else { 0 }
@@ -77,6 +81,7 @@ fn move_overhead(stone: Stone, cell: Cell, heading: Side) -> Move {
 type Outlook = way_down(Size) | level(Size)
 
 fn look_along(stone: Stone, from: Cell, side: Side) -> Outlook {
+  proved require from.is_in_cave()
   claim if result is :level(_) {
     every distance in 1..=reach { not leads_down(stone, from, side, distance) }
   }
@@ -93,6 +98,8 @@ fn look_along(stone: Stone, from: Cell, side: Side) -> Outlook {
 
 // Water that comes down a wall spreads out from its foot.
 pub fn away_from_wall(stone: Stone, cell: Cell, heading: Side) -> Side {
+  proved require cell.is_in_cave()
+
   if not stone.is_solid(cell.offset(heading.sign, 0)) { return heading }
   if heading == :left { :right } else { :left }
 }

@@ -9,7 +9,7 @@ pub type Key =
   | carry(right: Int, down: Int)
   | use_tool
   | pick_up(Tool)
-  | change_pace(Int)
+  | change_pace(i8)
   | plug
   | toggle(Speed)
 

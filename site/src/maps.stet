@@ -3,7 +3,7 @@
 import gpu
 import graphics { Frame, Texture }
 import shading { Rgba, Vec2, Vec3, exp, rgba, saturate, sqrt, transparent, vec2, vec3 }
-import ./stone { Stone, capacity, cell_count, height, width }
+import ./stone { GridX, GridY, Stone, capacity, cell_count, height, width }
 
 // Places in the picture are measured in cells.
 pub const grid_size = vec2(F32(width), F32(height))
@@ -51,7 +51,10 @@ pub fn Maps.age_at(self, at: Vec2) -> Age {
 
 pub fn Maps.draw(edit frame: Frame, stone: Stone) -> Maps {
   words = gpu.Buffer.of(pack(stone))
-  cells = draw_map(edit frame, :rgba32_float, (x, y) => unpack(words.items()[y * width + x]))
+  cells = draw_map(edit frame, :rgba32_float, (x, y) => {
+    unpack(words.items().get(y * width + x) else panic("there's a word for each cell"))
+  })
+
   cover = draw_map(edit frame, :rgba16_float, (x, y) => soften(cells, x, y).rgb().opaque())
   mean_ages = draw_map(edit frame, :r32_float, (x, y) => mean_age(cells, x, y))
   ages = draw_map(edit frame, :rg32_float, (x, y) => age_and_change(mean_ages, x, y))
@@ -68,7 +71,7 @@ pub fn Maps.draw(edit frame: Frame, stone: Stone) -> Maps {
 inline fn draw_map(
   edit frame: Frame,
   format: graphics.Format,
-  texel: pure fn(Int, Int) -> Rgba,
+  texel: pure fn(GridX, GridY) -> Rgba,
 ) -> Texture {
   frame.render_to_texture(width, height, transparent, format: format, (edit pass) => {
     pass.fill_with_alpha(
@@ -99,7 +102,7 @@ fn unpack(word: u32) -> Rgba {
   rgba(F32(word & 1), calcite, F32((word >> 1) & 1) * calcite, F32(word >> 12) * 0.008 * calcite)
 }
 
-fn soften(cells: Texture, x: Int, y: Int) -> Rgba {
+fn soften(cells: Texture, x: GridX, y: GridY) -> Rgba {
   var sum = transparent
   for down in -1..=1 {
     for right in -1..=1 {
@@ -110,7 +113,7 @@ fn soften(cells: Texture, x: Int, y: Int) -> Rgba {
   sum / 16
 }
 
-fn mean_age(cells: Texture, x: Int, y: Int) -> Rgba {
+fn mean_age(cells: Texture, x: GridX, y: GridY) -> Rgba {
   var sum = transparent
   for down in -2..=2 {
     for right in -2..=2 {
@@ -121,7 +124,7 @@ fn mean_age(cells: Texture, x: Int, y: Int) -> Rgba {
   rgba(sum.a / max(sum.g, 0.00001), 0, 0, 1)
 }
 
-fn age_and_change(ages: Texture, x: Int, y: Int) -> Rgba {
+fn age_and_change(ages: Texture, x: GridX, y: GridY) -> Rgba {
   across = ages.load(x + 1, y).r - ages.load(x - 1, y).r
   down = ages.load(x, y + 1).r - ages.load(x, y - 1).r
   rgba(ages.load(x, y).r, vec2(across, down).length() / 2, 0, 1)
@@ -140,7 +143,7 @@ inline fn blur(texel_at: fn(Int) -> Rgba) -> Rgba {
 
 fn bell(x: F32, spread: F32) -> F32 { exp(x * x / (-2 * spread * spread)) / (spread * 2.5) }
 
-fn slopes(cover: Texture, bulk: Texture, x: Int, y: Int) -> Rgba {
+fn slopes(cover: Texture, bulk: Texture, x: GridX, y: GridY) -> Rgba {
   rgba(
     (bulge(cover, bulk, x - 1, y) - bulge(cover, bulk, x + 1, y)) / 2,
     (bulge(cover, bulk, x, y - 1) - bulge(cover, bulk, x, y + 1)) / 2,

@@ -24,6 +24,8 @@ pub table habits(pace: Pace) -> Habits {
   9 => Habits { interval: 6, at_tip: 36, on_roof: 4, spread: 28, straw: 4 }
 }
 
+pub const longest_interval = habits(1).interval
+
 pub proof fn slower_leaks_leave_more_overhead(slow: Pace, fast: Pace) {
   require slow < fast
   claim habits(slow).interval > habits(fast).interval

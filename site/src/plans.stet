@@ -1,15 +1,19 @@
 // The shape of each chamber, and the leaks that it starts with.
 import ./pace { Pace }
+import ./stone { GridX }
+
+// An outline may run on past the grid's edges.
+pub type Coordinate = Int where -1_000 <= it <= 1_000
 
 // A line through (x, y) corners, from left to right.
-pub type Outline = List<(Int, Int)>
+pub type Outline = List<(Coordinate, Coordinate)>
 
 // A shelf is a slab of rock whose top follows an outline.
 pub data Plan {
   roof: Outline,
   floor: Outline,
   shelves: List<Outline> = [],
-  leaks: List<(Int, Pace)> = [],
+  leaks: List<(GridX, Pace)> = [],
 }
 
 pub const great_hall = Plan {

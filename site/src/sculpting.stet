@@ -11,6 +11,8 @@ pub const brush_radius = 5
 
 // Makes the roof follow a line, whether that's above or below where it is now.
 pub fn draw_ceiling(edit cave: Cave, from: Cell, to: Cell) {
+  proved require from.is_near_cave() and to.is_near_cave()
+
   for point in line(from, to) {
     old_roof = leak.mouth(cave.stone, point.x)?.y else height
     new_roof = point.y.clamp(highest_ceiling, lowest_ceiling)
@@ -23,6 +25,8 @@ pub fn draw_ceiling(edit cave: Cave, from: Cell, to: Cell) {
 
 // Lays rock along a line, or cuts away whatever is there.
 pub fn brush(edit cave: Cave, from: Cell, to: Cell, material: Material) {
+  proved require from.is_near_cave() and to.is_near_cave()
+
   for point in line(from, to) {
     for down in -brush_radius..=brush_radius {
       for right in -brush_radius..=brush_radius {
@@ -39,6 +43,9 @@ fn reshape(edit cave: Cave, cell: Cell, material: Material) {
 }
 
 fn line(from: Cell, to: Cell) -> List<Cell> {
+  proved require from.is_near_cave() and to.is_near_cave()
+  claim every point in result { point.is_near_cave() }
+
   (right, down) = (to.x - from.x, to.y - from.y)
   steps = max(max(right.abs(), down.abs()), 1)
   List.filled_by(steps + 1, step => from.offset(right * step / steps, down * step / steps))
@@ -61,6 +68,8 @@ fn find_loose(stone: Stone) -> List<Cell> {
   var is_held = List.filled(cell_count, false)
   var reached = calcite.filter(cell => cell.neighbors().any(next => stone.is_bedrock(next)))
   while reached.pop() is some(cell) {
+    decreases (is_held.count(held => not held), reached.size)
+
     if stone.calcite_at(cell) == 0 or is_held[cell.index()] { continue }
     is_held[cell.index()] = true
     if stone.is_solid(cell) { reached.extend(cell.neighbors()) }

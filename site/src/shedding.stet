@@ -2,7 +2,7 @@
 import ./drop { Drop }
 import ./flow { Side }
 import ./pace { habits }
-import ./stone { Cell, Layer, Stone, capacity }
+import ./stone { Cell, Layer, Stone, capacity, height, width }
 
 // A film of water wraps right round a pendant or a column that's thinner than this.
 const widest_wrap = 30
@@ -56,6 +56,8 @@ fn coat(edit drop: Drop, edit stone: Stone, layer: Layer) {
 
 // How much a running drop leaves on a cell of flat stone.
 fn film_of(drop: Drop, girth: Size, year: u32) -> Size {
+  claim result <= pace.load + 1
+
   run = (drop.at.x - drop.start.x).abs() + (drop.at.y - drop.start.y).abs()
 
   // A curtain starts thin and deepens downhill, so its edge stays steep enough to follow.
@@ -75,6 +77,8 @@ fn film_of(drop: Drop, girth: Size, year: u32) -> Size {
 
 // How many cells thick the calcite is on one side of a cell, counting no farther than a film wraps.
 fn girth_beside(stone: Stone, cell: Cell, side: Side) -> Size {
+  proved require cell.is_in_cave()
+
   for girth in 0..widest_wrap {
     if stone.calcite_at(cell.offset(side.sign * (girth + 1), 0)) < capacity { return girth }
   }
@@ -85,6 +89,8 @@ fn girth_beside(stone: Stone, cell: Cell, side: Side) -> Size {
 // Lays a film of mineral, and returns how much that took. Water is drawn into any nook beside it
 // and lingers there, which keeps the stone smooth and seals the last gap in a column.
 fn settle(edit stone: Stone, cell: Cell, film: Size, most: Size, layer: Layer) -> Size {
+  proved require cell.is_in_cave() and film <= pace.load + 1
+
   var nook = cell, longest = lingering(stone, cell)
   for side in Side.all {
     beside = back_of_crack(stone, cell.offset(side.sign, 0), side)
@@ -96,6 +102,8 @@ fn settle(edit stone: Stone, cell: Cell, film: Size, most: Size, layer: Layer) -
 
 // How long water stays in a cell, as a percentage of how long it stays on flat stone.
 fn lingering(stone: Stone, cell: Cell) -> Size {
+  proved require cell.is_near_cave()
+
   if stone.is_solid(cell) { return 0 }
   sides = stone.solid_sides(cell)
   if sides > 2 or is_crack(stone, cell) { 600 } else if sides == 2 { 140 } else { 100 }
@@ -103,12 +111,16 @@ fn lingering(stone: Stone, cell: Cell) -> Size {
 
 // Whether this is the top of a gap that's only one or two cells high.
 fn is_crack(stone: Stone, cell: Cell) -> Bool {
+  proved require cell.is_near_cave()
+
   stone.is_solid(cell.above())
     and not stone.is_solid(cell)
     and (stone.is_solid(cell.below()) or stone.is_solid(cell.offset(0, 2)))
 }
 
 fn back_of_crack(stone: Stone, opening: Cell, side: Side) -> Cell {
+  proved require -1 <= opening.x <= width and 0 <= opening.y <= height
+
   var cell = opening
   while is_crack(stone, cell) and is_crack(stone, cell.offset(side.sign, 0)) {
     cell = cell.offset(side.sign, 0)

@@ -11,18 +11,43 @@ pub const capacity = 1000
 
 pub type Fill = u32 where it <= capacity
 
+pub type GridX = Int where 0 <= it < width
+pub type GridY = Int where 0 <= it < height
+
 pub data Cell { x: Int, y: Int }
 
 pub inline fn Cell.offset(self, right: Int, down: Int) -> Cell {
+  proved require (@x + right).abs() <= Int.max_value() and (@y + down).abs() <= Int.max_value()
+
   Cell { x: @x + right, y: @y + down }
 }
 
-pub inline fn Cell.above(self) -> Cell { @offset(0, -1) }
-pub inline fn Cell.below(self) -> Cell { @offset(0, 1) }
+pub inline fn Cell.above(self) -> Cell {
+  proved require @is_near_cave()
+
+  @offset(0, -1)
+}
+
+pub inline fn Cell.below(self) -> Cell {
+  proved require @is_near_cave()
+
+  @offset(0, 1)
+}
+
 pub inline fn Cell.is_inside(self) -> Bool { 0 <= @x < width and 0 <= @y < height }
 pub inline fn Cell.index(self) -> Int { @y * width + @x }
 
-pub fn Cell.neighbors(self) -> [Cell; 4] { [@above(), @below(), @offset(-1, 0), @offset(1, 0)] }
+// Where water can be: in the grid, or on the lake just below it.
+pub inline fn Cell.is_in_cave(self) -> Bool { 0 <= @x < width and 0 <= @y <= height }
+
+// Strokes and searches go past the grid's edges, but never so far that arithmetic could overflow.
+pub spec fn Cell.is_near_cave(self) -> Bool { -2_000 <= @x <= 2_000 and -2_000 <= @y <= 2_000 }
+
+pub fn Cell.neighbors(self) -> [Cell; 4] {
+  proved require @is_near_cave()
+
+  [@above(), @below(), @offset(-1, 0), @offset(1, 0)]
+}
 
 // When and how a cell's latest calcite was laid. This only changes how it looks.
 pub data Layer { year: u32, is_curtain: Bool = false }
@@ -63,6 +88,8 @@ pub inline fn Stone.is_solid(self, cell: Cell) -> Bool {
 
 // How many of the cell's four sides touch solid stone.
 pub inline fn Stone.solid_sides(self, cell: Cell) -> Int {
+  proved require cell.is_near_cave()
+
   Int(@is_solid(cell.above()))
     + Int(@is_solid(cell.below()))
     + Int(@is_solid(cell.offset(-1, 0)))

@@ -18,6 +18,8 @@ pub data Survey {
 // Each figure is counted for itself, and none is worked out from the others.
 pub fn Survey.of(cave: Cave) -> Survey {
   claim result.in_stone + result.in_drops + result.drained == result.seeped
+  claim never panics
+  claim terminates
 
   Survey {
     year: cave.year,
@@ -33,7 +35,7 @@ pub fn Survey.of(cave: Cave) -> Survey {
 
 // A line of solid calcite, one cell wide, that runs from the roof straight down to rock. `bottom`
 // is the row of that rock.
-data Shaft { x: Int, top: Int, bottom: Int }
+data Shaft { x: Size, top: Size, bottom: Size }
 
 // Columns that have grown together count as one.
 fn count_columns(stone: Stone) -> Int {

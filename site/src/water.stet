@@ -63,7 +63,7 @@ fn bead_of(drop: Drop) -> Bead {
   }
 }
 
-fn droplet(splash: Splash, k: Int) -> Bead {
+fn droplet(splash: Splash, k: Size) -> Bead {
   seed = Int(splash.seed) + 2 * k
   thrown = vec2(random(seed) * 56 - 28, -14 - random(seed + 1) * 30)
   head = splash.at + thrown * splash.age + vec2(0, 110 * splash.age * splash.age)

@@ -1,12 +1,12 @@
 // Everything that changes as a visitor watches, and what they can do to it.
 import shading { Vec2, vec2 }
-import ./cave { Cave }
+import ./cave { Cave, account_is_full }
 import ./chambers { Chamber }
 import ./leak { Leak }
 import ./pace { Pace }
 import ./sculpting
 import ./spray { Spray }
-import ./stone { Cell }
+import ./stone { Cell, GridX }
 import ./tools { Tool }
 
 pub const step_seconds = 1.0 / 60.0
@@ -27,7 +27,7 @@ const choosing_distance = 4
 pub type World {
   pub readonly cave: Cave,
   pub readonly spray: Spray = Spray(),
-  pub readonly chosen: Int? = none,
+  pub readonly chosen: GridX? = none,
   pub readonly lamp: Vec2 = stroll(0),
   pub readonly seconds: F64 = 0,
   was_sculpted: Bool = false,
@@ -40,9 +40,17 @@ pub type Deed =
   | enter(Chamber)
   | stroke(tool: Tool, from: Vec2, to: Vec2)
 
-pub fn World.new(chamber: Chamber) -> World { World { cave: chamber.build(1) } }
+pub fn World.new(chamber: Chamber) -> World {
+  claim never panics except [account_is_full]
+  claim terminates
+
+  World { cave: chamber.build(1) }
+}
 
 pub fn World.step(edit self, speed: Speed, pointer: Vec2?) {
+  claim never panics except [account_is_full]
+  claim terminates
+
   @seconds += step_seconds
   @lamp = if pointer is some(at) { @lamp.mix(at, 0.4) } else { @lamp.mix(stroll(@seconds), 0.02) }
   @spray.fade(F32(step_seconds))
@@ -59,6 +67,9 @@ fn stroll(seconds: F64) -> Vec2 {
 }
 
 pub fn World.apply(edit self, deed: Deed) {
+  claim never panics except [account_is_full]
+  claim terminates
+
   match deed {
     :tap_roof(at, pace) => @open_or_choose(cell_at(at).x, pace)
     :set_pace(pace) => if @chosen is some(x) { @cave.set_leak(x, pace) }
@@ -69,6 +80,8 @@ pub fn World.apply(edit self, deed: Deed) {
 }
 
 fn World.sculpt(edit self, tool: Tool, from: Cell, to: Cell) {
+  proved require from.is_near_cave() and to.is_near_cave()
+
   match tool {
     :leak => return
     :ceiling => sculpting.draw_ceiling(edit @cave, from, to)
@@ -82,6 +95,8 @@ fn World.sculpt(edit self, tool: Tool, from: Cell, to: Cell) {
 pub fn World.chosen_leak(self) -> Leak? { @cave.leaks.first_where(leak => leak.x == @chosen) }
 
 fn World.open_or_choose(edit self, x: Int, pace: Pace) {
+  proved require -1000 <= x <= 1500
+
   nearest = @cave.leaks.map(leak => leak.x).min_by(other => (other - x).abs())
   if nearest is some(other) and (other - x).abs() <= choosing_distance {
     @chosen = other
