@@ -1,7 +1,7 @@
 // A leak is a crack that brings water straight down through the roof.
 import random { Rng }
 import ./drop { Drop, curtain_slant }
-import ./flow { Side }
+import ./flow { Side, can_cling }
 import ./pace { Pace, habits, longest_interval }
 import ./stone { Cell, GridX, Stone, height }
 
@@ -13,7 +13,10 @@ pub data Leak { x: GridX, pace: Pace, waited: Size = 0 } where waited <= longest
 
 // The first cell under the roof's bedrock, or none where a wall goes all the way down.
 pub fn mouth(stone: Stone, x: Int) -> Cell? {
-  claim if result is some(cell) { cell.x == x and cell.is_inside() }
+  claim if result is some(cell) { cell.x == x and is_mouth(stone, cell) }
+  claim if result is none {
+    every y in 0..height { stone.is_bedrock(Cell { x, y }) }
+  }
 
   for y in 0..height {
     if not stone.is_bedrock(Cell { x, y }) { return Cell { x, y } }
@@ -22,9 +25,50 @@ pub fn mouth(stone: Stone, x: Int) -> Cell? {
   none
 }
 
+spec fn is_mouth(stone: Stone, cell: Cell) -> Bool {
+  cell.is_inside()
+    and not stone.is_bedrock(cell)
+    and every y in 0..cell.y { stone.is_bedrock(Cell { x: cell.x, y }) }
+}
+
+// Whether water gets from one cell to the other through solid calcite alone: down, and then across.
+spec fn seeps_to(stone: Stone, root: Cell, outlet: Cell) -> Bool {
+  root.y <= outlet.y
+    and (every y in root.y..outlet.y { stone.is_dripstone(Cell { x: root.x, y }) })
+    and (outlet.x == root.x or seeps_across(stone, Cell { x: root.x, y: outlet.y }, outlet))
+}
+
+spec fn seeps_across(stone: Stone, inside: Cell, outlet: Cell) -> Bool {
+  outlet.y == inside.y
+    and (outlet.x - inside.x).abs() <= farthest_seep
+    and stone.is_dripstone(inside)
+    and stone.is_dripstone_between(inside, outlet.x)
+}
+
+// Whether this is a drop that has just come out of the leak. It's on the stone and isn't falling,
+// and it has come from the leak's mouth, by way of nothing but calcite.
+pub spec fn Leak.is_source_of(self, stone: Stone, drop: Drop) -> Bool {
+  drop.mineral == pace.load
+    and drop.pace == @pace
+    and drop.motion == :running
+    and not drop.has_landed
+    and can_cling(stone, drop.at)
+    and mouth(stone, @x) is some(root)
+    and seeps_to(stone, root, drop.at)
+}
+
 // Moves the leak on by a tick, and returns a drop if one is due and can get out.
 pub fn Leak.drip(edit self, stone: Stone, edit luck: Rng) -> Drop? {
-  claim if result is some(drop) { drop.mineral == pace.load }
+  spec is_due = old @waited + 1 >= habits(old @pace).interval
+
+  claim if result is some(drop) { is_due and @is_source_of(stone, drop) }
+  claim @x == old @x and @pace == old @pace
+  claim @waited == (if is_due { 0 } else { old @waited + 1 })
+
+  // An open mouth never misses a drop.
+  claim if is_due and mouth(stone, @x) is some(root) and not stone.is_solid(root) {
+    result is some(drop) and drop.at == root
+  }
 
   @waited += 1
   if @waited < habits(@pace).interval { return none }
@@ -41,7 +85,14 @@ pub fn Leak.drip(edit self, stone: Stone, edit luck: Rng) -> Drop? {
 // Water comes down the inside of a young straw. The longer that gets, the more often it backs up,
 // seeps out at the root and runs down the outside, which thickens the straw into a cone.
 fn Leak.outlet(self, stone: Stone, edit luck: Rng) -> Cell? {
-  claim if result is some(cell) { cell.is_in_cave() }
+  claim if result is some(cell) {
+    cell.is_in_cave()
+      and can_cling(stone, cell)
+      and mouth(stone, @x) is some(root)
+      and seeps_to(stone, root, cell)
+  }
+
+  claim if mouth(stone, @x) is some(root) and not stone.is_solid(root) { result == root }
 
   root = try mouth(stone, @x)
   longest = habits(@pace).straw
@@ -51,6 +102,7 @@ fn Leak.outlet(self, stone: Stone, edit luck: Rng) -> Cell? {
   // Where neighbors have grown together, the water has to sink farther to find the air.
   for depth in 0..height {
     invariant root.y + depth <= height
+    invariant every y in root.y..root.y + depth { stone.is_dripstone(Cell { x: root.x, y }) }
 
     inside = root.offset(0, depth)
     if stone.is_bedrock(inside) { return none }
@@ -62,10 +114,16 @@ fn Leak.outlet(self, stone: Stone, edit luck: Rng) -> Cell? {
 }
 
 fn tip_below(stone: Stone, root: Cell, longest: Int) -> Cell? {
-  proved require root.is_inside()
+  proved require is_mouth(stone, root)
+  claim if result is some(cell) {
+    cell.is_in_cave() and can_cling(stone, cell) and seeps_to(stone, root, cell)
+  }
+
+  claim if longest >= 0 and not stone.is_solid(root) { result == root }
 
   for length in 0..=longest {
     invariant root.y + length <= height
+    invariant every y in root.y..root.y + length { stone.is_dripstone(Cell { x: root.x, y }) }
 
     cell = root.offset(0, length)
     if stone.is_bedrock(cell) { return none }
@@ -77,8 +135,10 @@ fn tip_below(stone: Stone, root: Cell, longest: Int) -> Cell? {
 
 // Where water that's inside calcite comes out sideways. The shorter way gets more of it.
 fn seep_out(stone: Stone, inside: Cell, edit luck: Rng) -> Cell? {
-  proved require inside.is_inside()
-  claim if result is some(cell) { cell.is_in_cave() }
+  proved require inside.is_inside() and stone.is_dripstone(inside)
+  claim if result is some(cell) {
+    cell.is_in_cave() and can_cling(stone, cell) and seeps_across(stone, inside, cell)
+  }
 
   match (air_beside(stone, inside, :left), air_beside(stone, inside, :right)) {
     (some(left), some(right)) => {
@@ -90,9 +150,14 @@ fn seep_out(stone: Stone, inside: Cell, edit luck: Rng) -> Cell? {
 }
 
 fn air_beside(stone: Stone, inside: Cell, side: Side) -> Cell? {
-  proved require inside.is_inside()
+  proved require inside.is_inside() and stone.is_dripstone(inside)
+  claim if result is some(cell) {
+    cell.is_in_cave() and can_cling(stone, cell) and seeps_across(stone, inside, cell)
+  }
 
   for distance in 1..=farthest_seep {
+    invariant stone.is_dripstone_between(inside, inside.x + side.sign * distance)
+
     cell = inside.offset(side.sign * distance, 0)
     if stone.is_bedrock(cell) { return none }
     if not stone.is_solid(cell) { return cell }

@@ -86,6 +86,18 @@ pub inline fn Stone.is_solid(self, cell: Cell) -> Bool {
   @bedrock[index] or @calcite[index] == capacity
 }
 
+// Whether the cell is solid calcite.
+pub spec fn Stone.is_dripstone(self, cell: Cell) -> Bool {
+  @is_solid(cell) and not @is_bedrock(cell)
+}
+
+// Whether a cell's row is all solid calcite from there to `to_x`, leaving out both ends.
+pub spec fn Stone.is_dripstone_between(self, from: Cell, to_x: Int) -> Bool {
+  every x in 0..width {
+    if from.x < x < to_x or to_x < x < from.x { @is_dripstone(Cell { x, y: from.y }) }
+  }
+}
+
 // How many of the cell's four sides touch solid stone.
 pub inline fn Stone.solid_sides(self, cell: Cell) -> Int {
   proved require cell.is_near_cave()
