@@ -58,6 +58,10 @@ pub type Stone {
   pub readonly years: List<u32>,
   pub readonly curtains: List<Bool>,
 } where bedrock.size == calcite.size == years.size == curtains.size == cell_count
+  // No mineral is hidden in the bedrock.
+  claim every k in 0..cell_count {
+    if @bedrock[k] { @calcite[k] == 0 }
+  }
 
 pub fn Stone.new() -> Stone {
   claim result.calcite.sum() == 0
@@ -98,6 +102,11 @@ pub spec fn Stone.is_dripstone_between(self, from: Cell, to_x: Int) -> Bool {
   }
 }
 
+// Whether the bedrock is as it was, and no cell has lost any calcite.
+pub spec fn Stone.has_grown_from(self, earlier: Stone) -> Bool {
+  @bedrock == earlier.bedrock and every k in 0..cell_count { @calcite[k] >= earlier.calcite[k] }
+}
+
 // How many of the cell's four sides touch solid stone.
 pub inline fn Stone.solid_sides(self, cell: Cell) -> Int {
   proved require cell.is_near_cave()
@@ -118,6 +127,14 @@ pub fn Stone.deposit(edit self, cell: Cell, offered: Size, layer: Layer) -> Size
   claim @bedrock == old @bedrock
   claim every k in 0..cell_count {
     @calcite[k] == (old @calcite)[k] + (if k == cell.y * width + cell.x { result } else { 0 })
+  }
+
+  claim every other: Cell {
+    other == cell or @calcite_at(other) == (old self).calcite_at(other)
+  }
+
+  claim if cell.is_inside() and not old @is_solid(cell) and old @solid_sides(cell) > 0 {
+    result == min(offered, capacity - old @calcite_at(cell))
   }
 
   if offered == 0 or not cell.is_inside() { return 0 }
