@@ -1,10 +1,10 @@
 // The whole cave: its stone, its leaks and its drops. Other modules can change one only through
 // these methods, so its account of the mineral balances whatever they do.
 import random { Rng }
-import ./drop { Drop }
+import ./drop { Drop, is_lawful_move }
 import ./leak { Leak }
 import ./pace { Pace, habits }
-import ./shedding
+import ./shedding { wets }
 import ./stone { Cell, GridX, Material, Stone }
 
 pub const years_per_tick = 8
@@ -32,7 +32,44 @@ pub fn Cave.mineral_in_drops(self) -> Int { @drops.sum(mineral_of) }
 
 // ## Time
 
+// Drops take turns, so each meets the stone at some stage of the tick's growth.
+spec fn took_its_turn(before: Drop, after: Drop, first: Stone, last: Stone) -> Bool {
+  after.mineral <= before.mineral and any met: Stone {
+    met.has_grown_from(first) and last.has_grown_from(met) and is_lawful_move(before, after, met)
+  }
+}
+
+spec fn grew_where_wet(drops: [Drop], first: Stone, last: Stone) -> Bool {
+  last.has_grown_from(first) and every cell: Cell {
+    last.calcite_at(cell) == first.calcite_at(cell) or any drop in drops { wets(drop, last, cell) }
+  }
+}
+
 pub fn Cave.tick(edit self) {
+  spec staying = (old @drops).filter(drop => drop.at.y < stone.height and drop.motion != :gone)
+
+  // Each drop that hasn't left makes one move, by the rules in drop.stet.
+  claim @drops.size >= staying.size
+    and every k, drop in staying { took_its_turn(drop, @drops[k], old @stone, @stone) }
+
+  // So water on a wall runs down it, unless this tick's calcite has taken the room.
+  claim every k, drop in staying {
+    if drop.has_a_wall(old @stone)
+        and drop.is_clinging(@stone)
+        and not @stone.is_solid(drop.at.below()) {
+      @drops[k].motion == :running and @drops[k].at == drop.at.below()
+    }
+  }
+
+  // Any other drop has just come out of a leak.
+  claim every k in staying.size..@drops.size {
+    any leak in old @leaks { leak.is_source_of(@stone, @drops[k]) }
+  }
+
+  claim @seeped == old @seeped + pace.load * (@drops.size - staying.size)
+  claim @drained == old @drained + (old @drops).sum(mineral_of) - staying.sum(mineral_of)
+  claim grew_where_wet(staying, old @stone, @stone)
+
   // Water never takes stone away, and nothing comes back up the drain.
   claim @stone.calcite.sum() >= old @stone.calcite.sum() and @drained >= old @drained
   claim @year == (old @year).saturating_add(years_per_tick)
@@ -45,8 +82,23 @@ pub fn Cave.tick(edit self) {
 
 fn Cave.move_drops(edit self) {
   proved require every drop in @drops { not drop.is_in_lake() }
+  claim @drops.size == old @drops.size
+    and every k, drop in old @drops { took_its_turn(drop, @drops[k], old @stone, @stone) }
 
-  for edit drop in @drops {
+  claim grew_where_wet(old @drops, old @stone, @stone)
+  claim @stone.calcite.sum() >= old @stone.calcite.sum()
+  claim identical(self, Cave { ..old self, stone: @stone, drops: @drops })
+
+  for turn, edit drop in @drops {
+    invariant @drops.size == old @drops.size
+    invariant every k in 0..turn {
+      took_its_turn((old @drops)[k], @drops[k], old @stone, @stone)
+    }
+
+    invariant every k in turn..@drops.size { @drops[k] == (old @drops)[k] }
+    invariant grew_where_wet(old @drops, old @stone, @stone)
+    invariant @stone.calcite.sum() >= old @stone.calcite.sum()
+
     shedding.shed(edit drop, edit @stone, @year)
     drop.move(@stone)
   }
@@ -63,6 +115,13 @@ fn Cave.drain(edit self) {
 fn has_left(drop: Drop) -> Bool { drop.is_in_lake() or drop.motion == :gone }
 
 fn Cave.drip(edit self) {
+  claim @drops.size >= old @drops.size and every k, drop in old @drops { @drops[k] == drop }
+  claim every k in old @drops.size..@drops.size {
+    any leak in old @leaks { leak.is_source_of(@stone, @drops[k]) }
+  }
+
+  claim @seeped == old @seeped + pace.load * (@drops.size - old @drops.size)
+
   for edit leak in @leaks {
     drop = leak.drip(@stone, edit @luck) else continue
     @seeped = @seeped.checked_add(pace.load) else account_is_full()

@@ -37,44 +37,83 @@ pub fn Drop.is_on_curtain(self) -> Bool { @motion == :running and @slant >= curt
 pub fn Drop.has_just_landed(self) -> Bool { @has_landed and @motion == :running and @at == @start }
 pub fn Drop.is_in_lake(self) -> Bool { @at.y >= stone.height }
 
+// ## The rules of a move
+
+// Whether a drop can get from `before` to `after` in one tick, on this stone.
+pub spec fn is_lawful_move(before: Drop, after: Drop, stone: Stone) -> Bool {
+  opaque
+
+  lets_go_only_at_drip_points(before, after, stone)
+    and keeps_to_stone(before, after, stone)
+    and runs_down_walls(before, after, stone)
+    and falls_straight(before, after, stone)
+    and stays_in_the_open(before, after, stone)
+}
+
+// Water lets go only where it can't follow the stone any lower.
+spec fn lets_go_only_at_drip_points(before: Drop, after: Drop, stone: Stone) -> Bool {
+  if after.is_falling() and not before.is_falling() {
+    is_drip_point(stone, before.at) and after.at == before.at
+  }
+}
+
+// Until then it stays on the stone, and goes at most a cell at a time.
+spec fn keeps_to_stone(before: Drop, after: Drop, stone: Stone) -> Bool {
+  if before.is_clinging(stone) and not after.is_falling() {
+    can_cling(stone, after.at) and cells_apart(before.at, after.at) <= 1
+  }
+}
+
+// Water on a wall, such as a column's side, runs down it.
+spec fn runs_down_walls(before: Drop, after: Drop, stone: Stone) -> Bool {
+  if before.is_clinging(stone)
+      and before.has_a_wall(stone)
+      and not stone.is_solid(before.at.below()) {
+    after.motion == :running and after.at == before.at.below()
+  }
+}
+
+// It falls straight down, never through stone, and goes on falling until there's stone under it.
+spec fn falls_straight(before: Drop, after: Drop, stone: Stone) -> Bool {
+  if before.is_falling() and not stone.is_solid(before.at) {
+    after.at.x == before.at.x
+      and (every y in before.at.y..after.at.y { not stone.is_solid(Cell { x: after.at.x, y }) })
+      and (if after.is_falling() {
+        after.at.y > before.at.y
+      } else {
+        stone.is_solid(after.at.below())
+      })
+  }
+}
+
+// It never ends up inside stone, and never vanishes in midair or from under a roof. It climbs only
+// if stone has filled its cell, which pushes it a cell at most.
+spec fn stays_in_the_open(before: Drop, after: Drop, stone: Stone) -> Bool {
+  has_vanished = after.motion == :gone and before.motion != :gone
+  (after.motion == :gone or not stone.is_solid(after.at))
+    and (if stone.is_solid(before.at) {
+      cells_apart(before.at, after.at) <= 1
+    } else {
+      after.at.y >= before.at.y and (stone.is_solid(before.at.below()) or not has_vanished)
+    })
+}
+
+pub spec fn Drop.is_clinging(self, stone: Stone) -> Bool {
+  @motion is :running | :hanging(_) | :pooled(_) and not stone.is_solid(@at)
+}
+
+pub spec fn Drop.has_a_wall(self, stone: Stone) -> Bool {
+  stone.is_solid(@at.offset(-1, 0)) or stone.is_solid(@at.offset(1, 0))
+}
+
+spec fn cells_apart(from: Cell, to: Cell) -> Int { (to.x - from.x).abs() + (to.y - from.y).abs() }
+
+// ## Moving
+
 pub fn Drop.move(edit self, stone: Stone) {
   proved require not @is_in_lake()
-
-  spec before = old self
-  spec was_clinging =
-    before.motion is :running | :hanging(_) | :pooled(_) and not stone.is_solid(before.at)
-  spec had_a_wall =
-    stone.is_solid(before.at.offset(-1, 0)) or stone.is_solid(before.at.offset(1, 0))
-
-  claim @mineral == before.mineral
-  claim @motion == :gone or not stone.is_solid(@at)
-
-  // Water lets go only where it can't follow the stone any lower.
-  claim if @is_falling() and not before.is_falling() { is_drip_point(stone, before.at) }
-
-  // Until then it stays on the stone, and goes at most a cell at a time.
-  claim if was_clinging and not @is_falling() {
-    can_cling(stone, @at) and (@at.x - before.at.x).abs() + (@at.y - before.at.y).abs() <= 1
-  }
-
-  // Water on a wall, such as a column's side, runs down it.
-  claim if was_clinging and had_a_wall and not stone.is_solid(before.at.below()) {
-    @motion == :running and @at == before.at.below()
-  }
-
-  // It falls straight down, and never through stone.
-  claim if before.is_falling() and not stone.is_solid(before.at) {
-    @at.x == before.at.x
-      and every y in before.at.y..@at.y { not stone.is_solid(Cell { x: @at.x, y }) }
-  }
-
-  // It never vanishes in midair, or from under a roof.
-  claim if @motion == :gone and before.motion != :gone {
-    stone.is_solid(before.at) or stone.is_solid(before.at.below())
-  }
-
-  // Water never climbs, unless stone has grown where it was.
-  claim @at.y >= before.at.y or stone.is_solid(before.at)
+  claim @mineral == old @mineral and @pace == old @pace
+  claim is_lawful_move(old self, self, stone)
 
   if @motion == :gone { return }
   if stone.is_solid(@at) {
