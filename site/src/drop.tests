@@ -1,3 +1,4 @@
+import random
 import ./sketches { sketch, spot }
 
 const room = """
@@ -40,4 +41,33 @@ test "a drop that's walled in is gone" {
   var drop = drop_at(spot(1, 1), 5)
   drop.move(sketch("###\n###\n###"))
   expect drop.motion == :gone
+}
+
+// Rubble is 24 cells square, in a corner of the grid: against a wall, and under the roof or over
+// the lake.
+const rubble_size = 24
+
+test "water never circles or sticks in rubble" (seed: u32, is_left: Bool, is_high: Bool) {
+  var rubble = Stone(), luck = random.new(seed)
+  corner = Cell {
+    x: if is_left { 0 } else { stone.width - rubble_size },
+    y: if is_high { 0 } else { stone.height - rubble_size },
+  }
+
+  cells =
+    List.filled_by(rubble_size * rubble_size, k => corner.offset(k % rubble_size, k / rubble_size))
+  density = luck.float() * 0.6
+  for cell in cells {
+    if luck.chance(density) { _ = rubble.replace(cell, :bedrock) }
+  }
+
+  for cell in cells {
+    var drop = Drop { ..drop_at(cell, 9), heading: if luck.chance(0.5) { :left } else { :right } }
+    var ticks = 0
+    while drop.motion != :gone and not drop.is_in_lake() {
+      drop.move(rubble)
+      ticks += 1
+      expect ticks < 500
+    }
+  }
 }
