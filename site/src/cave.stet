@@ -146,7 +146,9 @@ pub fn Cave.plug_leak(edit self, x: Int) { @leaks.retain(leak => leak.x != x) }
 
 // Calcite that's cut away or built over is washed down the drain.
 pub fn Cave.replace(edit self, cell: Cell, material: Material) {
-  claim @seeped == old @seeped
+  claim @seeped == old @seeped and @drops == old @drops
+  claim @drained == old @drained + old @stone.calcite_at(cell)
+  claim @stone.is_same_but_for(cell, old @stone)
 
   @drained += @stone.replace(cell, material)
 }

@@ -9,9 +9,19 @@ const lowest_ceiling = 176
 
 pub const brush_radius = 5
 
+// Whether the top row and both outermost columns have the bedrock that they had.
+spec fn keeps_walls(before: Stone, after: Stone) -> Bool {
+  every cell: Cell {
+    if cell.x == 0 or cell.x == width - 1 or cell.y == 0 {
+      after.is_bedrock(cell) == before.is_bedrock(cell)
+    }
+  }
+}
+
 // Makes the roof follow a line, whether that's above or below where it is now.
 pub fn draw_ceiling(edit cave: Cave, from: Cell, to: Cell) {
   proved require from.is_near_cave() and to.is_near_cave()
+  claim keeps_walls(old cave.stone, cave.stone)
 
   for point in line(from, to) {
     old_roof = leak.mouth(cave.stone, point.x)?.y else height
@@ -26,6 +36,7 @@ pub fn draw_ceiling(edit cave: Cave, from: Cell, to: Cell) {
 // Lays rock along a line, or cuts away whatever is there.
 pub fn brush(edit cave: Cave, from: Cell, to: Cell, material: Material) {
   proved require from.is_near_cave() and to.is_near_cave()
+  claim keeps_walls(old cave.stone, cave.stone)
 
   for point in line(from, to) {
     for down in -brush_radius..=brush_radius {

@@ -150,10 +150,19 @@ pub fn Stone.deposit(edit self, cell: Cell, offered: Size, layer: Layer) -> Size
 
 pub type Material = air | bedrock
 
+pub spec fn Stone.is_same_but_for(self, changed: Cell, earlier: Stone) -> Bool {
+  every cell: Cell {
+    cell == changed
+      or (@is_bedrock(cell) == earlier.is_bedrock(cell)
+        and @calcite_at(cell) == earlier.calcite_at(cell))
+  }
+}
+
 // Replaces whatever is in the cell, and returns the mineral that it held.
 pub fn Stone.replace(edit self, cell: Cell, material: Material) -> Size {
   claim @calcite.sum() == old @calcite.sum() - result
   claim if cell.is_inside() { @is_solid(cell) == (material == :bedrock) }
+  claim result == old @calcite_at(cell) and @is_same_but_for(cell, old self)
 
   if not cell.is_inside() { return 0 }
   index = cell.index()

@@ -18,6 +18,8 @@ pub data Survey {
 // Each figure is counted for itself, and none is worked out from the others.
 pub fn Survey.of(cave: Cave) -> Survey {
   claim result.in_stone + result.in_drops + result.drained == result.seeped
+  claim result.in_stone == cave.stone.calcite.sum()
+  claim result.drained == cave.drained and result.seeped == cave.seeped
   claim never panics
   claim terminates
 
