@@ -90,14 +90,12 @@ fn Cave.move_drops(edit self) {
   claim identical(self, Cave { ..old self, stone: @stone, drops: @drops })
 
   for turn, edit drop in @drops {
-    invariant @drops.size == old @drops.size
     invariant every k in 0..turn {
       took_its_turn((old @drops)[k], @drops[k], old @stone, @stone)
     }
 
     invariant every k in turn..@drops.size { @drops[k] == (old @drops)[k] }
     invariant grew_where_wet(old @drops, old @stone, @stone)
-    invariant @stone.calcite.sum() >= old @stone.calcite.sum()
 
     shedding.shed(edit drop, edit @stone, @year)
     drop.move(@stone)

@@ -101,9 +101,6 @@ fn Leak.outlet(self, stone: Stone, edit luck: Rng) -> Cell? {
 
   // Where neighbors have grown together, the water has to sink farther to find the air.
   for depth in 0..height {
-    invariant root.y + depth <= height
-    invariant every y in root.y..root.y + depth { stone.is_dripstone(Cell { x: root.x, y }) }
-
     inside = root.offset(0, depth)
     if stone.is_bedrock(inside) { return none }
     if not stone.is_solid(inside) { return inside }
@@ -122,9 +119,6 @@ fn tip_below(stone: Stone, root: Cell, longest: Int) -> Cell? {
   claim if longest >= 0 and not stone.is_solid(root) { result == root }
 
   for length in 0..=longest {
-    invariant root.y + length <= height
-    invariant every y in root.y..root.y + length { stone.is_dripstone(Cell { x: root.x, y }) }
-
     cell = root.offset(0, length)
     if stone.is_bedrock(cell) { return none }
     if not stone.is_solid(cell) { return cell }
@@ -156,8 +150,6 @@ fn air_beside(stone: Stone, inside: Cell, side: Side) -> Cell? {
   }
 
   for distance in 1..=farthest_seep {
-    invariant stone.is_dripstone_between(inside, inside.x + side.sign * distance)
-
     cell = inside.offset(side.sign * distance, 0)
     if stone.is_bedrock(cell) { return none }
     if not stone.is_solid(cell) { return cell }

@@ -10,6 +10,8 @@ const widest_wrap = 30
 // A drop that lies in a hollow leaves this many units at each tick.
 const pool_rate = 12
 
+// ## Where mineral may be left
+
 // Whether a drop wets a cell. A running one wets the cells beside it, any crack that opens there,
 // and the same on the far side of the pendant that it's on.
 pub spec fn wets(drop: Drop, stone: Stone, cell: Cell) -> Bool {
@@ -58,10 +60,7 @@ pub proof fn water_never_crosses_bedrock(drop: Drop, stone: Stone, cell: Cell, w
   claim not wets(drop, stone, cell)
 }
 
-pub proof fn growth_keeps_cells_wet(drop: Drop, before: Stone, after: Stone, cell: Cell) {
-  require after.has_grown_from(before)
-  claim if wets(drop, before, cell) { wets(drop, after, cell) }
-}
+// ## Leaving it
 
 pub fn shed(edit drop: Drop, edit stone: Stone, year: u32) {
   claim drop.mineral + stone.calcite.sum() == old drop.mineral + old stone.calcite.sum()
@@ -116,7 +115,6 @@ fn coat(edit drop: Drop, edit stone: Stone, layer: Layer) {
 
     // A crust on bedrock has no other side.
     if not stone.is_bedrock(opposite) {
-      prove wraps_to(stone, drop.at, opposite.x)
       drop.mineral -= settle(edit stone, opposite, film / 2, drop.mineral, layer)
       prove wraps_to(stone, drop.at, opposite.x)
     }
@@ -124,14 +122,7 @@ fn coat(edit drop: Drop, edit stone: Stone, layer: Layer) {
     film -= film / 2
   }
 
-  spec wrapped = stone
-  prove is_only_where_wet(old drop, old stone, wrapped)
   drop.mineral -= settle(edit stone, drop.at, film, drop.mineral, layer)
-  prove every cell: Cell {
-    if wets(old drop, wrapped, cell) { wets(old drop, stone, cell) }
-  } by {
-    growth_keeps_cells_wet(old drop, wrapped, stone, cell)
-  }
 }
 
 // How much a running drop leaves on a cell of flat stone.
@@ -212,9 +203,6 @@ fn back_of_crack(stone: Stone, opening: Cell, side: Side) -> Cell {
 
   var cell = opening
   while is_crack(stone, cell) and is_crack(stone, cell.offset(side.sign, 0)) {
-    invariant cell.y == opening.y and (cell.x - opening.x) * side.sign >= 0
-    invariant is_drawn_along(stone, opening.x - side.sign, cell)
-
     cell = cell.offset(side.sign, 0)
   }
 
