@@ -71,3 +71,16 @@ test "water never circles or sticks in rubble" (seed: u32, is_left: Bool, is_hig
     }
   }
 }
+
+test "water that comes out on a column's shoulder runs down, whichever way it faces" {
+  column = sketch("""
+    ###........
+    ###........
+    #####......
+    #####.....#
+    ###########
+    """)
+  var drop = Drop { ..drop_at(spot(3, 1), 9), heading: each(Side.all) }
+  while drop.motion != :gone { drop.move(column) }
+  expect drop.at == spot(9, 3)
+}
