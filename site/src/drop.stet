@@ -1,5 +1,5 @@
 // One drop of water, and how it moves in a tick.
-import ./flow { Side, can_cling, is_drip_point }
+import ./flow { Side, can_cling, is_drip_point, is_hollow }
 import ./pace { Pace, habits }
 import ./stone { Cell, Stone }
 
@@ -47,6 +47,7 @@ pub spec fn is_lawful_move(before: Drop, after: Drop, stone: Stone) -> Bool {
     and keeps_to_stone(before, after, stone)
     and runs_down_walls(before, after, stone)
     and falls_straight(before, after, stone)
+    and soaks_away_only_in_hollows(before, after, stone)
     and stays_in_the_open(before, after, stone)
 }
 
@@ -86,15 +87,23 @@ spec fn falls_straight(before: Drop, after: Drop, stone: Stone) -> Bool {
   }
 }
 
-// It never ends up inside stone, and never vanishes in midair or from under a roof. It climbs only
-// if stone has filled its cell, which pushes it a cell at most.
+// Unless it's walled in, it lies still or vanishes only where it has no way down.
+spec fn soaks_away_only_in_hollows(before: Drop, after: Drop, stone: Stone) -> Bool {
+  if after.motion is :pooled(_) | :gone
+      and before.motion != :gone
+      and not stone.is_solid(before.at) {
+    is_hollow(stone, before.at)
+  }
+}
+
+// It never ends up inside stone. It climbs only if stone has filled its cell, which pushes it a
+// cell at most.
 spec fn stays_in_the_open(before: Drop, after: Drop, stone: Stone) -> Bool {
-  has_vanished = after.motion == :gone and before.motion != :gone
   (after.motion == :gone or not stone.is_solid(after.at))
     and (if stone.is_solid(before.at) {
       cells_apart(before.at, after.at) <= 1
     } else {
-      after.at.y >= before.at.y and (stone.is_solid(before.at.below()) or not has_vanished)
+      after.at.y >= before.at.y
     })
 }
 

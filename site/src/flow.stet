@@ -1,6 +1,6 @@
 // Where water on the stone goes next. This depends only on the stone's shape at the moment, which
 // is how new stone reroutes later water.
-import ./stone { Cell, Stone }
+import ./stone { Cell, Stone, width }
 
 // Water can cling this many cells along an underside to reach a way down. An overhang that cuts
 // back any farther without dropping a cell is too steep for it to follow.
@@ -46,13 +46,25 @@ pub spec fn is_drip_point(stone: Stone, cell: Cell) -> Bool {
     }
 }
 
+// Whether water here has stone under it as far as it can run, both to the left and to the right.
+pub spec fn is_hollow(stone: Stone, cell: Cell) -> Bool {
+  is_dammed(stone, cell, :left) and is_dammed(stone, cell, :right)
+}
+
+spec fn is_dammed(stone: Stone, from: Cell, side: Side) -> Bool {
+  any rim in 1..=width {
+    stone.is_solid(from.offset(side.sign * rim, 0))
+      and every step in 0..rim { stone.is_solid(from.offset(side.sign * step, 1)) }
+  }
+}
+
 // `heading` is the way that the water is already going, which it keeps to when it has a choice.
 pub fn next_move(stone: Stone, cell: Cell, heading: Side) -> Move {
   proved require cell.is_in_cave()
   claim if result == :let_go { is_drip_point(stone, cell) }
   claim (result == :down) == can_cling(stone, cell.below())
   claim if result is :along(side) { can_cling(stone, cell.offset(side.sign, 0)) }
-  claim if result == :pool { stone.is_solid(cell.below()) }
+  claim if result == :pool { is_hollow(stone, cell) }
 
   if can_cling(stone, cell.below()) { return :down }
   if not stone.is_solid(cell.below()) { return move_overhead(stone, cell, heading) }
