@@ -246,8 +246,11 @@ test "drops splash on a stalagmite, and a severed straw falls in chips" {
   wait(400ms)
   look(tab)
 
-  // The straw ended at 110, and only splashes throw water to the left of the stalagmite's drip.
+  // The straw ended at 110.
   expect brightest_in(tab, (32, 126), (41, 132)) > 350
+
+  // Only splashes throw water to the left of the stalagmite's drip, as one has by the next frame.
+  look(tab)
   expect brightest_in(tab, (56, 153), (63, 158)) > 350
 }
 

@@ -11,6 +11,10 @@ pub table Side | sign: Int {
   right        | 1
 }
 
+fn Side.opposite(self) -> Side {
+  if self == :left { :right } else { :left }
+}
+
 // `pool` is for water in a hollow, which has nowhere to go.
 pub type Move = down | along(Side) | let_go | pool
 
@@ -68,7 +72,29 @@ pub fn next_move(stone: Stone, cell: Cell, heading: Side) -> Move {
 
   if can_cling(stone, cell.below()) { return :down }
   if not stone.is_solid(cell.below()) { return move_overhead(stone, cell, heading) }
-  if stone.is_solid(cell.offset(heading.sign, 0)) { :pool } else { :along(heading) }
+  if not stone.is_solid(cell.offset(heading.sign, 0)) { return :along(heading) }
+  if ground_falls_away(stone, cell, heading.opposite()) {
+    :along(heading.opposite())
+  } else {
+    :pool
+  }
+}
+
+// Whether the ground on one side comes to an edge before it comes to a rim.
+fn ground_falls_away(stone: Stone, from: Cell, side: Side) -> Bool {
+  proved require from.is_in_cave() and stone.is_solid(from.below())
+  claim if result {
+    not stone.is_solid(from.offset(side.sign, 0))
+  } else {
+    is_dammed(stone, from, side)
+  }
+
+  for distance in 1..=width {
+    if stone.is_solid(from.offset(side.sign * distance, 0)) { return false }
+    if not stone.is_solid(from.offset(side.sign * distance, 1)) { return true }
+  }
+
+  false
 }
 
 // Water on an underside makes for the nearest way down. If there's none, it gathers in the middle.
@@ -112,6 +138,5 @@ fn look_along(stone: Stone, from: Cell, side: Side) -> Outlook {
 pub fn away_from_wall(stone: Stone, cell: Cell, heading: Side) -> Side {
   proved require cell.is_in_cave()
 
-  if not stone.is_solid(cell.offset(heading.sign, 0)) { return heading }
-  if heading == :left { :right } else { :left }
+  if stone.is_solid(cell.offset(heading.sign, 0)) { heading.opposite() } else { heading }
 }

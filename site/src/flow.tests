@@ -11,7 +11,7 @@ fn follow(stone: Stone, start: Cell, first_heading: Side) -> (Move, Cell) {
         cell = cell.below()
         heading = away_from_wall(stone, cell, heading)
       }
-      :along(side) => cell = cell.offset(side.sign, 0)
+      :along(side) => (cell, heading) = (cell.offset(side.sign, 0), side)
       else => return (move, cell)
     }
   }
