@@ -206,3 +206,12 @@ test "a straw goes on dripping beside a column that has closed" {
   expect not late.let_go.is_empty() and late.let_go.all(cell => cell.x == 264)
   expect late.reaches(floor - 10, 100, 250) and late.reaches(floor - 10, 250, 264)
 }
+
+test "leaks keep to their pace after their columns have grown into one thick one" {
+  set_time_limit(120s)
+  var cave = gallery()
+  for x in 100..400 { lay_rock(edit cave, x, roof, floor - 60) }
+  for x in 230..=270 by 10 { cave.set_leak(x, 9) }
+  for _ in 0..9_000 { cave.tick() }
+  expect cave.seeped / pace.load == 5 * 9_000 / 6
+}
