@@ -40,7 +40,6 @@ spec fn seeps_to(stone: Stone, root: Cell, outlet: Cell) -> Bool {
 
 spec fn seeps_across(stone: Stone, inside: Cell, outlet: Cell) -> Bool {
   outlet.y == inside.y
-    and (outlet.x - inside.x).abs() <= farthest_seep
     and stone.is_dripstone(inside)
     and stone.is_dripstone_between(inside, outlet.x)
 }
@@ -57,6 +56,15 @@ pub spec fn Leak.is_source_of(self, stone: Stone, drop: Drop) -> Bool {
     and seeps_to(stone, root, drop.at)
 }
 
+// Whether there's any air that the leak's water could seep to, however far off.
+pub spec fn Leak.has_a_way_out(self, stone: Stone) -> Bool {
+  mouth(stone, @x) is some(root) and can_get_out(stone, root)
+}
+
+spec fn can_get_out(stone: Stone, root: Cell) -> Bool {
+  any air: Cell { not stone.is_solid(air) and seeps_to(stone, root, air) }
+}
+
 // Moves the leak on by a tick, and returns a drop if one is due and can get out.
 pub fn Leak.drip(edit self, stone: Stone, edit luck: Rng) -> Drop? {
   spec is_due = old @waited + 1 >= habits(old @pace).interval
@@ -65,7 +73,8 @@ pub fn Leak.drip(edit self, stone: Stone, edit luck: Rng) -> Drop? {
   claim @x == old @x and @pace == old @pace
   claim @waited == (if is_due { 0 } else { old @waited + 1 })
 
-  // An open mouth never misses a drop.
+  // It never misses a drop unless it's sealed in, and an open mouth is where the drop comes out.
+  claim if is_due and @has_a_way_out(stone) { result is not none }
   claim if is_due and mouth(stone, @x) is some(root) and not stone.is_solid(root) {
     result is some(drop) and drop.at == root
   }
