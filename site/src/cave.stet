@@ -22,6 +22,9 @@ pub type Cave {
   // Every unit of mineral is in stone, in a drop or down the drain.
   claim @seeped == @stone.calcite.sum() + @drops.sum(mineral_of) + @drained
   claim @drained >= 0
+  claim every leak in @leaks {
+    if leak.is_sealed { not leak.has_a_way_out(@stone) }
+  }
 
 fn mineral_of(drop: Drop) -> Int { drop.mineral }
 
@@ -149,4 +152,5 @@ pub fn Cave.replace(edit self, cell: Cell, material: Material) {
   claim @stone.is_same_but_for(cell, old @stone)
 
   @drained += @stone.replace(cell, material)
+  for edit leak in @leaks { leak.is_sealed = false }
 }

@@ -3,13 +3,19 @@ import random { Rng }
 import ./drop { Drop, curtain_slant }
 import ./flow { Side, can_cling }
 import ./pace { Pace, habits, longest_interval }
-import ./stone { Cell, GridX, Stone, height }
+import ./stone { Cell, GridX, Stone, height, width }
 
-// Water can seep sideways through this many cells of calcite. A thicker column chokes its leak.
-const farthest_seep = 20
+// How many cells of calcite water seeps through sideways. It would rather sink than go far, but
+// it backs up if it finds no easy way out, and then takes any.
+table Pressure | farthest_seep: Size {
+  low          | 20
+  backed_up    | width
+}
 
-// `waited` is the ticks since its last drop.
-pub data Leak { x: GridX, pace: Pace, waited: Size = 0 } where waited <= longest_interval
+// `waited` is the ticks since its last drop. It takes a long search to find that the water has no
+// way out, so `is_sealed` remembers that.
+pub data Leak { x: GridX, pace: Pace, waited: Size = 0, is_sealed: Bool = false }
+  where waited <= longest_interval
 
 // The first cell under the roof's bedrock, or none where a wall goes all the way down.
 pub fn mouth(stone: Stone, x: Int) -> Cell? {
@@ -56,19 +62,35 @@ pub spec fn Leak.is_source_of(self, stone: Stone, drop: Drop) -> Bool {
     and seeps_to(stone, root, drop.at)
 }
 
-// Whether there's any air that the leak's water could seep to, however far off.
+// Whether there's any air, down from the leak's mouth and then across, with no bedrock in the way.
 pub spec fn Leak.has_a_way_out(self, stone: Stone) -> Bool {
   mouth(stone, @x) is some(root) and can_get_out(stone, root)
 }
 
 spec fn can_get_out(stone: Stone, root: Cell) -> Bool {
-  any air: Cell { not stone.is_solid(air) and seeps_to(stone, root, air) }
+  any row in root.y..=height {
+    (every y in root.y..=row { not stone.is_bedrock(Cell { x: root.x, y }) })
+      and has_air_in_row(stone, Cell { x: root.x, y: row })
+  }
+}
+
+spec fn has_air_in_row(stone: Stone, from: Cell) -> Bool {
+  has_air_toward(stone, from, :left) or has_air_toward(stone, from, :right)
+}
+
+spec fn has_air_toward(stone: Stone, from: Cell, side: Side) -> Bool {
+  any distance in 0..=width {
+    not stone.is_solid(from.offset(side.sign * distance, 0))
+      and every step in 0..distance { not stone.is_bedrock(from.offset(side.sign * step, 0)) }
+  }
 }
 
 // Moves the leak on by a tick, and returns a drop if one is due and can get out.
 pub fn Leak.drip(edit self, stone: Stone, edit luck: Rng) -> Drop? {
   spec is_due = old @waited + 1 >= habits(old @pace).interval
 
+  proved require if @is_sealed { not @has_a_way_out(stone) }
+  claim if @is_sealed { not @has_a_way_out(stone) }
   claim if result is some(drop) { is_due and @is_source_of(stone, drop) }
   claim @x == old @x and @pace == old @pace
   claim @waited == (if is_due { 0 } else { old @waited + 1 })
@@ -82,8 +104,13 @@ pub fn Leak.drip(edit self, stone: Stone, edit luck: Rng) -> Drop? {
   @waited += 1
   if @waited < habits(@pace).interval { return none }
   @waited = 0
+  if @is_sealed { return none }
 
-  start = try @outlet(stone, edit luck)
+  start = @outlet(stone, edit luck) else {
+    @is_sealed = true
+    return none
+  }
+
   heading = if luck.chance(0.5) { Side.left } else { Side.right }
 
   // Water that comes straight down is on an underside from the start.
@@ -102,18 +129,34 @@ fn Leak.outlet(self, stone: Stone, edit luck: Rng) -> Cell? {
   }
 
   claim if mouth(stone, @x) is some(root) and not stone.is_solid(root) { result == root }
+  claim if result is none { not @has_a_way_out(stone) }
 
   root = try mouth(stone, @x)
   longest = habits(@pace).straw
   tip = tip_below(stone, root, luck.between(longest / 2, longest))
   if tip is not none { return tip }
+  if sink(stone, root, :low, edit luck) is some(near) { return near }
+  sink(stone, root, :backed_up, edit luck)
+}
 
-  // Where neighbors have grown together, the water has to sink farther to find the air.
-  for depth in 0..height {
-    inside = root.offset(0, depth)
+// Where neighbors have grown together, the water has to sink some way to find the air.
+fn sink(stone: Stone, root: Cell, pressure: Pressure, edit luck: Rng) -> Cell? {
+  proved require is_mouth(stone, root)
+  claim if result is some(cell) {
+    cell.is_in_cave() and can_cling(stone, cell) and seeps_to(stone, root, cell)
+  }
+
+  claim if result is none and pressure == :backed_up { not can_get_out(stone, root) }
+
+  for row in root.y..=height {
+    invariant if pressure == :backed_up {
+      every y in root.y..row { not has_air_in_row(stone, Cell { x: root.x, y }) }
+    }
+
+    inside = Cell { x: root.x, y: row }
     if stone.is_bedrock(inside) { return none }
     if not stone.is_solid(inside) { return inside }
-    if seep_out(stone, inside, edit luck) is some(open) { return open }
+    if seep_out(stone, inside, pressure, edit luck) is some(open) { return open }
   }
 
   none
@@ -137,28 +180,34 @@ fn tip_below(stone: Stone, root: Cell, longest: Int) -> Cell? {
 }
 
 // Where water that's inside calcite comes out sideways. The shorter way gets more of it.
-fn seep_out(stone: Stone, inside: Cell, edit luck: Rng) -> Cell? {
+fn seep_out(stone: Stone, inside: Cell, pressure: Pressure, edit luck: Rng) -> Cell? {
   proved require inside.is_inside() and stone.is_dripstone(inside)
   claim if result is some(cell) {
     cell.is_in_cave() and can_cling(stone, cell) and seeps_across(stone, inside, cell)
   }
 
-  match (air_beside(stone, inside, :left), air_beside(stone, inside, :right)) {
+  claim if result is none and pressure == :backed_up { not has_air_in_row(stone, inside) }
+
+  match (air_beside(stone, inside, :left, pressure), air_beside(stone, inside, :right, pressure)) {
     (some(left), some(right)) => {
       if luck.between(left.x + 1, right.x) > inside.x { left } else { right }
     }
-    (some(only), none) | (none, some(only)) => if luck.chance(0.1) { only } else { none }
+    (some(only), none) | (none, some(only)) => {
+      if pressure == :backed_up or luck.chance(0.1) { only } else { none }
+    }
     (none, none) => none
   }
 }
 
-fn air_beside(stone: Stone, inside: Cell, side: Side) -> Cell? {
+fn air_beside(stone: Stone, inside: Cell, side: Side, pressure: Pressure) -> Cell? {
   proved require inside.is_inside() and stone.is_dripstone(inside)
   claim if result is some(cell) {
     cell.is_in_cave() and can_cling(stone, cell) and seeps_across(stone, inside, cell)
   }
 
-  for distance in 1..=farthest_seep {
+  claim if result is none and pressure == :backed_up { not has_air_toward(stone, inside, side) }
+
+  for distance in 1..=pressure.farthest_seep {
     cell = inside.offset(side.sign * distance, 0)
     if stone.is_bedrock(cell) { return none }
     if not stone.is_solid(cell) { return cell }

@@ -27,8 +27,20 @@ test "a straw carries a slow leak to its tip, but a fast one backs up and seeps 
   expect outlets(pendant(1, 40), 6) == [(98, 0), (102, 0)]
 }
 
-test "a very thick column chokes its leak" {
+test "water finds both sides of a very thick column" {
   var column = pendant(20, 40)
   _ = column.replace(Cell { x: 100, y: 40 }, :bedrock)
-  expect outlets(column, 6).is_empty()
+  expect outlets(column, 6) == [(79, 0), (121, 0)]
+}
+
+test "a leak whose hollow has filled up stops, until there's a gap in the rock" {
+  var filled = pendant(20, 40)
+  _ = filled.replace(Cell { x: 100, y: 40 }, :bedrock)
+  for y in 0..40 {
+    for x in [79, 121] { _ = filled.replace(Cell { x, y }, :bedrock) }
+  }
+
+  expect outlets(filled, 6).is_empty()
+  _ = filled.replace(Cell { x: 121, y: 39 }, :air)
+  expect outlets(filled, 6) == [(121, 39)]
 }
