@@ -215,3 +215,11 @@ test "leaks keep to their pace after their columns have grown into one thick one
   for _ in 0..9_000 { cave.tick() }
   expect cave.seeped / pace.load == 5 * 9_000 / 6
 }
+
+test "water that passes a long crack leaves nothing at its far end" {
+  var cave = gallery()
+  for x in 100..400 { lay_rock(edit cave, x, roof + 2, roof + 12) }
+  cave.set_leak(99, 5)
+  wait_years(edit cave, 2_000)
+  for x in 200..400 { expect cave.stone.calcite_at(Cell { x, y: roof }) == 0 }
+}
