@@ -7,6 +7,9 @@ import ./stone { Cell, Layer, Stone, capacity, height, width }
 // A film of water wraps right round a pendant or a column that's thinner than this.
 const widest_wrap = 30
 
+// Water is drawn at most this many cells into a crack.
+const deepest_crack = 30
+
 // A drop that lies in a hollow leaves this many units at each tick.
 const pool_rate = 12
 
@@ -33,9 +36,9 @@ spec fn wraps_to(stone: Stone, from: Cell, x: Int) -> Bool {
     and not stone.is_bedrock(Cell { x, y: from.y })
 }
 
-// Whether there's nothing but a crack between `from_x` and a cell, as is true of neighbors.
+// Whether there's nothing but a short crack between `from_x` and a cell, as is true of neighbors.
 spec fn is_drawn_along(stone: Stone, from_x: Int, to: Cell) -> Bool {
-  0 <= to.y <= height and every x in 0..width {
+  (to.x - from_x).abs() <= deepest_crack and 0 <= to.y <= height and every x in 0..width {
     if from_x < x < to.x or to.x < x < from_x { is_seam(stone, Cell { x, y: to.y }) }
   }
 }
@@ -58,6 +61,12 @@ pub proof fn water_never_crosses_bedrock(drop: Drop, stone: Stone, cell: Cell, w
   require wall.is_inside() and stone.is_bedrock(wall) and wall.y == drop.at.y
   require drop.at.x < wall.x < cell.x or cell.x < wall.x < drop.at.x
   claim not wets(drop, stone, cell)
+}
+
+pub proof fn water_wets_nothing_far_off(drop: Drop, stone: Stone, cell: Cell) {
+  claim if wets(drop, stone, cell) {
+    (cell.x - drop.at.x).abs() <= 60 and (cell.y - drop.at.y).abs() <= 1
+  }
 }
 
 // ## Leaving it
