@@ -211,7 +211,8 @@ fn back_of_crack(stone: Stone, opening: Cell, side: Side) -> Cell {
   claim result.y == opening.y and is_drawn_along(stone, opening.x - side.sign, result)
 
   var cell = opening
-  while is_crack(stone, cell) and is_crack(stone, cell.offset(side.sign, 0)) {
+  for _ in 1..deepest_crack {
+    if not (is_crack(stone, cell) and is_crack(stone, cell.offset(side.sign, 0))) { break }
     cell = cell.offset(side.sign, 0)
   }
 
