@@ -20,6 +20,16 @@ test "a stroke off the edge of the picture leaves a roof, a floor and both walls
   expect roof_at(cave, 0) is none and roof_at(cave, width - 1) is none
 }
 
+test "a ceiling that's drawn along a ledge is level, though it comes a piece at a time" {
+  var cave = Chamber.bare.build(1)
+  brush(edit cave, Cell { x: 90, y: 120 }, Cell { x: 120, y: 120 }, :bedrock)
+  for x in [100, 103] {
+    draw_ceiling(edit cave, Cell { x, y: 118 }, Cell { x: x + 3, y: 118 })
+  }
+
+  expect List.filled_by(7, k => roof_at(cave, 100 + k)) == List.filled(7, some(118))
+}
+
 test "a straw that's cut through loses its end down the drain, and keeps its stump" {
   var cave = Chamber.bare.build(1)
   draw_ceiling(edit cave, Cell { x: 80, y: 60 }, Cell { x: 120, y: 60 })
