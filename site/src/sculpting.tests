@@ -51,20 +51,39 @@ type Deed = open(Near, Pace) | ceiling(Near, Near, Near, Near) | paint(Near, Nea
 
 fn near(x: Near, y: Near) -> Cell { Cell { x: 100 + x, y: 55 + y } }
 
+fn carry_out(edit cave: Cave, deed: Deed) {
+  match deed {
+    :open(x, pace) => cave.set_leak(near(x, 0).x, pace)
+    :ceiling(x, y, to_x, to_y) => draw_ceiling(edit cave, near(x, y), near(to_x, to_y))
+    :paint(x, y, material) => brush(edit cave, near(x, y), near(x, y), material)
+  }
+
+  for _ in 0..60 { cave.tick() }
+}
+
+test "whatever was there, the roof ends up on the line, and nothing changes beyond its ends" (
+  deeds: [Deed; 6],
+  level: Near,
+) {
+  set_time_limit(120s)
+  var cave = Chamber.bare.build(1)
+  for deed in deeds { carry_out(edit cave, deed) }
+
+  (before, from, to) = (copy cave.stone, near(5, level), near(35, level))
+  draw_ceiling(edit cave, from, to)
+  for x in from.x..=to.x { expect roof_at(cave, x) == from.y }
+  for k in 0..cell_count {
+    if from.x <= k % width <= to.x { continue }
+    expect cave.stone.bedrock[k] == before.bedrock[k] and cave.stone.calcite[k] == before.calcite[k]
+  }
+}
+
 test "whatever a visitor does, every drop is gone some time after the leaks are plugged" (
   deeds: [Deed; 6],
 ) {
   set_time_limit(120s)
   var cave = Chamber.bare.build(1)
-  for deed in deeds {
-    match deed {
-      :open(x, pace) => cave.set_leak(near(x, 0).x, pace)
-      :ceiling(x, y, to_x, to_y) => draw_ceiling(edit cave, near(x, y), near(to_x, to_y))
-      :paint(x, y, material) => brush(edit cave, near(x, y), near(x, y), material)
-    }
-
-    for _ in 0..60 { cave.tick() }
-  }
+  for deed in deeds { carry_out(edit cave, deed) }
 
   for x in 0..=40 { cave.plug_leak(near(x, 0).x) }
   for _ in 0..2_000 { cave.tick() }
