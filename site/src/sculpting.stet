@@ -24,12 +24,17 @@ pub fn draw_ceiling(edit cave: Cave, from: Cell, to: Cell) {
   claim keeps_walls(old cave.stone, cave.stone)
 
   for point in line(from, to) {
-    old_roof = leak.mouth(cave.stone, point.x)?.y else height
-    new_roof = point.y.clamp(highest_ceiling, lowest_ceiling)
-    for y in old_roof..new_roof { reshape(edit cave, Cell { x: point.x, y }, :bedrock) }
-    for y in new_roof..min(old_roof, lowest_ceiling) {
-      reshape(edit cave, Cell { x: point.x, y }, :air)
-    }
+    move_roof(edit cave, point.x, point.y.clamp(highest_ceiling, lowest_ceiling))
+  }
+}
+
+// Fills in all that's over the level, and cuts away any rock that would then hang below it.
+fn move_roof(edit cave: Cave, x: Int, level: Int) {
+  old_roof = leak.mouth(cave.stone, x)?.y else height
+  for y in old_roof..level { reshape(edit cave, Cell { x, y }, :bedrock) }
+  for y in level..lowest_ceiling {
+    if not cave.stone.is_bedrock(Cell { x, y }) { break }
+    reshape(edit cave, Cell { x, y }, :air)
   }
 }
 
