@@ -16,6 +16,13 @@ test "a column counts from when it closes until it's cut" {
   expect Survey.of(cave).columns == 1
 }
 
+test "water that runs down the cave's wall makes no column" {
+  var cave = Chamber.bare.build(1)
+  cave.set_leak(18, 7)
+  while cave.year < 30_000 { cave.tick() }
+  expect Survey.of(cave).columns == 0
+}
+
 test "a new drop's mineral is all in the drop" {
   var cave = Chamber.bare.build(1)
   cave.set_leak(100, 1)
