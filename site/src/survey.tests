@@ -91,3 +91,33 @@ test "the Great Hall's fused neighbors count as one" {
   // They stand at 36, 50 to 73, 98 to 108, 217, 241 to 259, 278, 362, 437 and 466.
   expect Survey.of(cave).columns == 9
 }
+
+// ## Walls
+
+type Thickness = Int where 1 <= it <= 40
+
+// A wall is hollowed out by `recess` cells halfway up, and has a crust with a bubble behind it.
+data Wall { recess: Thickness, crust: Thickness, bubble_row: Thickness }
+
+fn build_wall(edit built: Stone, wall: Wall, foot: Int, inward: Int) {
+  for y in 0..floor {
+    face = Cell { x: foot - inward * wall.recess * min(y, floor - y) / (floor / 2), y }
+    for depth in 0..50 { _ = built.replace(face.offset(-inward * depth, 0), :bedrock) }
+    for depth in 1..=wall.crust {
+      _ = built.deposit(face.offset(inward * depth, 0), capacity, Layer { year: 0 })
+    }
+
+    if y == 2 * wall.bubble_row { _ = built.replace(face, :air) }
+  }
+}
+
+test "only what stands clear of the walls is counted, however thickly they're crusted" (
+  left: Wall,
+  right: Wall,
+  has_post: Bool,
+) {
+  var built = if has_post { posts([250]) } else { posts([]) }
+  build_wall(edit built, left, 200, 1)
+  build_wall(edit built, right, 300, -1)
+  expect count_columns(built) == Int(has_post)
+}
