@@ -1,10 +1,14 @@
 // The figures that the page shows about a cave.
 import ./cave { Cave }
+import ./flow { Side }
 import ./leak
 import ./stone { Cell, Stone, capacity, width }
 
 // Calcite that joins two rocks closer than this is only a crust.
 const shortest_column = 24
+
+// Fewer rows of air than this, between calcite and a wall, are only bubbles.
+const lowest_opening = 12
 
 pub data Survey {
   year: Int = 0,
@@ -39,16 +43,37 @@ pub fn Survey.of(cave: Cave) -> Survey {
 // is the row of that rock.
 data Shaft { x: Size, top: Size, bottom: Size }
 
-// Columns that have grown together count as one.
+// Shafts that have grown together, by the outermost two.
+data Cluster { left: Shaft, right: Shaft }
+
 fn count_columns(stone: Stone) -> Int {
-  var columns = 0, previous: Shaft? = none
+  var clusters = List<Cluster>()
   for x in 0..width {
     shaft = shaft_at(stone, x) else continue
-    if not (previous is some(left) and are_one_column(stone, left, shaft)) { columns += 1 }
-    previous = shaft
+    if clusters.last() is some(last) and are_one_column(stone, last.right, shaft) {
+      clusters[clusters.size - 1].right = shaft
+    } else {
+      clusters.push(Cluster { left: shaft, right: shaft })
+    }
   }
 
-  columns
+  clusters.count(
+    cluster => stands_clear(stone, cluster.left, :left)
+      and stands_clear(stone, cluster.right, :right)
+  )
+}
+
+// Whether the calcite ends in air on one side, which a crust on a wall doesn't.
+fn stands_clear(stone: Stone, shaft: Shaft, side: Side) -> Bool {
+  var open_rows = 0
+  for y in shaft.top..shaft.bottom {
+    var x: Int = shaft.x
+    while stone.calcite_at(Cell { x, y }) == capacity { x += side.sign }
+    if not stone.is_bedrock(Cell { x, y }) { open_rows += 1 }
+    if open_rows == lowest_opening { return true }
+  }
+
+  false
 }
 
 fn shaft_at(stone: Stone, x: Int) -> Shaft? {
