@@ -6,6 +6,8 @@ import ./visitor {
 
 with test_tabs
 
+const column_news = "A column has closed. Water runs down its side now."
+
 test "stone is drawn where it has grown, and the lamp shines through it" {
   set_time_limit(10m)
   tab = open_cave()
@@ -116,12 +118,19 @@ test "hurrying closes columns and passes a hundred thousand years" {
   expect tab.texts(css(".age")) == ["60,000 years"]
 
   tab.click("Hurry")
-  expect becomes_true(
-    7s,
-    () => tab.is_visible("A column has closed. Water runs down its side now."),
-  )
+  expect becomes_true(7s, () => tab.is_visible(column_news))
   expect tab.has_text(css(".age"), "years · 1 column")
   expect becomes_true(9s, () => tab.is_visible("The cave is 100,000 years old."))
+}
+
+test "a column is announced only if water closed it" {
+  set_time_limit(10m)
+  tab = open_without_gpu()
+  tab.click("Pause")
+  tab.click("Ceiling")
+  drag(tab, (45, 176), (80, 176))
+  wait(300ms)
+  expect tab.has_text(css(".age"), "· 1 column") and not tab.is_visible(column_news)
 }
 
 test "the keys in the guide find a leak, slow it, plug it and pause" {
