@@ -127,10 +127,25 @@ test "a column is announced only if water closed it" {
   set_time_limit(10m)
   tab = open_without_gpu()
   tab.click("Pause")
-  tab.click("Ceiling")
-  drag(tab, (45, 176), (80, 176))
-  wait(300ms)
-  expect tab.has_text(css(".age"), "· 1 column") and not tab.is_visible(column_news)
+
+  // Each tool adds one: by roofing a stalagmite over, splitting it, and propping up a straw.
+  var were_announced = List<Bool>()
+  strokes = [
+    ("Ceiling", (45.0, 176.0), (80.0, 176.0)),
+    ("Chisel", (61.5, 176.0), (61.5, 238.0)),
+    ("Rock", (236.0, 110.0), (242.0, 110.0)),
+  ]
+  for k, (tool, from, to) in strokes {
+    tab.click(tool)
+    drag(tab, from, to)
+    wait(300ms)
+    expect tab.has_text(css(".age"), "· {k + 1} column")
+    were_announced.push(tab.is_visible(column_news))
+  }
+
+  expect were_announced == [false, false, false]
+  tab.click("Hurry")
+  expect becomes_true(7s, () => tab.is_visible(column_news))
 }
 
 test "the keys in the guide find a leak, slow it, plug it and pause" {
