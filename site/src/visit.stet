@@ -34,6 +34,9 @@ var stroke_end: Vec2? = none
 // What the visitor has done since the last frame.
 var deeds: List<Deed> = []
 
+// A stroke can add to the count of columns too, as by splitting one.
+var has_drawn_since_survey = false
+
 // ## The loop
 
 // A browser may take its GPU away, as after a long sleep, and then have none for a while.
@@ -81,14 +84,16 @@ pub fn play(canvas: HTMLCanvasElement) {
 
 fn carry_out_deeds(edit world: World) {
   if @deeds.is_empty() { return }
+  if @deeds.any(deed => deed is :stroke(_, _, _)) { @has_drawn_since_survey = true }
   for deed in replace(edit @deeds, []) { world.apply(deed) }
   @has_chosen_leak = world.chosen is not none
   if world.chosen_leak() is some(leak) { @pace = leak.pace }
 }
 
 fn report(latest: Survey) {
+  has_drawn = replace(edit @has_drawn_since_survey, false)
   earlier = replace(edit @survey, latest) else return
-  if latest.columns > earlier.columns {
+  if latest.columns > earlier.columns and not has_drawn {
     toasts.show("A column has closed. Water runs down its side now.")
   }
 
