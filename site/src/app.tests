@@ -170,6 +170,14 @@ test "the keys in the guide find a leak, slow it, plug it and pause" {
   expect tab.texts(css("[aria-pressed=true]")) == ["Chisel", "Pause"]
 }
 
+test "a leak that's opened at the strolling lamp is a new one, and not the one in the middle" {
+  set_time_limit(10m)
+  tab = open_without_gpu()
+  tab.press("u")
+  wait(200ms)
+  expect tab.texts(css(".pace")) == ["This leak is steady: stalactites"]
+}
+
 test "the arrow keys still move the slider" {
   set_time_limit(10m)
   tab = open_without_gpu()
