@@ -178,6 +178,22 @@ test "a leak that's opened at the strolling lamp is a new one, and not the one i
   expect tab.texts(css(".pace")) == ["This leak is steady: stalactites"]
 }
 
+test "the keys take up the lamp wherever it has strolled to" {
+  set_time_limit(10m)
+  (delay, keys, x) = each((0s, "u", 168.0), (4s, "right u", 212.0), (12s, "left left u", 300.0))
+  tab = open_without_gpu()
+  tab.click("Pause")
+  enter(tab, "A bare chamber")
+  wait(delay)
+  for key in keys.words() { tab.press(key) }
+
+  // A tap there finds that leak, and doesn't open a faster one.
+  tap(tab, 450, 150)
+  tab.type("Drip rate", "9")
+  tap(tab, x, 150)
+  expect tab.value("Drip rate") == "3"
+}
+
 test "the arrow keys still move the slider" {
   set_time_limit(10m)
   tab = open_without_gpu()
