@@ -156,8 +156,8 @@ test "the keys in the guide find a leak, slow it, plug it and pause" {
   expect tab.is_visible("Use the tool at the lamp")
   tab.click("Back to the cave")
 
-  // The lamp starts at 256, and the leak at 216 has a pace of 5.
-  for _ in 0..7 { tab.press("left") }
+  // The lamp starts at 165, and the leak at 216 has a pace of 5.
+  for _ in 0..8 { tab.press("right") }
   tab.press("u")
   wait(200ms)
   tab.press("s")
@@ -180,7 +180,7 @@ test "a leak that's opened at the strolling lamp is a new one, and not the one i
 
 test "the keys take up the lamp wherever it has strolled to" {
   set_time_limit(10m)
-  (delay, keys, x) = each((0s, "u", 168.0), (4s, "right u", 212.0), (12s, "left left u", 300.0))
+  (delay, keys, x) = each((0s, "u", 166.0), (4s, "right u", 216.0), (12s, "left left u", 303.0))
   tab = open_without_gpu()
   tab.click("Pause")
   enter(tab, "A bare chamber")

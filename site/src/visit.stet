@@ -28,6 +28,9 @@ var framing = Framing()
 var fingers = gestures.Pointers()
 var pointer: Vec2? = none
 
+// Where the lamp was last drawn.
+var lamp = Vec2.zero()
+
 // How far the stroke that's being drawn has got.
 var stroke_end: Vec2? = none
 
@@ -70,6 +73,7 @@ pub fn play(canvas: HTMLCanvasElement) {
       unspent -= step_seconds
     }
 
+    @lamp = world.lamp
     if @survey is none or now - last_survey > milliseconds_between_surveys {
       report(Survey.of(world.cave))
       last_survey = now
@@ -138,11 +142,8 @@ pub fn use_tool_at_lamp() {
   )
 }
 
-// Someone who hasn't pointed anywhere takes up the lamp in the middle of the window.
-fn lamp_place() -> Vec2 {
-  shown = @framing.camera()
-  @pointer else (shown.top_left + shown.size / 2)
-}
+// Someone who hasn't pointed anywhere takes up the lamp where it has strolled to.
+fn lamp_place() -> Vec2 { @pointer else @lamp }
 
 // ## The pointer
 
