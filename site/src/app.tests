@@ -194,6 +194,22 @@ test "the keys take up the lamp wherever it has strolled to" {
   expect tab.value("Drip rate") == "3"
 }
 
+test "a key zooms in on the lamp, and another zooms out again" {
+  set_time_limit(10m)
+  tab = open_without_gpu()
+  tab.click("Pause")
+  point_at(tab, 150, 150)
+  tab.press("+")
+
+  // The leak at 258 has a pace of 6. It's now shown at 366, where the leak has a pace of 5.
+  tap(tab, 366, 150)
+  expect tab.value("Drip rate") == "6"
+
+  tab.press("-")
+  tap(tab, 366, 150)
+  expect tab.value("Drip rate") == "5"
+}
+
 test "the arrow keys still move the slider" {
   set_time_limit(10m)
   tab = open_without_gpu()
