@@ -210,6 +210,26 @@ test "a key zooms in on the lamp, and another zooms out again" {
   expect tab.value("Drip rate") == "5"
 }
 
+test "the keys reach the leaks at both ends of the cave, in any window and zoomed in or not" {
+  set_time_limit(10m)
+  tab = open_without_gpu()
+  width = each(390, 1600)
+  tab.resize(width, 480)
+  expect tab.bounding_box(css("canvas")).width == F64(width)
+  tab.press("p")
+  wait(100ms)
+  (zooms, cells_per_press) = each((0, 6), (1, 3))
+  for _ in 0..zooms { tab.press("+") }
+
+  // From the lamp at 166 to the leak at 36, and on to the one at 478.
+  for (key, cells, pace) in [("left", 132, "2"), ("right", 444, "7")] {
+    for _ in 0..cells / cells_per_press { tab.press(key) }
+    tab.press("u")
+    wait(200ms)
+    expect tab.value("Drip rate") == pace
+  }
+}
+
 test "the arrow keys still move the slider" {
   set_time_limit(10m)
   tab = open_without_gpu()
