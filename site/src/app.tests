@@ -199,13 +199,13 @@ test "a key zooms in on the lamp, and another zooms out again" {
   tab = open_without_gpu()
   tab.click("Pause")
   point_at(tab, 150, 150)
-  tab.press("+")
+  tab.press("i")
 
   // The leak at 258 has a pace of 6. It's now shown at 366, where the leak has a pace of 5.
   tap(tab, 366, 150)
   expect tab.value("Drip rate") == "6"
 
-  tab.press("-")
+  tab.press("o")
   tap(tab, 366, 150)
   expect tab.value("Drip rate") == "5"
 }
@@ -219,7 +219,7 @@ test "the keys reach the leaks at both ends of the cave, in any window and zoome
   tab.press("p")
   wait(100ms)
   (zooms, cells_per_press) = each((0, 6), (1, 3))
-  for _ in 0..zooms { tab.press("+") }
+  for _ in 0..zooms { tab.press("i") }
 
   // From the lamp at 166 to the leak at 36, and on to the one at 478.
   for (key, cells, pace) in [("left", 132, "2"), ("right", 444, "7")] {

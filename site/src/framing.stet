@@ -1,12 +1,13 @@
 // Which part of the cave the window shows.
 import shading { Camera2d, Vec2, vec2 }
 import extra/gestures { Motion }
-import extra/zoomable/zoom { Extent, Zoom, point_at }
+import extra/zoomable/zoom { Extent, Zoom, drawn_at, point_at }
 import ./stone
 
 // The whole scene is the stone's grid, with the lake below it.
 const scene_width = F64(stone.width)
 const scene_height = F64(stone.height + 64)
+pub const scene_size = vec2(F32(scene_width), F32(scene_height))
 const closest = 6.0
 
 // The window's size is in pixels.
@@ -31,6 +32,28 @@ fn Framing.down(self) -> Extent { Extent(@height, scene_height * @pixels_per_cel
 
 pub fn Framing.follow(edit self, motion: Motion) {
   @zoom.follow(motion, @across(), @down(), closest)
+}
+
+pub fn Framing.magnification(self) -> F64 { @zoom.scale }
+
+pub fn Framing.zoom_about(edit self, place: Vec2, scale: F64) {
+  (x, y) = @pixel_at(place)
+  @follow(Motion { x, y, scale })
+}
+
+// Slides the view until a place is in the middle half of the window, or the scene runs out.
+pub fn Framing.bring_into_view(edit self, place: Vec2) {
+  (from_x, from_y) = @pixel_at(place)
+  x = from_x.clamp(@width * 0.25, @width * 0.75)
+  y = from_y.clamp(@height * 0.25, @height * 0.75)
+  @follow(Motion { x, y, dx: x - from_x, dy: y - from_y })
+}
+
+fn Framing.pixel_at(self, place: Vec2) -> (F64, F64) {
+  (
+    drawn_at(F64(place.x) / scene_width, @zoom.x, @zoom.scale, @across()),
+    drawn_at(F64(place.y) / scene_height, @zoom.y, @zoom.scale, @down()),
+  )
 }
 
 // The place in the cave that's under a pixel of the window.

@@ -17,3 +17,21 @@ test "zooming keeps the same place under the pointer" {
   expect (framing.place_at(200, 100) - vec2(100, 50)).length() < 0.01
   expect (framing.camera().size - vec2(256, 160)).length() < 0.01
 }
+
+type Pixels = Int where 200 <= it <= 4_000
+
+test "any cell can be brought into view, in any window and at any zoom" (
+  width: Pixels,
+  height: Pixels,
+  x: stone.GridX,
+  y: stone.GridY,
+) {
+  var framing = window(F64(width), F64(height))
+  framing.zoom_about(vec2(100, 100), each(1.0, 2.0, closest))
+  place = vec2(F32(x), F32(y)) + 0.5
+  framing.bring_into_view(place)
+
+  camera = framing.camera()
+  within = (place - camera.top_left) / camera.size
+  expect 0 < within.x < 1 and 0 < within.y < 1
+}

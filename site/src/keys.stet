@@ -7,6 +7,7 @@ import ./world { Speed }
 
 pub type Key =
   | carry(right: Int, down: Int)
+  | zoom(scale: F64)
   | use_tool
   | pick_up(Tool)
   | change_pace(i8)
@@ -18,6 +19,8 @@ pub const commands: List<Command<Key>> = [
   Command { id: :carry(1, 0), label: "Carry the lamp right", keys: "right" },
   Command { id: :carry(0, -1), label: "Raise the lamp", keys: "up" },
   Command { id: :carry(0, 1), label: "Lower the lamp", keys: "down" },
+  Command { id: :zoom(2), label: "Zoom in on the lamp", keys: "i" },
+  Command { id: :zoom(0.5), label: "Zoom out", keys: "o" },
   Command { id: :use_tool, label: "Use the tool at the lamp", keys: "u" },
   Command { id: :pick_up(:leak), label: "Open leaks", keys: "1" },
   Command { id: :pick_up(:ceiling), label: "Draw the ceiling", keys: "2" },
@@ -36,6 +39,7 @@ pub fn press(event: KeyEvent) {
   key = @listener.press(event, commands) else return
   match key {
     :carry(right, down) => visit.carry_lamp(right, down)
+    :zoom(scale) => visit.zoom_at_lamp(scale)
     :use_tool => visit.use_tool_at_lamp()
     :pick_up(tool) => visit.pick_up(tool)
     :change_pace(by) => if Pace.of(visit.pace + by) is some(changed) { visit.set_pace(changed) }

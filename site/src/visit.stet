@@ -6,7 +6,7 @@ import shading { Vec2, vec2 }
 import extra/gestures
 import widgets/toasts
 import ./chambers { Chamber }
-import ./framing { Framing }
+import ./framing { Framing, scene_size }
 import ./pace { Pace }
 import ./picture
 import ./survey { Survey }
@@ -128,19 +128,31 @@ pub fn plug_leak() { @deeds.push(:plug) }
 // ## The keyboard
 
 pub fn carry_lamp(right: Int, down: Int) {
-  shown = @framing.camera()
-  moved = lamp_place() + vec2(F32(right), F32(down)) * cells_per_key_press
-  @pointer = moved.max(shown.top_left).min(shown.top_left + shown.size)
+  moved = lamp_place() + vec2(F32(right), F32(down)) * key_step()
+  hold_lamp(moved.max(Vec2.zero()).min(scene_size))
+}
+
+pub fn zoom_at_lamp(scale: F64) {
+  @framing.zoom_about(lamp_place(), scale)
+  hold_lamp(lamp_place())
 }
 
 // A stroke is as long as a key moves the lamp, so that one joins up with the next.
 pub fn use_tool_at_lamp() {
-  (at, half) = (lamp_place(), vec2(cells_per_key_press / 2, 0))
-  @pointer = at
+  (at, half) = (lamp_place(), vec2(key_step() / 2, 0))
+  hold_lamp(at)
   @deeds.push(
     if @tool == :leak { :tap_roof(at, @pace) } else { :stroke(@tool, at - half, at + half) }
   )
 }
+
+fn hold_lamp(at: Vec2) {
+  @pointer = at
+  @framing.bring_into_view(at)
+}
+
+// Steps are finer in a closer view, down to a single cell.
+fn key_step() -> F32 { cells_per_key_press / F32(@framing.magnification()) }
 
 // Someone who hasn't pointed anywhere takes up the lamp where it has strolled to.
 fn lamp_place() -> Vec2 { @pointer else @lamp }
