@@ -288,6 +288,29 @@ test "a pinch with the chisel in hand cuts nothing, though one finger does" {
   expect tab.texts(css("dd")) != figures
 }
 
+test "a new cave replaces one that's been worked on only if the visitor agrees" {
+  set_time_limit(10m)
+  tab = open_without_gpu()
+  for key in ["p", "u"] { tab.press(key) }
+  wait(300ms)
+  figures = tab.texts(css("dd"))
+
+  enter(tab, "A bare chamber")
+  expect tab.texts(css("dd")) == figures
+  tab.click("Stay")
+  wait(300ms)
+  expect tab.texts(css("dd")) == figures
+
+  enter(tab, "A bare chamber")
+  tab.click("Leave")
+  wait(300ms)
+  expect tab.texts(css(".age")) == ["0 years"]
+
+  // There's nothing to lose in the new one yet.
+  tab.reload()
+  expect tab.browser_messages() == []
+}
+
 test "the cave outlives the GPU" {
   set_time_limit(10m)
   tab = open_cave()
