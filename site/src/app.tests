@@ -311,6 +311,21 @@ test "a new cave replaces one that's been worked on only if the visitor agrees" 
   expect tab.browser_messages() == []
 }
 
+test "after any kind of work, both ways out of the cave ask first" {
+  set_time_limit(10m)
+  tab = open_without_gpu()
+
+  // The lamp goes to the leak at 142, to slow it, plug it, open another, or use each tool.
+  for _ in 0..4 { tab.press("left") }
+  for key in each("u s", "u x", "left left u", "2 u", "3 u", "4 u").words() { tab.press(key) }
+  wait(200ms)
+
+  enter(tab, "A bare chamber")
+  expect tab.is_visible("Leave this cave?")
+  tab.reload()
+  expect tab.browser_messages() == ["Leave site?"]
+}
+
 test "the cave outlives the GPU" {
   set_time_limit(10m)
   tab = open_cave()
