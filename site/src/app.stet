@@ -2,6 +2,7 @@
 must only panic explicitly
 
 import browser
+import widgets/dialog
 import widgets/toasts
 import widgets/tooltips
 import ./controls { Controls }
@@ -24,6 +25,7 @@ view Page() {
     if visit.has_gpu == false { <p role="alert" class="no-gpu">"This page needs WebGPU."</p> }
     if visit.survey is some(survey) { <Plaque survey={survey}/> }
     <Controls/>
+    <dialog.ConfirmDialog/>
     <toasts.ToastList/>
     <tooltips.Tooltips/>
   </main>

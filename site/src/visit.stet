@@ -2,8 +2,10 @@
 import browser
 import gpu
 import graphics
+import router
 import shading { Vec2, vec2 }
 import extra/gestures
+import widgets/dialog
 import widgets/toasts
 import ./chambers { Chamber }
 import ./framing { Framing, scene_size }
@@ -24,6 +26,7 @@ pub var tool = Tool.leak
 pub var pace: Pace = 3
 pub var has_chosen_leak = false
 
+var is_worked = false
 var framing = Framing()
 var fingers = gestures.Pointers()
 var pointer: Vec2? = none
@@ -90,6 +93,7 @@ fn carry_out_deeds(edit world: World) {
   if @deeds.is_empty() { return }
   if @deeds.any(deed => deed is :stroke(_, _, _)) { @has_drawn_since_survey = true }
   for deed in replace(edit @deeds, []) { world.apply(deed) }
+  @is_worked = world.is_worked
   @has_chosen_leak = world.chosen is not none
   if world.chosen_leak() is some(leak) { @pace = leak.pace }
 }
@@ -111,11 +115,6 @@ fn report(latest: Survey) {
 
 pub fn set_speed(wanted: Speed) { @speed = wanted }
 
-pub fn enter(chamber: Chamber) {
-  @deeds.push(:enter(chamber))
-  @survey = none
-}
-
 pub fn pick_up(wanted: Tool) { @tool = wanted }
 
 pub fn set_pace(wanted: Pace) {
@@ -124,6 +123,28 @@ pub fn set_pace(wanted: Pace) {
 }
 
 pub fn plug_leak() { @deeds.push(:plug) }
+
+// ## Leaving
+
+const leaving_question = "Leave this cave?"
+
+pub action enter(chamber: Chamber) {
+  skip if running
+
+  if @is_worked {
+    is_sure = await dialog.confirm(leaving_question, detail: "What you've made here will be lost.", accept: "Leave", decline: "Stay", is_destructive: true)
+    if not is_sure { return }
+  }
+
+  @deeds.push(:enter(chamber))
+  @survey = none
+}
+
+task ask_before_reloading {
+  run while @is_worked
+
+  await router.ask_before_leaving(leaving_question)
+}
 
 // ## The keyboard
 

@@ -23,13 +23,15 @@ const most_moves_per_step = 4_000
 // A tap this many cells from a leak, or closer, chooses it and doesn't open another.
 const choosing_distance = 4
 
-// `chosen` is the x of the leak that the controls apply to.
+// `chosen` is the x of the leak that the controls apply to. `is_worked` says that the visitor has
+// changed this cave, and so has something to lose.
 pub type World {
   pub readonly cave: Cave,
   pub readonly spray: Spray = Spray(),
   pub readonly chosen: GridX? = none,
   pub readonly lamp: Vec2 = stroll(0),
   pub readonly seconds: F64 = 0,
+  pub readonly is_worked: Bool = false,
   was_sculpted: Bool = false,
 }
 
@@ -69,11 +71,15 @@ fn stroll(seconds: F64) -> Vec2 {
 pub fn World.apply(edit self, deed: Deed) {
   claim never panics except [account_is_full]
   claim terminates
+  claim deed is :enter(_) or @is_worked or (identical(@cave, old @cave) and not old @is_worked)
 
   match deed {
     :tap_roof(at, pace) => @open_or_choose(cell_at(at).x, pace)
-    :set_pace(pace) => if @chosen is some(x) { @cave.set_leak(x, pace) }
-    :plug => if @chosen.take() is some(x) { @cave.plug_leak(x) }
+    :set_pace(pace) => if @chosen is some(x) { @set_leak(x, pace) }
+    :plug => if @chosen.take() is some(x) {
+      @cave.plug_leak(x)
+      @is_worked = true
+    }
     :enter(chamber) => self = World { cave: chamber.build(1), lamp: @lamp, seconds: @seconds }
     :stroke(tool, from, to) => @sculpt(tool, cell_at(from), cell_at(to))
   }
@@ -89,7 +95,12 @@ fn World.sculpt(edit self, tool: Tool, from: Cell, to: Cell) {
     :chisel => sculpting.brush(edit @cave, from, to, :air)
   }
 
-  @was_sculpted = true
+  (@was_sculpted, @is_worked) = (true, true)
+}
+
+fn World.set_leak(edit self, x: GridX, pace: Pace) {
+  @cave.set_leak(x, pace)
+  @is_worked = true
 }
 
 pub fn World.chosen_leak(self) -> Leak? { @cave.leaks.first_where(leak => leak.x == @chosen) }
@@ -101,7 +112,7 @@ fn World.open_or_choose(edit self, x: Int, pace: Pace) {
   if nearest is some(other) and (other - x).abs() <= choosing_distance {
     @chosen = other
   } else if leak.mouth(@cave.stone, x) is not none {
-    @cave.set_leak(x, pace)
+    @set_leak(x, pace)
     @chosen = x
   }
 }
