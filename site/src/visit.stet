@@ -132,7 +132,13 @@ pub action enter(chamber: Chamber) {
   skip if running
 
   if @is_worked {
-    is_sure = await dialog.confirm(leaving_question, detail: "What you've made here will be lost.", accept: "Leave", decline: "Stay", is_destructive: true)
+    is_sure = await dialog.confirm(
+      leaving_question,
+      detail: "What you've made here will be lost.",
+      accept: "Leave",
+      decline: "Stay",
+      is_destructive: true,
+    )
     if not is_sure { return }
   }
 
