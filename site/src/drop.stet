@@ -1,5 +1,5 @@
 // One drop of water, and how it moves in a tick.
-import ./flow { Side, can_cling, is_drip_point, is_hollow }
+import ./flow { Side, can_cling, has_way_down, is_drip_point, is_hollow }
 import ./pace { Pace, habits }
 import ./stone { Cell, Stone }
 
@@ -45,6 +45,8 @@ pub spec fn is_lawful_move(before: Drop, after: Drop, stone: Stone) -> Bool {
 
   lets_go_only_at_drip_points(before, after, stone)
     and keeps_to_stone(before, after, stone)
+    and hangs_for_its_interval(before, after, stone)
+    and follows_slopes(before, after, stone)
     and runs_down_walls(before, after, stone)
     and falls_straight(before, after, stone)
     and soaks_away_only_in_hollows(before, after, stone)
@@ -62,6 +64,30 @@ spec fn lets_go_only_at_drip_points(before: Drop, after: Drop, stone: Stone) -> 
 spec fn keeps_to_stone(before: Drop, after: Drop, stone: Stone) -> Bool {
   if before.is_clinging(stone) and not after.is_falling() {
     can_cling(stone, after.at) and cells_apart(before.at, after.at) <= 1
+  }
+}
+
+// It hangs only where it could let go, and for just as long as its leak takes to drip.
+spec fn hangs_for_its_interval(before: Drop, after: Drop, stone: Stone) -> Bool {
+  hung = if before.motion is :hanging(ticks) { ticks } else { 0 }
+  interval = habits(before.pace).interval
+  if before.is_clinging(stone) {
+    match after.motion {
+      :hanging(ticks) =>
+        is_drip_point(stone, before.at) and after.at == before.at and hung + 1 == ticks <= interval
+      :falling(_) => hung >= interval or not can_cling(stone, before.at)
+      else => true
+    }
+  }
+}
+
+// Running water never stands still, and under a slope it heads for a way down.
+spec fn follows_slopes(before: Drop, after: Drop, stone: Stone) -> Bool {
+  if before.is_clinging(stone) and after.motion == :running and after.at != before.at.below() {
+    after.at == before.at.offset(after.heading.sign, 0)
+      and (has_way_down(stone, before.at, after.heading)
+        or is_drip_point(stone, before.at)
+        or stone.is_solid(before.at.below()))
   }
 }
 

@@ -40,14 +40,17 @@ spec fn leads_down(stone: Stone, from: Cell, side: Side, distance: Int) -> Bool 
     and can_cling(stone, from.offset(side.sign * distance, 1))
 }
 
+pub spec fn has_way_down(stone: Stone, from: Cell, side: Side) -> Bool {
+  any distance in 1..=reach { leads_down(stone, from, side, distance) }
+}
+
 // Whether water here has nothing under it, and no way to get any lower along the stone. Either the
 // stone ends on both sides, which makes this a low point, or it runs on level beyond reach.
 pub spec fn is_drip_point(stone: Stone, cell: Cell) -> Bool {
   not stone.is_solid(cell.below())
     and not can_cling(stone, cell.below())
-    and every distance in 1..=reach {
-      not leads_down(stone, cell, :left, distance) and not leads_down(stone, cell, :right, distance)
-    }
+    and not has_way_down(stone, cell, :left)
+    and not has_way_down(stone, cell, :right)
 }
 
 // Whether water here has stone under it as far as it can run, both to the left and to the right.
@@ -68,6 +71,10 @@ pub fn next_move(stone: Stone, cell: Cell, heading: Side) -> Move {
   claim if result == :let_go { is_drip_point(stone, cell) }
   claim (result == :down) == can_cling(stone, cell.below())
   claim if result is :along(side) { can_cling(stone, cell.offset(side.sign, 0)) }
+  claim if result is :along(side) and not stone.is_solid(cell.below()) {
+    has_way_down(stone, cell, side) or is_drip_point(stone, cell)
+  }
+
   claim if result == :pool { is_hollow(stone, cell) }
 
   if can_cling(stone, cell.below()) { return :down }
@@ -120,10 +127,7 @@ type Outlook = way_down(Size) | level(Size)
 
 fn look_along(stone: Stone, from: Cell, side: Side) -> Outlook {
   proved require from.is_in_cave()
-  claim if result is :level(_) {
-    every distance in 1..=reach { not leads_down(stone, from, side, distance) }
-  }
-
+  claim (result is :way_down(_)) == has_way_down(stone, from, side)
   claim result == :level(0) or can_cling(stone, from.offset(side.sign, 0))
 
   for distance in 1..reach + 1 {
