@@ -48,6 +48,14 @@ spec fn grew_where_wet(drops: [Drop], first: Stone, last: Stone) -> Bool {
   }
 }
 
+spec fn drops_due(leaks: [Leak], stone: Stone) -> Int {
+  leaks.count(leak => leak.is_due() and leak.has_a_way_out(stone))
+}
+
+spec fn kept_time(before: [Leak], after: [Leak]) -> Bool {
+  after.size == before.size and every k, leak in before { after[k].comes_after(leak) }
+}
+
 pub fn Cave.tick(edit self) {
   spec staying = (old @drops).filter(drop => drop.at.y < stone.height and drop.motion != :gone)
 
@@ -68,6 +76,10 @@ pub fn Cave.tick(edit self) {
   claim every k in staying.size..@drops.size {
     any leak in old @leaks { leak.is_source_of(@stone, @drops[k]) }
   }
+
+  // Every leak keeps to its pace, unless it's sealed in.
+  claim kept_time(old @leaks, @leaks)
+  claim @drops.size == staying.size + drops_due(old @leaks, @stone)
 
   claim @seeped == old @seeped + pace.load * (@drops.size - staying.size)
   claim @drained == old @drained + (old @drops).sum(mineral_of) - staying.sum(mineral_of)
@@ -121,9 +133,13 @@ fn Cave.drip(edit self) {
     any leak in old @leaks { leak.is_source_of(@stone, @drops[k]) }
   }
 
+  claim kept_time(old @leaks, @leaks)
+  claim @drops.size == old @drops.size + drops_due(old @leaks, @stone)
   claim @seeped == old @seeped + pace.load * (@drops.size - old @drops.size)
 
-  for edit leak in @leaks {
+  for turn, edit leak in @leaks {
+    invariant @drops.size == old @drops.size + drops_due((old @leaks)[..turn], @stone)
+
     drop = leak.drip(@stone, edit @luck) else continue
     @seeped = @seeped.checked_add(pace.load) else account_is_full()
     @drops.push(drop)

@@ -85,18 +85,38 @@ spec fn has_air_toward(stone: Stone, from: Cell, side: Side) -> Bool {
   }
 }
 
+proof fn an_outlet_is_a_way_out(stone: Stone, root: Cell, outlet: Cell) {
+  require root.is_inside() and outlet.is_in_cave() and not stone.is_solid(outlet)
+  require seeps_to(stone, root, outlet)
+  claim can_get_out(stone, root)
+
+  (corner, side) =
+    (Cell { x: root.x, y: outlet.y }, if outlet.x < root.x { Side.left } else { Side.right })
+  prove not stone.is_solid(corner.offset(side.sign * (outlet.x - root.x).abs(), 0))
+  prove has_air_toward(stone, corner, side)
+  prove has_air_in_row(stone, corner)
+}
+
+pub spec fn Leak.is_due(self) -> Bool { @waited + 1 >= habits(@pace).interval }
+
+// Whether this is the same leak, a tick later.
+pub spec fn Leak.comes_after(self, earlier: Leak) -> Bool {
+  @x == earlier.x
+    and @pace == earlier.pace
+    and @waited == (if earlier.is_due() { 0 } else { earlier.waited + 1 })
+}
+
 // Moves the leak on by a tick, and returns a drop if one is due and can get out.
 pub fn Leak.drip(edit self, stone: Stone, edit luck: Rng) -> Drop? {
-  spec is_due = old @waited + 1 >= habits(old @pace).interval
+  spec is_due = old @is_due()
 
   proved require if @is_sealed { not @has_a_way_out(stone) }
   claim if @is_sealed { not @has_a_way_out(stone) }
   claim if result is some(drop) { is_due and @is_source_of(stone, drop) }
-  claim @x == old @x and @pace == old @pace
-  claim @waited == (if is_due { 0 } else { old @waited + 1 })
+  claim @comes_after(old self)
 
   // It never misses a drop unless it's sealed in, and an open mouth is where the drop comes out.
-  claim if is_due and @has_a_way_out(stone) { result is not none }
+  claim (result is not none) == (is_due and @has_a_way_out(stone))
   claim if is_due and mouth(stone, @x) is some(root) and not stone.is_solid(root) {
     result is some(drop) and drop.at == root
   }
@@ -111,6 +131,7 @@ pub fn Leak.drip(edit self, stone: Stone, edit luck: Rng) -> Drop? {
     return none
   }
 
+  proof if mouth(stone, @x) is some(root) { an_outlet_is_a_way_out(stone, root, start) }
   heading = if luck.chance(0.5) { Side.left } else { Side.right }
 
   // Water that comes straight down is on an underside from the start.
