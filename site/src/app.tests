@@ -56,6 +56,16 @@ test "a tap opens a leak, which is marked in the roof until it's plugged" {
   expect not has_water(tab, 90.5, 44, 50) and tab.is_disabled("Plug")
 }
 
+test "a leak keeps its mark when the roof is chiseled away to the top" {
+  set_time_limit(10m)
+  tab = open_cave()
+  for key in ["p", "4"] { tab.press(key) }
+  tap(tab, 258, 3)
+  point_at(tab, 300, 130)
+  look(tab)
+  expect has_water(tab, 258.5, 1, 9)
+}
+
 test "choosing a leak shows its pace" {
   set_time_limit(10m)
   tab = open_without_gpu()
