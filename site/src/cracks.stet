@@ -5,18 +5,24 @@ import shading { Quad, Rgba, Vec2, abs, exp, fract, noise, rgb, saturate, smooth
 import ./cave { Cave }
 import ./leak { mouth }
 import ./pace { habits }
+import ./stone { Cell }
 import ./water
 
 const gold = rgb(1.6, 1, 0.3)
 const length: F32 = 56
 const mark_above_mouth: F32 = 9
 
+// A crack has to end this far down, for its mark and ring to be in the picture.
+const highest_end = 14
+
+type EndRow = Int where it >= highest_end
+
 // `phase` runs from 0 to 1 between one drop and the next.
 data Crack { mouth: Vec2, pace: F32, phase: F32, is_chosen: Bool }
 
 pub fn draw(edit pass: RenderPass, cave: Cave, chosen: Int?) {
   cracks = cave.leaks.filter_map(leak => Crack {
-    mouth: vec2(F32(leak.x) + 0.5, F32((try mouth(cave.stone, leak.x)).y)),
+    mouth: vec2(F32(leak.x) + 0.5, F32(end_row(try mouth(cave.stone, leak.x)))),
     pace: F32(leak.pace),
     phase: F32(leak.waited) / F32(habits(leak.pace).interval),
     is_chosen: leak.x == chosen,
@@ -29,6 +35,8 @@ pub fn draw(edit pass: RenderPass, cave: Cave, chosen: Int?) {
     (pixel, crack) => crack.color_at(pixel.position_2d()),
   )
 }
+
+fn end_row(opening: Cell) -> EndRow { opening.y }
 
 fn Crack.color_at(self, at: Vec2) -> Rgba {
   above = @mouth.y - at.y
