@@ -36,7 +36,7 @@ pub fn draw(edit pass: RenderPass, cave: Cave, chosen: Int?) {
   )
 }
 
-fn end_row(opening: Cell) -> EndRow { opening.y }
+fn end_row(opening: Cell) -> EndRow { max(opening.y, highest_end) }
 
 fn Crack.color_at(self, at: Vec2) -> Rgba {
   above = @mouth.y - at.y
