@@ -89,3 +89,24 @@ test "whatever a visitor does, every drop is gone some time after the leaks are 
   for _ in 0..2_000 { cave.tick() }
   expect cave.drops.is_empty()
 }
+
+// How many ticks the last drop takes to leave, when a pouring leak under a slope is plugged after
+// 250,000 years. By then the floor between its column and the wall has filled level.
+fn ticks_to_dry(leak_x: Int, left_roof: Int, right_roof: Int) -> Int {
+  var cave = Chamber.bare.build(1), ticks = 0
+  draw_ceiling(edit cave, Cell { x: 50, y: left_roof }, Cell { x: 190, y: right_roof })
+  cave.set_leak(leak_x, 9)
+  while cave.year < 250_000 { cave.tick() }
+
+  cave.plug_leak(leak_x)
+  while not cave.drops.is_empty() {
+    cave.tick()
+    ticks += 1
+  }
+
+  ticks
+}
+
+test "drops don't slosh to and fro on a floor that's filling level" {
+  expect ticks_to_dry(140, 111, 157) < width + height
+}
