@@ -110,3 +110,12 @@ fn ticks_to_dry(leak_x: Int, left_roof: Int, right_roof: Int) -> Int {
 test "drops don't slosh to and fro on a floor that's filling level" {
   expect ticks_to_dry(140, 111, 157) < width + height
 }
+
+test "an old cave dries in the time that it takes a drop to cross it" (
+  x: Near,
+  left: Near,
+  right: Near,
+) {
+  set_time_limit(5m)
+  expect ticks_to_dry(80 + 2 * x, 56 + 3 * left, 56 + 3 * right) < width + height
+}
