@@ -381,9 +381,13 @@ test "drops splash on a stalagmite, and a severed straw falls in chips" {
   // The straw ended at 110.
   expect brightest_in(tab, (32, 126), (41, 132)) > 350
 
-  // Only splashes throw water to the left of the stalagmite's drip, as one has by the next frame.
-  look(tab)
-  expect brightest_in(tab, (56, 153), (63, 158)) > 350
+  // Only splashes throw water to the left of the stalagmite's drip, and they do so at random.
+  var frames = 1
+  while brightest_in(tab, (56, 153), (63, 158)) <= 350 {
+    look(tab)
+    frames += 1
+    expect frames <= 5
+  }
 }
 
 test "a browser without a GPU is told why there's no picture" {

@@ -113,7 +113,8 @@ spec fn falls_straight(before: Drop, after: Drop, stone: Stone) -> Bool {
   }
 }
 
-// Unless it's walled in, it lies still or vanishes only where it has no way down.
+// Unless it's walled in, it lies still or vanishes only where it has run into a rim, with no way
+// down close by.
 spec fn soaks_away_only_in_hollows(before: Drop, after: Drop, stone: Stone) -> Bool {
   if after.motion is :pooled(_) | :gone
       and before.motion != :gone

@@ -1,6 +1,6 @@
 // Where water on the stone goes next. This depends only on the stone's shape at the moment, which
 // is how new stone reroutes later water.
-import ./stone { Cell, Stone, width }
+import ./stone { Cell, Stone }
 
 // Water can cling this many cells along an underside to reach a way down. An overhang that cuts
 // back any farther without dropping a cell is too steep for it to follow.
@@ -53,16 +53,12 @@ pub spec fn is_drip_point(stone: Stone, cell: Cell) -> Bool {
     and not has_way_down(stone, cell, :right)
 }
 
-// Whether water here has stone under it as far as it can run, both to the left and to the right.
+// Whether water here has stone under it and beside it, and no way down within reach.
 pub spec fn is_hollow(stone: Stone, cell: Cell) -> Bool {
-  is_dammed(stone, cell, :left) and is_dammed(stone, cell, :right)
-}
-
-spec fn is_dammed(stone: Stone, from: Cell, side: Side) -> Bool {
-  any rim in 1..=width {
-    stone.is_solid(from.offset(side.sign * rim, 0))
-      and every step in 0..rim { stone.is_solid(from.offset(side.sign * step, 1)) }
-  }
+  stone.is_solid(cell.below())
+    and (stone.is_solid(cell.offset(-1, 0)) or stone.is_solid(cell.offset(1, 0)))
+    and not has_way_down(stone, cell, :left)
+    and not has_way_down(stone, cell, :right)
 }
 
 // `heading` is the way that the water is already going, which it keeps to when it has a choice.
@@ -80,28 +76,10 @@ pub fn next_move(stone: Stone, cell: Cell, heading: Side) -> Move {
   if can_cling(stone, cell.below()) { return :down }
   if not stone.is_solid(cell.below()) { return move_overhead(stone, cell, heading) }
   if not stone.is_solid(cell.offset(heading.sign, 0)) { return :along(heading) }
-  if ground_falls_away(stone, cell, heading.opposite()) {
-    :along(heading.opposite())
-  } else {
-    :pool
-  }
-}
 
-// Whether the ground on one side comes to an edge before it comes to a rim.
-fn ground_falls_away(stone: Stone, from: Cell, side: Side) -> Bool {
-  proved require from.is_in_cave() and stone.is_solid(from.below())
-  claim if result {
-    not stone.is_solid(from.offset(side.sign, 0))
-  } else {
-    is_dammed(stone, from, side)
-  }
-
-  for distance in 1..=width {
-    if stone.is_solid(from.offset(side.sign * distance, 0)) { return false }
-    if not stone.is_solid(from.offset(side.sign * distance, 1)) { return true }
-  }
-
-  false
+  // If it turned back for a dip that's far off, it would slosh to and fro as the floor fills level.
+  back = heading.opposite()
+  if look_along(stone, cell, back) is :way_down(_) { :along(back) } else { :pool }
 }
 
 // Water on an underside makes for the nearest way down. If there's none, it gathers in the middle.

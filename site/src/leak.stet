@@ -51,12 +51,15 @@ spec fn seeps_across(stone: Stone, inside: Cell, outlet: Cell) -> Bool {
 }
 
 // Whether this is a drop that has just come out of the leak. It's on the stone and isn't falling,
-// and it has come from the leak's mouth, by way of nothing but calcite.
+// it faces away from any wall, and it has come from the leak's mouth, by way of nothing but
+// calcite.
 pub spec fn Leak.is_source_of(self, stone: Stone, drop: Drop) -> Bool {
   drop.mineral == pace.load
     and drop.pace == @pace
     and drop.motion == :running
     and not drop.has_landed
+    and (not stone.is_solid(drop.at.offset(drop.heading.sign, 0))
+      or stone.is_solid(drop.at.offset(-drop.heading.sign, 0)))
     and can_cling(stone, drop.at)
     and mouth(stone, @x) is some(root)
     and seeps_to(stone, root, drop.at)
@@ -132,7 +135,7 @@ pub fn Leak.drip(edit self, stone: Stone, edit luck: Rng) -> Drop? {
   }
 
   proof if mouth(stone, @x) is some(root) { an_outlet_is_a_way_out(stone, root, start) }
-  heading = if luck.chance(0.5) { Side.left } else { Side.right }
+  heading = flow.away_from_wall(stone, start, if luck.chance(0.5) { :left } else { :right })
 
   // Water that comes straight down is on an underside from the start.
   slant = if start.x == @x { curtain_slant + 1 } else { 0 }

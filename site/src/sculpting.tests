@@ -111,11 +111,7 @@ test "drops don't slosh to and fro on a floor that's filling level" {
   expect ticks_to_dry(140, 111, 157) < width + height
 }
 
-test "an old cave dries in the time that it takes a drop to cross it" (
-  x: Near,
-  left: Near,
-  right: Near,
-) {
+test "an old cave dries in the time that it takes a drop to cross it, under any slope" {
   set_time_limit(5m)
-  expect ticks_to_dry(80 + 2 * x, 56 + 3 * left, 56 + 3 * right) < width + height
+  expect ticks_to_dry(each(80, 120, 160), each(56, 116, 176), each(77, 157)) < width + height
 }

@@ -88,7 +88,7 @@ test "the Great Hall's fused neighbors count as one" {
   var cave = Chamber.great_hall.build(1)
   while cave.year < 300_000 { cave.tick() }
 
-  // They stand at 36, 50 to 73, 98 to 108, 217, 241 to 259, 278, 362, 437 and 466.
+  // They stand at 36, 50 to 73, 98 to 109, 190 to 212, 241 to 259, 278, 362, 437 and 466.
   expect Survey.of(cave).columns == 9
 }
 
