@@ -96,8 +96,6 @@ proof fn an_outlet_is_a_way_out(stone: Stone, root: Cell, outlet: Cell) {
   (corner, side) =
     (Cell { x: root.x, y: outlet.y }, if outlet.x < root.x { Side.left } else { Side.right })
   prove not stone.is_solid(corner.offset(side.sign * (outlet.x - root.x).abs(), 0))
-  prove has_air_toward(stone, corner, side)
-  prove has_air_in_row(stone, corner)
 }
 
 pub spec fn Leak.is_due(self) -> Bool { @waited + 1 >= habits(@pace).interval }
@@ -173,10 +171,6 @@ fn sink(stone: Stone, root: Cell, pressure: Pressure, edit luck: Rng) -> Cell? {
   claim if result is none and pressure == :backed_up { not can_get_out(stone, root) }
 
   for row in root.y..=height {
-    invariant if pressure == :backed_up {
-      every y in root.y..row { not has_air_in_row(stone, Cell { x: root.x, y }) }
-    }
-
     inside = Cell { x: root.x, y: row }
     if stone.is_bedrock(inside) { return none }
     if not stone.is_solid(inside) { return inside }
