@@ -5,7 +5,7 @@ import ./drop { Drop, is_lawful_move }
 import ./leak { Leak }
 import ./pace { Pace, habits }
 import ./shedding { wets }
-import ./stone { Cell, GridX, Material, Stone }
+import ./stone { Cell, GridX, Material, PackedStone, Stone }
 
 pub const years_per_tick = 8
 
@@ -169,4 +169,48 @@ pub fn Cave.replace(edit self, cell: Cell, material: Material) {
 
   @drained += @stone.replace(cell, material)
   for edit leak in @leaks { leak.is_sealed = false }
+}
+
+// ## Snapshots
+
+// All that there is to a cave, in less memory.
+pub type Snapshot {
+  stone: PackedStone,
+  leaks: List<Leak>,
+  drops: List<Drop>,
+  seeped: Int,
+  drained: Int,
+  year: u32,
+  luck: Rng,
+}
+  claim @seeped == @stone.unpack().calcite.sum() + @drops.sum(mineral_of) + @drained
+  claim @drained >= 0
+  claim every leak in @leaks {
+    if leak.is_sealed { not leak.has_a_way_out(@stone.unpack()) }
+  }
+
+pub fn Cave.snapshot(self) -> Snapshot {
+  claim identical(result.restore(), self)
+
+  Snapshot {
+    stone: @stone.pack(),
+    leaks: @leaks,
+    drops: @drops,
+    seeped: @seeped,
+    drained: @drained,
+    year: @year,
+    luck: @luck,
+  }
+}
+
+pub fn Snapshot.restore(self) -> Cave {
+  Cave {
+    stone: @stone.unpack(),
+    leaks: @leaks,
+    drops: @drops,
+    seeped: @seeped,
+    drained: @drained,
+    year: @year,
+    luck: @luck,
+  }
 }

@@ -1,3 +1,5 @@
+import ./likeness { are_alike }
+
 const roof = 60
 const floor = 200
 
@@ -222,4 +224,16 @@ test "water that passes a long crack leaves nothing at its far end" {
   cave.set_leak(99, 5)
   wait_years(edit cave, 2_000)
   for x in 200..400 { expect cave.stone.calcite_at(Cell { x, y: roof }) == 0 }
+}
+
+test "a cave that's restored from a snapshot is the same, and grows the same" {
+  var cave = gallery()
+  for (x, pace) in [(150, 1), (250, 9)] { cave.set_leak(x, pace) }
+  wait_years(edit cave, 10_000)
+  var restored = cave.snapshot().restore()
+  expect are_alike(restored, cave) and cave.stone.curtains.has(true) and not cave.drops.is_empty()
+
+  wait_years(edit cave, 2_000)
+  wait_years(edit restored, 2_000)
+  expect are_alike(restored, cave)
 }

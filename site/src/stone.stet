@@ -171,3 +171,33 @@ pub fn Stone.replace(edit self, cell: Cell, material: Material) -> Size {
   @bedrock[index] = material == :bedrock
   freed
 }
+
+// ## Packing
+
+// From the low end, a cell's word has a bit for bedrock, a bit for curtains, and then its calcite.
+type Word = u16 where it / 4 <= capacity and (it % 2 == 0 or it < 4)
+
+// In a browser, stone takes up to 24 bytes for each cell, and this takes 6.
+pub type PackedStone { words: List<Word>, years: List<u32> }
+  where words.size == years.size == cell_count
+
+pub fn Stone.pack(self) -> PackedStone {
+  claim identical(result.unpack(), self)
+
+  PackedStone {
+    words: List.filled_by(
+      cell_count,
+      k => u16(@bedrock[k]) + 2 * u16(@curtains[k]) + 4 * u16(@calcite[k]),
+    ),
+    years: @years,
+  }
+}
+
+pub fn PackedStone.unpack(self) -> Stone {
+  Stone {
+    bedrock: @words.map(word => word % 2 == 1),
+    calcite: @words.map(word => Fill(word / 4)),
+    years: @years,
+    curtains: @words.map(word => word / 2 % 2 == 1),
+  }
+}
