@@ -17,17 +17,12 @@ table plan_of(chamber: Chamber) -> Plan {
   :bare       => plans.bare
 }
 
+// The chamber as it is in year 0.
 pub fn Chamber.build(self, seed: Int) -> Cave {
   plan = plan_of(self)
   var cave = Cave(seed)
   lay_bedrock(edit cave, plan)
   for (x, pace) in plan.leaks { cave.set_leak(x, pace) }
-  while cave.year < @head_start {
-    decreases @head_start - cave.year
-
-    cave.tick()
-  }
-
   cave
 }
 

@@ -1,7 +1,8 @@
 import ./pace
+import ./world { World }
 
 test "every leak that a chamber starts with has dripped without missing a drop" {
-  cave = each(Chamber.great_hall, Chamber.terraces).build(1)
+  cave = World(each(Chamber.great_hall, Chamber.terraces)).cave
   expect cave.leaks.size > 10
   expect cave.seeped == cave.leaks.sum(leak => {
     ticks = Int(cave.year) / 8

@@ -1,12 +1,14 @@
 // Everything that changes as a visitor watches, and what they can do to it.
 import shading { Vec2, vec2 }
-import ./cave { Cave, account_is_full }
+import ./cave { Cave, account_is_full, years_per_tick }
 import ./chambers { Chamber }
+import ./edits { Edit, StrokeEnd }
+import ./journey { Journey, effort_per_leg }
 import ./leak { Leak }
 import ./pace { Pace }
-import ./sculpting
 import ./spray { Spray }
 import ./stone { Cell, GridX }
+import ./timeline { Position, Timeline, step_at_or_after, step_at_or_before, years_per_step }
 import ./tools { Tool }
 
 pub const step_seconds = 1.0 / 60.0
@@ -23,10 +25,14 @@ const most_moves_per_step = 4_000
 // A tap this many cells from a leak, or closer, chooses it and doesn't open another.
 const choosing_distance = 4
 
-// `chosen` is the x of the leak that the controls apply to. `is_worked` says that the visitor has
-// changed this cave, and so has something to lose.
+// `cave` is the one that's shown, and `position` is its place on the timeline. `chosen` is the x of
+// the leak that the controls apply to. `is_worked` says that the visitor has changed this cave, and
+// so has something to lose.
 pub type World {
   pub readonly cave: Cave,
+  pub readonly timeline: Timeline,
+  position: Position,
+  journey: Journey? = none,
   pub readonly spray: Spray = Spray(),
   pub readonly chosen: GridX? = none,
   pub readonly lamp: Vec2 = stroll(0),
@@ -41,13 +47,26 @@ pub type Deed =
   | plug
   | enter(Chamber)
   | stroke(tool: Tool, from: Vec2, to: Vec2)
+  | travel(year: Size)
+  | step_back
+  | step_forward
 
 pub fn World.new(chamber: Chamber) -> World {
   claim never panics except [account_is_full]
   claim terminates
 
-  World { cave: chamber.build(1) }
+  var cave = chamber.build(1), position = Position {}
+  var timeline = Timeline(cave)
+  for _ in 0..chamber.head_start / years_per_tick {
+    cave.tick()
+    position = position.after_tick()
+    timeline.reach(position, cave)
+  }
+
+  World { cave, timeline, position }
 }
+
+// ## Time
 
 pub fn World.step(edit self, speed: Speed, pointer: Vec2?) {
   claim never panics except [account_is_full]
@@ -56,10 +75,14 @@ pub fn World.step(edit self, speed: Speed, pointer: Vec2?) {
   @seconds += step_seconds
   @lamp = if pointer is some(at) { @lamp.mix(at, 0.4) } else { @lamp.mix(stroll(@seconds), 0.02) }
   @spray.fade(F32(step_seconds))
-  if replace(edit @was_sculpted, false) { @spray.shatter(sculpting.crumble_loose(edit @cave)) }
+  @crumble()
   for _ in 0..min(speed.ticks_per_step, 1 + most_moves_per_step / (1 + @cave.drops.size)) {
+    if @is_busy() { return }
     @cave.tick()
     @spray.notice(@cave.drops)
+    @position = @position.after_tick()
+    @timeline.reach(@position, @cave)
+    @replay_edits()
   }
 }
 
@@ -68,42 +91,118 @@ fn stroll(seconds: F64) -> Vec2 {
   vec2(F32(256 + (seconds * 0.07 - 0.5).sin() * 190), F32(130 - (seconds * 0.17).cos() * 38))
 }
 
+// The year that's shown, or that soon will be.
+pub fn World.year(self) -> Size { @journey?.goal else @position.year }
+
+// Whether there's more to replay before the cave is as it was in that year. Time waits for that.
+pub fn World.is_busy(self) -> Bool {
+  @journey is not none or @timeline.edit_at(@position) is not none
+}
+
+// Does a few milliseconds of that work.
+pub fn World.catch_up(edit self) {
+  claim never panics except [account_is_full]
+  claim terminates
+
+  var journey = @journey.take() else return @replay_edits()
+  if journey.advance(edit @timeline) { @arrive(journey) } else { @journey = journey }
+}
+
+fn World.replay_edits(edit self) {
+  var effort = 0
+  while effort < effort_per_leg {
+    due = @timeline.edit_at(@position) else return
+    @follow_edit(due.make(edit @cave))
+    effort += due.effort()
+  }
+}
+
+fn World.follow_edit(edit self, fallen: [Cell]) {
+  @position = @position.after_edit()
+  @timeline.reach(@position, @cave)
+  @spray.shatter(fallen)
+  @follow_chosen_leak()
+}
+
+fn World.travel(edit self, year: Int) {
+  @crumble()
+  goal = max(min(year, @timeline.last_year), @timeline.first_year())
+  start = @timeline.checkpoint_for(goal)
+
+  // The cave in hand may be nearer to the goal than any checkpoint is.
+  reached = @journey?.position else @position
+  if reached.year > goal or reached.turns() < start.position.turns() {
+    @journey = Journey.starting_at(start, goal)
+  } else if edit @journey is some(journey) {
+    journey.goal = goal
+  } else {
+    @journey = Journey { goal, cave: @cave, position: @position }
+  }
+}
+
+fn World.arrive(edit self, take journey: Journey) {
+  (@position, @spray) = (journey.position, Spray())
+  @cave = take journey.cave
+  @follow_chosen_leak()
+}
+
+// ## Deeds
+
+// A deed that's aimed at the cave has to wait until that's there.
+pub fn World.is_ready_for(self, deed: Deed) -> Bool {
+  deed is not :tap_roof(_, _) | :set_pace(_) | :plug | :stroke(_, _, _) or not @is_busy()
+}
+
 pub fn World.apply(edit self, deed: Deed) {
+  proved require @is_ready_for(deed)
   claim never panics except [account_is_full]
   claim terminates
   claim deed is :enter(_) or @is_worked or (identical(@cave, old @cave) and not old @is_worked)
 
   match deed {
     :tap_roof(at, pace) => @open_or_choose(cell_at(at).x, pace)
-    :set_pace(pace) => if @chosen is some(x) { @set_leak(x, pace) }
-    :plug => if @chosen.take() is some(x) {
-      @cave.plug_leak(x)
-      @is_worked = true
-    }
-    :enter(chamber) => self = World { cave: chamber.build(1), lamp: @lamp, seconds: @seconds }
+    :set_pace(pace) => if @chosen is some(x) { @change(:set_leak(x, pace)) }
+    :plug => if @chosen is some(x) { @change(:plug(x)) }
+    :enter(chamber) => self = World { ..World(chamber), lamp: @lamp, seconds: @seconds }
     :stroke(tool, from, to) => @sculpt(tool, cell_at(from), cell_at(to))
+    :travel(year) => @travel(year)
+    :step_back => @travel(step_at_or_after(@year()) - years_per_step)
+    :step_forward => @travel(step_at_or_before(@year()) + years_per_step)
   }
 }
 
-fn World.sculpt(edit self, tool: Tool, from: Cell, to: Cell) {
-  proved require from.is_near_cave() and to.is_near_cave()
-
-  match tool {
-    :leak => return
-    :ceiling => sculpting.draw_ceiling(edit @cave, from, to)
-    :rock => sculpting.brush(edit @cave, from, to, :bedrock)
-    :chisel => sculpting.brush(edit @cave, from, to, :air)
-  }
-
-  (@was_sculpted, @is_worked) = (true, true)
-}
-
-fn World.set_leak(edit self, x: GridX, pace: Pace) {
-  @cave.set_leak(x, pace)
+fn World.change(edit self, made: Edit) {
+  @timeline.cut(@position)
+  @timeline.record(made)
+  @follow_edit(made.make(edit @cave))
   @is_worked = true
 }
 
+fn World.sculpt(edit self, tool: Tool, from: StrokeEnd, to: StrokeEnd) {
+  match tool {
+    :leak => return
+    :ceiling => @change(:ceiling(from, to))
+    :rock => @change(:brush(from, to, :bedrock))
+    :chisel => @change(:brush(from, to, :air))
+  }
+
+  @was_sculpted = true
+}
+
+// The search for loose stone is slow, so it's only kept for a replay if it found some.
+fn World.crumble(edit self) {
+  if not replace(edit @was_sculpted, false) { return }
+  fallen = Edit.crumble.make(edit @cave)
+  if fallen.is_empty() { return }
+  @timeline.record(:crumble)
+  @follow_edit(fallen)
+}
+
 pub fn World.chosen_leak(self) -> Leak? { @cave.leaks.first_where(leak => leak.x == @chosen) }
+
+fn World.follow_chosen_leak(edit self) {
+  if @chosen_leak() is none { @chosen = none }
+}
 
 fn World.open_or_choose(edit self, x: Int, pace: Pace) {
   proved require -1000 <= x <= 1500
@@ -112,12 +211,11 @@ fn World.open_or_choose(edit self, x: Int, pace: Pace) {
   if nearest is some(other) and (other - x).abs() <= choosing_distance {
     @chosen = other
   } else if leak.mouth(@cave.stone, x) is not none {
-    @set_leak(x, pace)
+    @change(:set_leak(x, pace))
     @chosen = x
   }
 }
 
-// A drag can go on far outside the window, but needn't be followed far.
-fn cell_at(at: Vec2) -> Cell {
+fn cell_at(at: Vec2) -> StrokeEnd {
   Cell { x: at.x.floor().to_int_clamped(-1000, 1500), y: at.y.floor().to_int_clamped(-1000, 1500) }
 }

@@ -1,0 +1,38 @@
+// All that happens to a cave besides time, in a form that can be kept and done again.
+import ./cave { Cave }
+import ./pace { Pace }
+import ./sculpting
+import ./stone { Cell, GridX, Material }
+
+// A drag can go on far outside the window, but needn't be followed far.
+pub type StrokeEnd = Cell where -1000 <= it.x <= 1500 and -1000 <= it.y <= 1500
+
+pub type Edit =
+  | set_leak(x: GridX, pace: Pace)
+  | plug(x: GridX)
+  | ceiling(from: StrokeEnd, to: StrokeEnd)
+  | brush(from: StrokeEnd, to: StrokeEnd, material: Material)
+  | crumble
+
+// Returns the cells that fell.
+pub fn Edit.make(self, edit cave: Cave) -> List<Cell> {
+  match self {
+    :set_leak(x, pace) => cave.set_leak(x, pace)
+    :plug(x) => cave.plug_leak(x)
+    :ceiling(from, to) => sculpting.draw_ceiling(edit cave, from, to)
+    :brush(from, to, material) => sculpting.brush(edit cave, from, to, material)
+    :crumble => return sculpting.crumble_loose(edit cave)
+  }
+
+  []
+}
+
+// Roughly how long it takes, by how many moves a drop could make meanwhile.
+pub fn Edit.effort(self) -> Size {
+  match self {
+    :set_leak(_, _) | :plug(_) => 1
+    :ceiling(from, to) | :brush(from, to, _) =>
+      10 * (1 + max((to.x - from.x).abs(), (to.y - from.y).abs()))
+    :crumble => 4_000
+  }
+}

@@ -1,0 +1,91 @@
+// A cave's past. The same edits at the same times always grow the same cave, so those are all
+// that has to be kept. Checkpoints along the way only save replaying from the start.
+import ./cave { Cave, Snapshot, years_per_tick }
+import ./edits { Edit }
+
+pub const years_per_step = 1_000
+
+// A jump replays at most this much, which takes an ordinary cave about a tenth of a second.
+const years_between_checkpoints = 5_000
+const edits_between_checkpoints = 500
+
+// A place on a timeline, by how many years have passed and how many edits have been made.
+pub data Position { year: Size = 0, edits: Size = 0 }
+
+// How many ticks and edits it takes to get here, which puts a timeline's positions in order.
+pub fn Position.turns(self) -> Int { @year / years_per_tick + @edits }
+
+pub fn Position.after_tick(self) -> Position {
+  Position { ..self, year: @year.plus_capped(years_per_tick) }
+}
+
+pub fn Position.after_edit(self) -> Position { Position { ..self, edits: @edits.plus_capped(1) } }
+
+pub data Checkpoint { position: Position, cave: Snapshot }
+
+data Entry { year: Size, made: Edit }
+
+// The entries and the checkpoints are those after the origin, in order. `last_year` is the
+// furthest that has been reached.
+pub type Timeline {
+  origin: Checkpoint,
+  entries: List<Entry> = [],
+  checkpoints: List<Checkpoint> = [],
+  pub readonly last_year: Size = 0,
+}
+
+pub fn Timeline.new(cave: Cave) -> Timeline {
+  Timeline { origin: Checkpoint { position: Position {}, cave: cave.snapshot() } }
+}
+
+pub fn Timeline.first_year(self) -> Size { @origin.position.year }
+
+// The first step at which each edit shows.
+pub fn Timeline.marks(self) -> List<Int> {
+  var steps = List<Int>()
+  for entry in @entries {
+    step = step_at_or_after(entry.year)
+    if steps.last() != step { steps.push(step) }
+  }
+
+  steps
+}
+
+pub fn step_at_or_before(year: Size) -> Size { year / years_per_step * years_per_step }
+pub fn step_at_or_after(year: Size) -> Int { year.ceil_div(years_per_step) * years_per_step }
+
+// ## Replaying
+
+// The edit that was made at this position, if it wasn't a tick that came next.
+pub fn Timeline.edit_at(self, position: Position) -> Edit? {
+  entry = try @entries.get(position.edits - @origin.position.edits)
+  if entry.year == position.year { entry.made } else { none }
+}
+
+pub fn Timeline.checkpoint_for(self, year: Size) -> read Checkpoint {
+  @checkpoints.last_where(checkpoint => checkpoint.position.year <= year) else @origin
+}
+
+// Notes that a cave has got this far, whether for the first time or in a replay.
+pub fn Timeline.reach(edit self, position: Position, cave: Cave) {
+  @last_year = max(@last_year, position.year)
+
+  passed = @checkpoints.count(checkpoint => checkpoint.position.turns() <= position.turns())
+  latest = if passed == 0 { @origin.position } else { @checkpoints[passed - 1].position }
+  if position.year / years_between_checkpoints > latest.year / years_between_checkpoints
+      or position.edits - latest.edits >= edits_between_checkpoints {
+    @checkpoints.insert(passed, Checkpoint { position, cave: cave.snapshot() })
+  }
+}
+
+// ## Changing
+
+// Adds an edit at the far end.
+pub fn Timeline.record(edit self, made: Edit) { @entries.push(Entry { year: @last_year, made }) }
+
+// Ends the timeline at a position.
+pub fn Timeline.cut(edit self, position: Position) {
+  @entries.truncate(max(position.edits - @origin.position.edits, 0))
+  @checkpoints.retain(checkpoint => checkpoint.position.turns() <= position.turns())
+  @last_year = position.year
+}
