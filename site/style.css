@@ -33,6 +33,33 @@ footer { position: fixed; inset: auto 0.5rem 0.75rem; pointer-events: none; }
   background: rgb(6 12 20 / 78%);
 }
 
+.timeline { display: flex; flex: 1 1 100%; gap: 0.6rem; align-items: center; font-size: 12px; contain: inline-size; }
+.timeline label { font-size: inherit; }
+.far-end { min-width: 3.4rem; color: #b5aa9b; font-variant-numeric: tabular-nums; }
+.track { position: relative; display: flex; flex: 1; }
+.track input { width: 100%; min-width: 0; margin: 0; }
+
+/* The thumb's middle stops half its width from each end. */
+.marks { position: absolute; inset: 0 8px auto; pointer-events: none; }
+.marks span { position: absolute; width: 2px; height: 6px; margin-left: -1px; border-radius: 1px; background: #8fd3f7; }
+
+.past-frame { position: fixed; inset: 0; box-shadow: inset 0 0 0 2px #e8a94f, inset 0 0 36px rgb(232 169 79 / 35%); pointer-events: none; }
+
+/* Most jumps are over before this has faded in. */
+.working {
+  position: fixed;
+  inset: 35% 0 auto;
+  width: fit-content;
+  margin: auto;
+  padding: 0.5rem 1rem;
+  border-radius: 14px;
+  background: rgb(6 12 20 / 78%);
+  pointer-events: none;
+  animation: appear 0.1s 0.25s backwards;
+}
+
+@keyframes appear { from { opacity: 0; } }
+
 .extras { display: flex; align-items: center; }
 .leak-controls { display: flex; gap: 0.75rem; align-items: center; }
 .leak-controls label { gap: 0; width: 13.5rem; font-size: 12px; white-space: nowrap; }
@@ -52,7 +79,7 @@ footer { position: fixed; inset: auto 0.5rem 0.75rem; pointer-events: none; }
   pointer-events: none;
 }
 
-.plaque > div { display: flex; gap: 1rem; align-items: baseline; }
+.plaque > div { display: flex; flex-wrap: wrap; gap: 0 1rem; align-items: baseline; }
 .plaque :is(h1, p, dl, dd) { margin: 0; }
 .plaque h1 { font-size: 1.5rem; font-style: italic; font-weight: 400; }
 .plaque dl { display: flex; gap: 0; }
@@ -71,6 +98,7 @@ footer { position: fixed; inset: auto 0.5rem 0.75rem; pointer-events: none; }
 }
 
 @media (max-width: 600px) {
+  .plaque > div { column-gap: 0.5rem; font-size: 12px; }
   .plaque h1 { font-size: 1.25rem; }
   .plaque dl { flex-basis: 100%; justify-content: space-between; font-size: 12px; }
   .plaque dl > div { min-width: 0; flex: 1; text-align: left; }

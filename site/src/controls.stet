@@ -4,6 +4,7 @@ import widgets/menus
 import ./chambers { Chamber }
 import ./guide { Guide }
 import ./pace { Pace }
+import ./timeline { years_per_step }
 import ./tools { Tool }
 import ./visit
 import ./world { Speed }
@@ -19,6 +20,7 @@ pub view Controls() {
   <footer>
     <p class="hint">{visit.tool.hint}</p>
     <div class="controls">
+      <YearSlider/>
       <ToolButtons/>
       <LeakControls/>
       <SpeedButtons/>
@@ -28,6 +30,34 @@ pub view Controls() {
       </div>
     </div>
   </footer>
+}
+
+// On a slider, the arrow keys don't carry the lamp.
+fn keep_arrows(event: KeyEvent) {
+  if event.key.starts_with("Arrow") { event.stop_propagation() }
+}
+
+view YearSlider() {
+  <div class="timeline">
+    <label for="year">"Year"</label>
+    <div class="track">
+      <input
+        id="year"
+        type="range"
+        min={visit.dial.near_end()}
+        max={visit.dial.far_end()}
+        step={years_per_step}
+        value={visit.dial.thumb()}
+        aria-valuetext="{visit.dial.year.with_commas()} of {visit.dial.last_year.with_commas()}"
+        on.input={visit.travel(value)}
+        on.keydown={keep_arrows(event)}
+      />
+      <div class="marks" aria-hidden="true">
+        for step in visit.marks { <span style.left="{visit.dial.percent_at(step)}%"></span> }
+      </div>
+    </div>
+    <span class="far-end">{visit.dial.last_year.with_commas()}</span>
+  </div>
 }
 
 view ToolButtons() {
@@ -60,7 +90,7 @@ view LeakControls() {
         max="9"
         value={visit.pace}
         on.input={visit.set_pace(value)}
-        on.keydown={if event.key.starts_with("Arrow") { event.stop_propagation() }}
+        on.keydown={keep_arrows(event)}
       />
     </label>
     <button class="small" disabled={not visit.has_chosen_leak} on.click={visit.plug_leak()}>

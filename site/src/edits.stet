@@ -27,6 +27,8 @@ pub fn Edit.make(self, edit cave: Cave) -> List<Cell> {
   []
 }
 
+pub fn Edit.is_sculpting(self) -> Bool { self is not :set_leak(_, _) | :plug(_) }
+
 // Roughly how long it takes, by how many moves a drop could make meanwhile.
 pub fn Edit.effort(self) -> Size {
   match self {

@@ -23,6 +23,11 @@ pub view Guide() {
         <li><b>"Columns"</b>" close when a pendant meets its stalagmite."</li>
       </ul>
       <p>"Hold the lamp to the stone to see its bands. Scroll or pinch to look closer."</p>
+      <p>
+        "The "
+        <b>"Year"</b>
+        " slider goes back in time, and its marks show where you made changes. Watch or Hurry from there to see it all happen again. A change in the past starts a new history, and the later years go."
+      </p>
       <details>
         <summary>"Keys"</summary>
         <shortcuts.Sheet commands={keys.commands}/>

@@ -13,6 +13,8 @@ pub type Key =
   | change_pace(i8)
   | plug
   | toggle(Speed)
+  | step_back
+  | step_forward
 
 pub const commands: List<Command<Key>> = [
   Command { id: :carry(-1, 0), label: "Carry the lamp left", keys: "left" },
@@ -31,6 +33,8 @@ pub const commands: List<Command<Key>> = [
   Command { id: :plug, label: "Plug the leak", keys: "x" },
   Command { id: :toggle(:hurry), label: "Hurry, or stop hurrying", keys: "h" },
   Command { id: :toggle(:pause), label: "Pause, or go on", keys: "p" },
+  Command { id: :step_back, label: "Go back 1,000 years", keys: "b" },
+  Command { id: :step_forward, label: "Go forward 1,000 years", keys: "n" },
 ]
 
 var listener = shortcuts.Listener()
@@ -45,5 +49,7 @@ pub fn press(event: KeyEvent) {
     :change_pace(by) => if Pace.of(visit.pace + by) is some(changed) { visit.set_pace(changed) }
     :plug => visit.plug_leak()
     :toggle(speed) => visit.set_speed(if visit.speed == speed { :watch } else { speed })
+    :step_back => visit.step_back()
+    :step_forward => visit.step_forward()
   }
 }

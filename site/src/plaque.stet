@@ -1,7 +1,7 @@
 // The title, the cave's age and its account of the mineral, along the top of the page.
 import ./survey { Survey }
 
-pub view Plaque(survey: Survey) {
+pub view Plaque(survey: Survey, is_in_past: Bool) {
   <header class="plaque">
     <div>
       <h1>"Drip by Drip"</h1>
@@ -9,6 +9,7 @@ pub view Plaque(survey: Survey) {
         "{(survey.year / 100 * 100).with_commas()} years"
         if survey.columns > 0 { " · {survey.columns.with_noun("column", "columns")}" }
       </p>
+      if is_in_past { <p class="badge warning">"In the past"</p> }
     </div>
     <dl aria-label="Units of mineral">
       <Figure label="In stone" units={survey.in_stone}/>

@@ -8,6 +8,7 @@ import extra/gestures
 import widgets/dialog
 import widgets/toasts
 import ./chambers { Chamber }
+import ./dial { Dial }
 import ./framing { Framing, scene_size }
 import ./pace { Pace }
 import ./picture
@@ -19,8 +20,14 @@ const milliseconds_between_surveys = 190.0
 const cells_per_key_press: F32 = 6
 const milestone_years = 100_000
 
+// A jump gets this much of each frame.
+const most_legs_per_frame = 10
+const longest_catching_up = 40ms
+
 pub var has_gpu: Bool? = none
 pub var survey: Survey? = none
+pub var dial = Dial {}
+pub var marks: List<Int> = []
 pub var speed = Speed.watch
 pub var tool = Tool.leak
 pub var pace: Pace = 3
@@ -37,11 +44,8 @@ var lamp = Vec2.zero()
 // How far the stroke that's being drawn has got.
 var stroke_end: Vec2? = none
 
-// What the visitor has done since the last frame.
+// What the visitor has done that the world hasn't had yet.
 var deeds: List<Deed> = []
-
-// A stroke can add to the count of columns too, as by splitting one.
-var has_drawn_since_survey = false
 
 // ## The loop
 
@@ -68,6 +72,9 @@ pub fn play(canvas: HTMLCanvasElement) {
     @framing.resize(F64(canvas.client_width), F64(canvas.client_height))
     carry_out_deeds(edit world)
 
+    // A replay's news is told from the year that it starts in.
+    if world.upsets.has_jumped { report(edit world) }
+
     // Steps are all the same length. A hidden tab gets no frames, so the gap is limited.
     unspent = min(unspent + (now - last_frame) / 1000.0, 6.25 * step_seconds)
     last_frame = now
@@ -76,9 +83,9 @@ pub fn play(canvas: HTMLCanvasElement) {
       unspent -= step_seconds
     }
 
-    @lamp = world.lamp
+    follow(world)
     if @survey is none or now - last_survey > milliseconds_between_surveys {
-      report(Survey.of(world.cave))
+      report(edit world)
       last_survey = now
     }
 
@@ -90,18 +97,40 @@ pub fn play(canvas: HTMLCanvasElement) {
 }
 
 fn carry_out_deeds(edit world: World) {
-  if @deeds.is_empty() { return }
-  if @deeds.any(deed => deed is :stroke(_, _, _)) { @has_drawn_since_survey = true }
-  for deed in replace(edit @deeds, []) { world.apply(deed) }
-  @is_worked = world.is_worked
+  started = Clock.monotonic()
+  for _ in 0..most_legs_per_frame {
+    while @deeds.first() is some(deed) and world.is_ready_for(deed) {
+      world.apply(deed)
+      _ = @deeds.remove(0)
+    }
+
+    if not world.is_busy() or Clock.monotonic() - started > longest_catching_up { return }
+    world.catch_up()
+  }
+}
+
+fn follow(world: World) {
+  (@lamp, @is_worked) = (world.lamp, world.is_worked)
+
+  // A slider stays where it was put until the world has heard of that.
+  if not @deeds.is_empty() {
+    @dial.is_busy = world.is_busy()
+    return
+  }
+
+  @dial = Dial.of(world)
   @has_chosen_leak = world.chosen is not none
   if world.chosen_leak() is some(leak) { @pace = leak.pace }
 }
 
-fn report(latest: Survey) {
-  has_drawn = replace(edit @has_drawn_since_survey, false)
+fn report(edit world: World) {
+  (latest, upsets) = (Survey.of(world.cave), world.take_upsets())
+  @marks = world.timeline.marks()
   earlier = replace(edit @survey, latest) else return
-  if latest.columns > earlier.columns and not has_drawn {
+  if upsets.has_jumped or world.is_jumping() { return }
+
+  // A stroke can add to the count of columns too, as by splitting one.
+  if latest.columns > earlier.columns and not upsets.has_drawn {
     toasts.show("A column has closed. Water runs down its side now.")
   }
 
@@ -124,6 +153,21 @@ pub fn set_pace(wanted: Pace) {
 
 pub fn plug_leak() { @deeds.push(:plug) }
 
+pub fn travel(year: Int) {
+  @dial.year = Size.of(year) else panic("the slider has no years before 0")
+  jump(:travel(year))
+}
+
+pub fn step_back() { jump(:step_back) }
+
+pub fn step_forward() { jump(:step_forward) }
+
+// The rest of a stroke that's being drawn wasn't meant for that year.
+fn jump(deed: Deed) {
+  (@speed, @stroke_end) = (:pause, none)
+  @deeds.push(deed)
+}
+
 // ## Leaving
 
 const leaving_question = "Leave this cave?"
@@ -142,7 +186,8 @@ pub action enter(chamber: Chamber) {
     if not is_sure { return }
   }
 
-  @deeds.push(:enter(chamber))
+  // Any deeds that are waiting for a jump were meant for the old cave.
+  @deeds = [:enter(chamber), :set_pace(@pace)]
   @survey = none
 }
 

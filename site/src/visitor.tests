@@ -29,6 +29,27 @@ pub fn enter(tab: BrowserTab, chamber: Str) {
   wait(300ms)
 }
 
+pub fn figures(tab: BrowserTab) -> Text { tab.texts(css("dd")).join(" / ") }
+
+// The age on the plaque, which is rounded down to a century.
+pub fn age(tab: BrowserTab) -> Int {
+  (years, _) = tab.texts(css(".age"))[0].cut(' ')
+  years.replace(",", "").to_int() else panic("the age starts with a number")
+}
+
+pub fn hurry_past(tab: BrowserTab, year: Int) {
+  tab.click("Hurry")
+  while age(tab) <= year { wait(200ms) }
+  tab.click("Pause")
+  wait(300ms)
+}
+
+pub fn go_to(tab: BrowserTab, year: Int) {
+  tab.type("Year", "{year}")
+  wait(400ms)
+  expect age(tab) == year
+}
+
 pub fn look(tab: BrowserTab) {
   tab.set_gpu_drawing(true)
   wait(100ms)

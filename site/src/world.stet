@@ -39,7 +39,11 @@ pub type World {
   pub readonly seconds: F64 = 0,
   pub readonly is_worked: Bool = false,
   was_sculpted: Bool = false,
+  pub readonly upsets: Upsets = Upsets {},
 }
+
+// What has happened to the cave that's shown, besides the work of water and time.
+pub data Upsets { has_drawn: Bool = false, has_jumped: Bool = false }
 
 pub type Deed =
   | tap_roof(at: Vec2, pace: Pace)
@@ -47,7 +51,7 @@ pub type Deed =
   | plug
   | enter(Chamber)
   | stroke(tool: Tool, from: Vec2, to: Vec2)
-  | travel(year: Size)
+  | travel(year: Int)
   | step_back
   | step_forward
 
@@ -94,9 +98,11 @@ fn stroll(seconds: F64) -> Vec2 {
 // The year that's shown, or that soon will be.
 pub fn World.year(self) -> Size { @journey?.goal else @position.year }
 
+pub fn World.is_jumping(self) -> Bool { @journey is not none }
+
 // Whether there's more to replay before the cave is as it was in that year. Time waits for that.
 pub fn World.is_busy(self) -> Bool {
-  @journey is not none or @timeline.edit_at(@position) is not none
+  @is_jumping() or @timeline.edit_at(@position) is not none
 }
 
 // Does a few milliseconds of that work.
@@ -112,15 +118,16 @@ fn World.replay_edits(edit self) {
   var effort = 0
   while effort < effort_per_leg {
     due = @timeline.edit_at(@position) else return
-    @follow_edit(due.make(edit @cave))
+    @follow_edit(due, due.make(edit @cave))
     effort += due.effort()
   }
 }
 
-fn World.follow_edit(edit self, fallen: [Cell]) {
+fn World.follow_edit(edit self, made: Edit, fallen: [Cell]) {
   @position = @position.after_edit()
   @timeline.reach(@position, @cave)
   @spray.shatter(fallen)
+  if made.is_sculpting() { @upsets.has_drawn = true }
   @follow_chosen_leak()
 }
 
@@ -143,8 +150,11 @@ fn World.travel(edit self, year: Int) {
 fn World.arrive(edit self, take journey: Journey) {
   (@position, @spray) = (journey.position, Spray())
   @cave = take journey.cave
+  @upsets.has_jumped = true
   @follow_chosen_leak()
 }
+
+pub fn World.take_upsets(edit self) -> Upsets { replace(edit @upsets, Upsets {}) }
 
 // ## Deeds
 
@@ -174,7 +184,7 @@ pub fn World.apply(edit self, deed: Deed) {
 fn World.change(edit self, made: Edit) {
   @timeline.cut(@position)
   @timeline.record(made)
-  @follow_edit(made.make(edit @cave))
+  @follow_edit(made, made.make(edit @cave))
   @is_worked = true
 }
 
@@ -195,7 +205,7 @@ fn World.crumble(edit self) {
   fallen = Edit.crumble.make(edit @cave)
   if fallen.is_empty() { return }
   @timeline.record(:crumble)
-  @follow_edit(fallen)
+  @follow_edit(:crumble, fallen)
 }
 
 pub fn World.chosen_leak(self) -> Leak? { @cave.leaks.first_where(leak => leak.x == @chosen) }
