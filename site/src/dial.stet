@@ -7,9 +7,9 @@ pub data Dial { first_year: Size = 0, year: Size = 0, last_year: Size = 0, is_bu
 
 pub fn Dial.of(world: World) -> Dial {
   Dial {
-    first_year: world.timeline.first_year(),
+    first_year: world.history.timeline.first_year(),
     year: world.year(),
-    last_year: world.timeline.last_year,
+    last_year: world.history.timeline.last_year,
     is_busy: world.is_busy(),
   }
 }

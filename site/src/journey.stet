@@ -1,7 +1,8 @@
 // A jump to another year. It replays a cave of its own, a little at a time, so that the page can go
 // on showing the old one and answering.
 import ./cave { Cave }
-import ./timeline { Checkpoint, Position, Timeline }
+import ./history { History }
+import ./timeline { Checkpoint, Position }
 
 // How much is replayed at once, by the measure of `Edit.effort`.
 pub const effort_per_leg = 4_000
@@ -13,10 +14,10 @@ pub fn Journey.starting_at(start: Checkpoint, goal: Size) -> Journey {
 }
 
 // Goes a leg further, and returns whether it has arrived, with all of its goal's edits made.
-pub fn Journey.advance(edit self, edit timeline: Timeline) -> Bool {
+pub fn Journey.advance(edit self, edit history: History) -> Bool {
   var effort = 0
   while effort < effort_per_leg {
-    if timeline.edit_at(@position) is some(due) {
+    if history.timeline.edit_at(@position) is some(due) {
       _ = due.make(edit @cave)
       @position = @position.after_edit()
       effort += due.effort()
@@ -28,7 +29,7 @@ pub fn Journey.advance(edit self, edit timeline: Timeline) -> Bool {
       return true
     }
 
-    timeline.reach(@position, @cave)
+    history.reach(@position, @cave)
   }
 
   false

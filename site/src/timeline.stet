@@ -23,7 +23,8 @@ pub fn Position.after_edit(self) -> Position { Position { ..self, edits: @edits.
 
 pub data Checkpoint { position: Position, cave: Snapshot }
 
-data Entry { year: Size, made: Edit }
+// An edit, and the position just before it.
+data Entry { position: Position, made: Edit }
 
 // The entries and the checkpoints are those after the origin, in order. `last_year` is the
 // furthest that has been reached.
@@ -44,7 +45,7 @@ pub fn Timeline.first_year(self) -> Size { @origin.position.year }
 pub fn Timeline.marks(self) -> List<Int> {
   var steps = List<Int>()
   for entry in @entries {
-    step = step_at_or_after(entry.year)
+    step = step_at_or_after(entry.position.year)
     if steps.last() != step { steps.push(step) }
   }
 
@@ -58,8 +59,8 @@ pub fn step_at_or_after(year: Size) -> Int { year.ceil_div(years_per_step) * yea
 
 // The edit that was made at this position, if it wasn't a tick that came next.
 pub fn Timeline.edit_at(self, position: Position) -> Edit? {
-  entry = try @entries.get(position.edits - @origin.position.edits)
-  if entry.year == position.year { entry.made } else { none }
+  entry = try @entries.get(@entries_before(position))
+  if entry.position == position { entry.made } else { none }
 }
 
 pub fn Timeline.checkpoint_for(self, year: Size) -> read Checkpoint {
@@ -70,7 +71,7 @@ pub fn Timeline.checkpoint_for(self, year: Size) -> read Checkpoint {
 pub fn Timeline.reach(edit self, position: Position, cave: Cave) {
   @last_year = max(@last_year, position.year)
 
-  passed = @checkpoints.count(checkpoint => checkpoint.position.turns() <= position.turns())
+  passed = @checkpoints_up_to(position)
   latest = if passed == 0 { @origin.position } else { @checkpoints[passed - 1].position }
   if position.year / years_between_checkpoints > latest.year / years_between_checkpoints
       or position.edits - latest.edits >= edits_between_checkpoints {
@@ -81,11 +82,43 @@ pub fn Timeline.reach(edit self, position: Position, cave: Cave) {
 // ## Changing
 
 // Adds an edit at the far end.
-pub fn Timeline.record(edit self, made: Edit) { @entries.push(Entry { year: @last_year, made }) }
+pub fn Timeline.record(edit self, position: Position, made: Edit) {
+  @entries.push(Entry { position, made })
+}
 
-// Ends the timeline at a position.
-pub fn Timeline.cut(edit self, position: Position) {
-  @entries.truncate(max(position.edits - @origin.position.edits, 0))
-  @checkpoints.retain(checkpoint => checkpoint.position.turns() <= position.turns())
-  @last_year = position.year
+// All that comes after some position.
+pub type Branch {
+  entries: List<Entry> = [],
+  checkpoints: List<Checkpoint> = [],
+  pub readonly last_year: Size,
+}
+
+pub fn Branch.empty(last_year: Size) -> Branch { Branch { last_year } }
+
+// Drops some last years in which nothing was edited.
+pub fn Branch.end_at(edit self, year: Size) {
+  @checkpoints.retain(checkpoint => checkpoint.position.year <= year)
+  @last_year = year
+}
+
+// Puts a branch in place of all that comes after the fork, and returns that.
+pub fn Timeline.swap_branch(edit self, fork: Position, take branch: Branch) -> Branch {
+  Branch { entries, checkpoints, last_year } = take branch
+  removed = Branch {
+    entries: @entries.split_off(@entries_before(fork)),
+    checkpoints: @checkpoints.split_off(@checkpoints_up_to(fork)),
+    last_year: replace(edit @last_year, last_year),
+  }
+
+  @entries.append(entries)
+  @checkpoints.append(checkpoints)
+  removed
+}
+
+fn Timeline.entries_before(self, position: Position) -> Size {
+  @entries.partition_point(entry => entry.position.edits < position.edits)
+}
+
+fn Timeline.checkpoints_up_to(self, position: Position) -> Size {
+  @checkpoints.count(checkpoint => checkpoint.position.turns() <= position.turns())
 }

@@ -25,18 +25,21 @@ test "the Great Hall goes back to year 0, and on to the cave that was left" {
   }
 
   carry_out(edit world, :travel(121_000))
-  expect are_alike(world.cave, left) and not world.is_worked and world.timeline.marks() == []
+  expect are_alike(world.cave, left)
+    and not world.is_worked
+    and world.history.timeline.marks() == []
 }
 
 test "a year is shown after its changes, and a change in the past ends the timeline" {
   var world = one_leak()
   expect figures_in(edit world, 0) == (0, 0, 0, 0) and world.cave.leaks.size == 1
   expect figures_in(edit world, 20_000) == one_leak_at_20_000
-  expect figures_in(edit world, 50_000) == one_leak_at_50_000 and world.timeline.last_year == 60_400
+  expect figures_in(edit world, 50_000) == one_leak_at_50_000
+    and world.history.timeline.last_year == 60_400
 
   cut_pendant(edit world)
-  expect figures(world) == cut_at_50_000 and world.timeline.last_year == 50_000
-  expect world.timeline.marks() == [0, 50_000]
+  expect figures(world) == cut_at_50_000 and world.history.timeline.last_year == 50_000
+  expect world.history.timeline.marks() == [0, 50_000]
 }
 
 test "a replay makes a cut again at its own moment, and carries on past the far end" {
@@ -57,9 +60,9 @@ test "a replay makes a cut again at its own moment, and carries on past the far 
   hurry_to(edit world, 50_000)
   expect figures(world) == cut_at_50_000 and not world.spray.chips.is_empty()
   hurry_to(edit world, 60_000)
-  expect figures(world) == cut_at_60_000 and world.timeline.last_year == 60_400
+  expect figures(world) == cut_at_60_000 and world.history.timeline.last_year == 60_400
   hurry_to(edit world, 62_000)
-  expect world.timeline.last_year == 62_000
+  expect world.history.timeline.last_year == 62_000
 }
 
 test "a leak isn't chosen in a year that hasn't got it, and choosing another loses nothing" {
@@ -70,7 +73,7 @@ test "a leak isn't chosen in a year that hasn't got it, and choosing another los
   expect world.chosen is none and world.cave.leaks.size == 1
 
   for deed in [Deed.set_pace(9), :plug, :tap_roof(vec2(150, 50), 9)] { world.apply(deed) }
-  expect world.chosen_leak()?.pace == 5 and world.timeline.last_year == 50_000
+  expect world.chosen_leak()?.pace == 5 and world.history.timeline.last_year == 50_000
   carry_out(edit world, :travel(50_000))
   expect world.cave.leaks.map(leak => leak.x) == [150, 300] and world.chosen == 150
 

@@ -49,4 +49,6 @@ pub fn cut_pendant(edit world: World) {
     world.apply(:stroke(:chisel, vec2(F32(x), 80), vec2(F32(x + 15), 80)))
     world.step(:pause, none)
   }
+
+  world.apply(:let_go)
 }

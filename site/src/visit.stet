@@ -14,7 +14,7 @@ import ./pace { Pace }
 import ./picture
 import ./survey { Survey }
 import ./tools { Tool }
-import ./world { Deed, Speed, World, step_seconds }
+import ./world { Deed, Speed, World, first_pace, step_seconds }
 
 const milliseconds_between_surveys = 190.0
 const cells_per_key_press: F32 = 6
@@ -30,7 +30,7 @@ pub var dial = Dial {}
 pub var marks: List<Int> = []
 pub var speed = Speed.watch
 pub var tool = Tool.leak
-pub var pace: Pace = 3
+pub var pace: Pace = first_pace
 pub var has_chosen_leak = false
 
 var is_worked = false
@@ -119,13 +119,12 @@ fn follow(world: World) {
   }
 
   @dial = Dial.of(world)
-  @has_chosen_leak = world.chosen is not none
-  if world.chosen_leak() is some(leak) { @pace = leak.pace }
+  (@has_chosen_leak, @pace) = (world.chosen is not none, world.pace)
 }
 
 fn report(edit world: World) {
   (latest, upsets) = (Survey.of(world.cave), world.take_upsets())
-  @marks = world.timeline.marks()
+  @marks = world.history.timeline.marks()
   earlier = replace(edit @survey, latest) else return
   if upsets.has_jumped or world.is_jumping() { return }
 

@@ -3,12 +3,13 @@ import shading { Vec2, vec2 }
 import ./cave { Cave, account_is_full, years_per_tick }
 import ./chambers { Chamber }
 import ./edits { Edit, StrokeEnd }
+import ./history { Bookmark, History }
 import ./journey { Journey, effort_per_leg }
 import ./leak { Leak }
 import ./pace { Pace }
 import ./spray { Spray }
 import ./stone { Cell, GridX }
-import ./timeline { Position, Timeline, step_at_or_after, step_at_or_before, years_per_step }
+import ./timeline { Checkpoint, Position, step_at_or_after, step_at_or_before, years_per_step }
 import ./tools { Tool }
 
 pub const step_seconds = 1.0 / 60.0
@@ -22,25 +23,33 @@ pub table Speed | label: Str | ticks_per_step: Size {
 // A cave that's streaming with water hurries less, so that the page keeps up.
 const most_moves_per_step = 4_000
 
+pub const first_pace: Pace = 3
+
 // A tap this many cells from a leak, or closer, chooses it and doesn't open another.
 const choosing_distance = 4
 
 // `cave` is the one that's shown, and `position` is its place on the timeline. `chosen` is the x of
-// the leak that the controls apply to. `is_worked` says that the visitor has changed this cave, and
-// so has something to lose.
+// the leak that the controls apply to, and `pace` is that leak's, or else the one for new leaks.
+// `is_worked` says that the visitor has changed this cave, and so has something to lose.
 pub type World {
   pub readonly cave: Cave,
-  pub readonly timeline: Timeline,
+  pub readonly history: History,
   position: Position,
   journey: Journey? = none,
   pub readonly spray: Spray = Spray(),
   pub readonly chosen: GridX? = none,
+  pub readonly pace: Pace = first_pace,
   pub readonly lamp: Vec2 = stroll(0),
   pub readonly seconds: F64 = 0,
   pub readonly is_worked: Bool = false,
   was_sculpted: Bool = false,
+  drag: Drag? = none,
   pub readonly upsets: Upsets = Upsets {},
 }
+  claim @is_worked or not @was_sculpted
+
+// A run of strokes, or of new paces, is one change until the visitor lets go.
+type Drag = tool | rate
 
 // What has happened to the cave that's shown, besides the work of water and time.
 pub data Upsets { has_drawn: Bool = false, has_jumped: Bool = false }
@@ -51,6 +60,9 @@ pub type Deed =
   | plug
   | enter(Chamber)
   | stroke(tool: Tool, from: Vec2, to: Vec2)
+  | let_go
+  | undo
+  | redo
   | travel(year: Int)
   | step_back
   | step_forward
@@ -60,14 +72,14 @@ pub fn World.new(chamber: Chamber) -> World {
   claim terminates
 
   var cave = chamber.build(1), position = Position {}
-  var timeline = Timeline(cave)
+  var history = History(cave)
   for _ in 0..chamber.head_start / years_per_tick {
     cave.tick()
     position = position.after_tick()
-    timeline.reach(position, cave)
+    history.reach(position, cave)
   }
 
-  World { cave, timeline, position }
+  World { cave, history, position }
 }
 
 // ## Time
@@ -85,7 +97,7 @@ pub fn World.step(edit self, speed: Speed, pointer: Vec2?) {
     @cave.tick()
     @spray.notice(@cave.drops)
     @position = @position.after_tick()
-    @timeline.reach(@position, @cave)
+    @history.reach(@position, @cave)
     @replay_edits()
   }
 }
@@ -102,7 +114,7 @@ pub fn World.is_jumping(self) -> Bool { @journey is not none }
 
 // Whether there's more to replay before the cave is as it was in that year. Time waits for that.
 pub fn World.is_busy(self) -> Bool {
-  @is_jumping() or @timeline.edit_at(@position) is not none
+  @is_jumping() or @history.timeline.edit_at(@position) is not none
 }
 
 // Does a few milliseconds of that work.
@@ -111,13 +123,13 @@ pub fn World.catch_up(edit self) {
   claim terminates
 
   var journey = @journey.take() else return @replay_edits()
-  if journey.advance(edit @timeline) { @arrive(journey) } else { @journey = journey }
+  if journey.advance(edit @history) { @arrive(journey) } else { @journey = journey }
 }
 
 fn World.replay_edits(edit self) {
   var effort = 0
   while effort < effort_per_leg {
-    due = @timeline.edit_at(@position) else return
+    due = @history.timeline.edit_at(@position) else return
     @follow_edit(due, due.make(edit @cave))
     effort += due.effort()
   }
@@ -125,16 +137,16 @@ fn World.replay_edits(edit self) {
 
 fn World.follow_edit(edit self, made: Edit, fallen: [Cell]) {
   @position = @position.after_edit()
-  @timeline.reach(@position, @cave)
+  @history.reach(@position, @cave)
   @spray.shatter(fallen)
   if made.is_sculpting() { @upsets.has_drawn = true }
   @follow_chosen_leak()
 }
 
 fn World.travel(edit self, year: Int) {
-  @crumble()
-  goal = max(min(year, @timeline.last_year), @timeline.first_year())
-  start = @timeline.checkpoint_for(goal)
+  @finish_change()
+  goal = max(min(year, @history.timeline.last_year), @history.timeline.first_year())
+  start = @history.timeline.checkpoint_for(goal)
 
   // The cave in hand may be nearer to the goal than any checkpoint is.
   reached = @journey?.position else @position
@@ -145,6 +157,32 @@ fn World.travel(edit self, year: Int) {
   } else {
     @journey = Journey { goal, cave: @cave, position: @position }
   }
+}
+
+fn World.undo(edit self) {
+  @finish_change()
+  if @history.undo(@bookmark()) is some(before) { @go_back_to(before) }
+}
+
+fn World.redo(edit self) {
+  if @history.redo() is some(after) { @go_back_to(after) }
+}
+
+fn World.bookmark(self) -> Bookmark {
+  checkpoint = if @is_jumping() {
+    none
+  } else {
+    Checkpoint { position: @position, cave: @cave.snapshot() }
+  }
+
+  Bookmark { year: @year(), chosen: @chosen, pace: @pace, checkpoint }
+}
+
+// The cave in hand is no use here, since it may belong to another branch.
+fn World.go_back_to(edit self, bookmark: Bookmark) {
+  start = bookmark.checkpoint else @history.timeline.checkpoint_for(bookmark.year)
+  @journey = Journey.starting_at(start, bookmark.year)
+  (@chosen, @pace) = (bookmark.chosen, bookmark.pace)
 }
 
 fn World.arrive(edit self, take journey: Journey) {
@@ -171,19 +209,30 @@ pub fn World.apply(edit self, deed: Deed) {
 
   match deed {
     :tap_roof(at, pace) => @open_or_choose(cell_at(at).x, pace)
-    :set_pace(pace) => if @chosen is some(x) { @change(:set_leak(x, pace)) }
+    :set_pace(pace) => {
+      if @chosen is some(x) { @change(:set_leak(x, pace), drag: :rate) }
+      @pace = pace
+    }
     :plug => if @chosen is some(x) { @change(:plug(x)) }
     :enter(chamber) => self = World { ..World(chamber), lamp: @lamp, seconds: @seconds }
     :stroke(tool, from, to) => @sculpt(tool, cell_at(from), cell_at(to))
+    :let_go => @drag = none
+    :undo => @undo()
+    :redo => @redo()
     :travel(year) => @travel(year)
     :step_back => @travel(step_at_or_after(@year()) - years_per_step)
     :step_forward => @travel(step_at_or_before(@year()) + years_per_step)
   }
 }
 
-fn World.change(edit self, made: Edit) {
-  @timeline.cut(@position)
-  @timeline.record(made)
+fn World.change(edit self, made: Edit, drag: Drag? = none) {
+  if drag is none or drag != @drag {
+    @finish_change()
+    @history.begin_change(@position, @bookmark())
+    @drag = drag
+  }
+
+  @history.record(@position, made)
   @follow_edit(made, made.make(edit @cave))
   @is_worked = true
 }
@@ -191,12 +240,18 @@ fn World.change(edit self, made: Edit) {
 fn World.sculpt(edit self, tool: Tool, from: StrokeEnd, to: StrokeEnd) {
   match tool {
     :leak => return
-    :ceiling => @change(:ceiling(from, to))
-    :rock => @change(:brush(from, to, :bedrock))
-    :chisel => @change(:brush(from, to, :air))
+    :ceiling => @change(:ceiling(from, to), drag: :tool)
+    :rock => @change(:brush(from, to, :bedrock), drag: :tool)
+    :chisel => @change(:brush(from, to, :air), drag: :tool)
   }
 
   @was_sculpted = true
+}
+
+// What a stroke brings down is part of the same change.
+fn World.finish_change(edit self) {
+  @crumble()
+  @drag = none
 }
 
 // The search for loose stone is slow, so it's only kept for a replay if it found some.
@@ -204,14 +259,17 @@ fn World.crumble(edit self) {
   if not replace(edit @was_sculpted, false) { return }
   fallen = Edit.crumble.make(edit @cave)
   if fallen.is_empty() { return }
-  @timeline.record(:crumble)
+  @history.record(@position, :crumble)
   @follow_edit(:crumble, fallen)
 }
 
 pub fn World.chosen_leak(self) -> Leak? { @cave.leaks.first_where(leak => leak.x == @chosen) }
 
 fn World.follow_chosen_leak(edit self) {
-  if @chosen_leak() is none { @chosen = none }
+  match @chosen_leak() {
+    some(leak) => @pace = leak.pace
+    none => @chosen = none
+  }
 }
 
 fn World.open_or_choose(edit self, x: Int, pace: Pace) {
@@ -224,6 +282,8 @@ fn World.open_or_choose(edit self, x: Int, pace: Pace) {
     @change(:set_leak(x, pace))
     @chosen = x
   }
+
+  @follow_chosen_leak()
 }
 
 fn cell_at(at: Vec2) -> StrokeEnd {

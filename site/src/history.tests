@@ -1,0 +1,97 @@
+import shading { vec2 }
+import ./likeness { are_alike }
+import ./travels {
+  carry_out, cut_at_50_000, cut_pendant, figures, figures_in, hurry_to, one_leak,
+  one_leak_at_50_000,
+}
+import ./world { Deed, World }
+
+// The year that's shown, and the far end.
+fn years_of(world: World) -> (Int, Int) { (world.cave.year, world.history.timeline.last_year) }
+
+test "one Undo mends a whole cut and brings back the later years, and Redo cuts again" {
+  var world = one_leak()
+  far_end = copy world.cave
+  carry_out(edit world, :travel(50_000))
+  whole = copy world.cave
+  cut_pendant(edit world)
+
+  carry_out(edit world, :undo)
+  expect are_alike(world.cave, whole) and years_of(world) == (50_000, 60_400)
+  carry_out(edit world, :travel(61_000))
+  expect are_alike(world.cave, far_end)
+
+  carry_out(edit world, :redo)
+  expect figures(world) == cut_at_50_000 and years_of(world) == (50_000, 50_000)
+  expect not world.history.can_redo()
+}
+
+test "a drag of the rate is one change, and a new change leaves nothing to redo" {
+  var world = one_leak()
+  carry_out(edit world, :travel(20_000))
+  for pace in 6..=9 { world.apply(:set_pace(pace)) }
+  hurry_to(edit world, 50_400)
+  expect figures_in(edit world, 50_000) == (1_682_335, 34_037, 71_628, 1_788_000)
+
+  carry_out(edit world, :undo)
+  expect years_of(world) == (20_000, 60_400) and world.chosen_leak()?.pace == 5 and world.pace == 5
+  expect figures_in(edit world, 50_000) == one_leak_at_50_000
+
+  carry_out(edit world, :undo)
+  expect years_of(world) == (0, 0) and world.cave.leaks.is_empty()
+  expect not world.history.can_undo() and world.history.can_redo() and world.is_worked
+
+  world.apply(:tap_roof(vec2(300, 100), 5))
+  expect world.history.can_undo() and not world.history.can_redo()
+}
+
+test "a drag that's made as time runs is undone to where it began" {
+  var world = one_leak()
+  before = copy world.cave
+  for x in [120, 150] {
+    world.apply(:stroke(:chisel, vec2(F32(x), 80), vec2(F32(x + 30), 80)))
+    for _ in 0..20 { world.step(:hurry, none) }
+  }
+
+  carry_out(edit world, :undo)
+  expect are_alike(world.cave, before) and years_of(world) == (60_400, 60_400)
+}
+
+test "what a stroke brings down belongs to it, even if the next deed comes in the same frame" {
+  var world = one_leak()
+  carry_out(edit world, :travel(50_000))
+  world.apply(:stroke(:chisel, vec2(120, 80), vec2(180, 80)))
+  for deed in each([Deed.undo, :redo], [Deed.plug, :undo], [Deed.step_back, :step_forward]) {
+    carry_out(edit world, deed)
+  }
+
+  expect figures(world) == cut_at_50_000
+}
+
+test "time that runs between an Undo and its Redo isn't there after the next Undo" {
+  var world = World(:bare)
+  hurry_to(edit world, 2_000)
+  world.apply(:tap_roof(vec2(150, 100), 5))
+  hurry_to(edit world, 3_000)
+
+  carry_out(edit world, :undo)
+  hurry_to(edit world, 12_000)
+  carry_out(edit world, :redo)
+  expect years_of(world) == (3_000, 3_000) and world.chosen == 150
+  carry_out(edit world, :undo)
+  expect years_of(world) == (2_000, 2_000) and world.chosen is none
+}
+
+test "fifty changes can be undone, and all redone" {
+  var world = World(:bare)
+  for k in 0..60 {
+    world.apply(:tap_roof(vec2(F32(20 + 6 * k), 100), 1))
+    world.step(:watch, none)
+  }
+
+  latest = copy world.cave
+  for _ in 0..50 { carry_out(edit world, :undo) }
+  expect world.cave.leaks.size == 10 and years_of(world) == (80, 80)
+  for _ in 0..50 { carry_out(edit world, :redo) }
+  expect are_alike(world.cave, latest)
+}
