@@ -33,7 +33,8 @@ footer { position: fixed; inset: auto 0.5rem 0.75rem; pointer-events: none; }
   background: rgb(6 12 20 / 78%);
 }
 
-.timeline { display: flex; flex: 1 1 100%; gap: 0.6rem; align-items: center; font-size: 12px; contain: inline-size; }
+.history { display: flex; flex-basis: 100%; align-items: center; contain: inline-size; }
+.timeline { display: flex; flex: 1; gap: 0.6rem; align-items: center; padding-left: 0.4rem; font-size: 12px; }
 .timeline label { font-size: inherit; }
 .far-end { min-width: 3.4rem; color: #b5aa9b; font-variant-numeric: tabular-nums; }
 .track { position: relative; display: flex; flex: 1; }
@@ -89,7 +90,7 @@ footer { position: fixed; inset: auto 0.5rem 0.75rem; pointer-events: none; }
 .plaque dl > :nth-child(2) dd { color: #8fd3f7; }
 .plaque dl > :nth-child(3) dd { color: #8fb0bd; }
 
-.toasts { --toasts-inset: auto 1rem 5.5rem auto; }
+.toasts { --toasts-inset: 3.75rem 1rem auto auto; }
 
 @media (max-width: 1100px) {
   .controls { gap: 0.3rem 0.5rem; padding: 0.4rem; }
@@ -98,6 +99,10 @@ footer { position: fixed; inset: auto 0.5rem 0.75rem; pointer-events: none; }
 }
 
 @media (max-width: 600px) {
+  footer { bottom: 0.25rem; }
+  .controls { row-gap: 0.2rem; padding: 0.3rem; }
+  .history svg { display: none; }
+  .history button { padding-inline: 0.4rem; }
   .plaque > div { column-gap: 0.5rem; font-size: 12px; }
   .plaque h1 { font-size: 1.25rem; }
   .plaque dl { flex-basis: 100%; justify-content: space-between; font-size: 12px; }

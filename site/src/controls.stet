@@ -20,7 +20,10 @@ pub view Controls() {
   <footer>
     <p class="hint">{visit.tool.hint}</p>
     <div class="controls">
-      <YearSlider/>
+      <div class="history">
+        <YearSlider/>
+        <UndoButtons/>
+      </div>
       <ToolButtons/>
       <LeakControls/>
       <SpeedButtons/>
@@ -60,6 +63,17 @@ view YearSlider() {
   </div>
 }
 
+view UndoButtons() {
+  <button class="ghost small" disabled={not visit.can_undo} on.click={visit.undo()}>
+    <Icon name={icons.undo_2}/>
+    "Undo"
+  </button>
+  <button class="ghost small" disabled={not visit.can_redo} on.click={visit.redo()}>
+    <Icon name={icons.redo_2}/>
+    "Redo"
+  </button>
+}
+
 view ToolButtons() {
   <div class="segmented" role="group" aria-label="Tools">
     for tool in Tool.all {
@@ -89,7 +103,9 @@ view LeakControls() {
         min="1"
         max="9"
         value={visit.pace}
-        on.input={visit.set_pace(value)}
+        on.pointerdown={visit.let_go()}
+        on.input={visit.slide_pace(value)}
+        on.change={visit.let_go()}
         on.keydown={keep_arrows(event)}
       />
     </label>

@@ -28,6 +28,12 @@ pub view Guide() {
         <b>"Year"</b>
         " slider goes back in time, and its marks show where you made changes. Watch or Hurry from there to see it all happen again. A change in the past starts a new history, and the later years go."
       </p>
+      <p>
+        <b>"Undo"</b>
+        " goes back to just before your latest leak, plug, stroke or change of rate, and brings back any years that it removed. "
+        <b>"Redo"</b>
+        " returns to where you were. Z undoes, Y redoes, B goes back 1,000 years and N goes forward."
+      </p>
       <details>
         <summary>"Keys"</summary>
         <shortcuts.Sheet commands={keys.commands}/>

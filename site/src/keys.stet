@@ -1,6 +1,5 @@
 // Keyboard shortcuts.
 import widgets/shortcuts { Command }
-import ./pace { Pace }
 import ./tools { Tool }
 import ./visit
 import ./world { Speed }
@@ -13,6 +12,8 @@ pub type Key =
   | change_pace(i8)
   | plug
   | toggle(Speed)
+  | undo
+  | redo
   | step_back
   | step_forward
 
@@ -33,6 +34,8 @@ pub const commands: List<Command<Key>> = [
   Command { id: :plug, label: "Plug the leak", keys: "x" },
   Command { id: :toggle(:hurry), label: "Hurry, or stop hurrying", keys: "h" },
   Command { id: :toggle(:pause), label: "Pause, or go on", keys: "p" },
+  Command { id: :undo, label: "Undo a change", keys: "z" },
+  Command { id: :redo, label: "Redo it", keys: "y" },
   Command { id: :step_back, label: "Go back 1,000 years", keys: "b" },
   Command { id: :step_forward, label: "Go forward 1,000 years", keys: "n" },
 ]
@@ -46,9 +49,11 @@ pub fn press(event: KeyEvent) {
     :zoom(scale) => visit.zoom_at_lamp(scale)
     :use_tool => visit.use_tool_at_lamp()
     :pick_up(tool) => visit.pick_up(tool)
-    :change_pace(by) => if Pace.of(visit.pace + by) is some(changed) { visit.set_pace(changed) }
+    :change_pace(by) => visit.nudge_pace(by)
     :plug => visit.plug_leak()
     :toggle(speed) => visit.set_speed(if visit.speed == speed { :watch } else { speed })
+    :undo => visit.undo()
+    :redo => visit.redo()
     :step_back => visit.step_back()
     :step_forward => visit.step_forward()
   }

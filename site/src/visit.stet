@@ -32,6 +32,8 @@ pub var speed = Speed.watch
 pub var tool = Tool.leak
 pub var pace: Pace = first_pace
 pub var has_chosen_leak = false
+pub var can_undo = false
+pub var can_redo = false
 
 var is_worked = false
 var framing = Framing()
@@ -111,6 +113,7 @@ fn carry_out_deeds(edit world: World) {
 
 fn follow(world: World) {
   (@lamp, @is_worked) = (world.lamp, world.is_worked)
+  (@can_undo, @can_redo) = (world.history.can_undo(), world.history.can_redo())
 
   // A slider stays where it was put until the world has heard of that.
   if not @deeds.is_empty() {
@@ -145,10 +148,13 @@ pub fn set_speed(wanted: Speed) { @speed = wanted }
 
 pub fn pick_up(wanted: Tool) { @tool = wanted }
 
-pub fn set_pace(wanted: Pace) {
+pub fn slide_pace(wanted: Pace) {
   @pace = wanted
   @deeds.push(:set_pace(wanted))
 }
+
+// Ends a drag, so that whatever comes next is another change.
+pub fn let_go() { @deeds.push(:let_go) }
 
 pub fn plug_leak() { @deeds.push(:plug) }
 
@@ -160,6 +166,15 @@ pub fn travel(year: Int) {
 pub fn step_back() { jump(:step_back) }
 
 pub fn step_forward() { jump(:step_forward) }
+
+// A deed that's still waiting may give these something to do.
+pub fn undo() {
+  if @can_undo or not @deeds.is_empty() { jump(:undo) }
+}
+
+pub fn redo() {
+  if @can_redo or @deeds.has(:undo) { jump(:redo) }
+}
 
 // The rest of a stroke that's being drawn wasn't meant for that year.
 fn jump(deed: Deed) {
@@ -212,10 +227,18 @@ pub fn zoom_at_lamp(scale: F64) {
 pub fn use_tool_at_lamp() {
   (at, half) = (lamp_place(), vec2(key_step() / 2, 0))
   hold_lamp(at)
-  @deeds.push(
+  do_by_key(
     if @tool == :leak { :tap_roof(at, @pace) } else { :stroke(@tool, at - half, at + half) }
   )
 }
+
+pub fn nudge_pace(by: i8) {
+  @pace = Pace.of(@pace + by) else return
+  do_by_key(:set_pace(@pace))
+}
+
+// Each press is a change of its own, even in the middle of a drag.
+fn do_by_key(deed: Deed) { @deeds.extend([:let_go, deed, :let_go]) }
 
 fn hold_lamp(at: Vec2) {
   @pointer = at
@@ -232,6 +255,7 @@ fn lamp_place() -> Vec2 { @pointer else @lamp }
 
 pub fn press(event: PointerEvent) {
   if event.button != 0 { return }
+  let_go()
   @fingers.press(event)
   @pointer = @framing.place_at(event.x, event.y)
   @stroke_end = if @tool != :leak and @fingers.count() == 1 { @pointer } else { none }
