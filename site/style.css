@@ -91,6 +91,7 @@ footer { position: fixed; inset: auto 0.5rem 0.75rem; pointer-events: none; }
 .plaque dl > :nth-child(3) dd { color: #8fb0bd; }
 
 .toasts { --toasts-inset: 3.75rem 1rem auto auto; }
+.toast button:first-of-type { display: none; }
 
 @media (max-width: 1100px) {
   .controls { gap: 0.3rem 0.5rem; padding: 0.4rem; }

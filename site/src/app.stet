@@ -24,8 +24,12 @@ view Page() {
     ></canvas>
     if visit.dial.is_in_past() { <div class="past-frame"></div> }
     if visit.has_gpu == false { <p role="alert" class="no-gpu">"This page needs WebGPU."</p> }
-    if visit.survey is some(survey) { <Plaque survey={survey} is_in_past={visit.dial.is_in_past()}/> }
-    <div role="status">if visit.dial.is_busy { <p class="working">"Working…"</p> }</div>
+    if visit.survey is some(survey) {
+      <Plaque survey={survey} is_in_past={visit.dial.is_in_past()}/>
+    }
+    <div role="status">
+      if visit.dial.is_busy { <p class="working">"Working…"</p> }
+    </div>
     <Controls/>
     <dialog.ConfirmDialog/>
     <toasts.ToastList/>

@@ -130,7 +130,9 @@ test "hurrying closes columns and passes a hundred thousand years" {
   tab.click("Hurry")
   expect becomes_true(7s, () => tab.is_visible(column_news))
   expect tab.has_text(css(".age"), "years · 1 column")
-  expect becomes_true(9s, () => tab.is_visible("The cave is 100,000 years old."))
+
+  // The age waits for up to 5 seconds behind the second column.
+  expect becomes_true(9s + 5s, () => tab.is_visible("The cave is 100,000 years old."))
 }
 
 test "a column is announced only if water closed it" {

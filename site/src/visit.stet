@@ -6,10 +6,10 @@ import router
 import shading { Vec2, vec2 }
 import extra/gestures
 import widgets/dialog
-import widgets/toasts
 import ./chambers { Chamber }
 import ./dial { Dial }
 import ./framing { Framing, scene_size }
+import ./news
 import ./pace { Pace }
 import ./picture
 import ./survey { Survey }
@@ -133,12 +133,12 @@ fn report(edit world: World) {
 
   // A stroke can add to the count of columns too, as by splitting one.
   if latest.columns > earlier.columns and not upsets.has_drawn {
-    toasts.show("A column has closed. Water runs down its side now.")
+    news.announce("A column has closed. Water runs down its side now.")
   }
 
   milestone = latest.year / milestone_years * milestone_years
   if milestone > earlier.year {
-    toasts.show("The cave is {milestone.with_commas()} years old.")
+    news.announce("The cave is {milestone.with_commas()} years old.")
   }
 }
 
@@ -176,8 +176,9 @@ pub fn redo() {
   if @can_redo or @deeds.has(:undo) { jump(:redo) }
 }
 
-// The rest of a stroke that's being drawn wasn't meant for that year.
+// Neither the news nor the rest of a stroke that's being drawn was meant for that year.
 fn jump(deed: Deed) {
+  news.clear()
   (@speed, @stroke_end) = (:pause, none)
   @deeds.push(deed)
 }
@@ -203,6 +204,7 @@ pub action enter(chamber: Chamber) {
   // Any deeds that are waiting for a jump were meant for the old cave.
   @deeds = [:enter(chamber), :set_pace(@pace)]
   @survey = none
+  news.clear()
 }
 
 task ask_before_reloading {

@@ -43,7 +43,6 @@ test "the timeline shows the Great Hall's years in any order, and announces noth
   tab = open_without_gpu()
   hurry_past(tab, 120_000)
   (left, last_year) = (figures(tab), far_end(tab))
-  wait(30s)
   expect not tab.is_visible("In the past") and tab.value("Year") == tab.attribute("Year", "max")
 
   for (year, plaque, expected) in [
@@ -258,4 +257,33 @@ test "the timeline, Undo and Redo cover no other control, nor the cave above the
   }
 
   expect tab.bounding_box("Year").width > 150
+}
+
+// ## Announcements
+
+test "the new column and the age are announced in turn, clear of the hint and the controls" {
+  set_time_limit(10m)
+  tab = open_without_gpu()
+  (width, height) = each((1024, 640), (390, 760))
+  tab.resize(width, height)
+  expect tab.bounding_box(css("canvas")).width == F64(width)
+  hurry_past(tab, 99_000)
+  go_to(tab, 99_000)
+
+  tab.click("Watch")
+  var shown = List<Text>()
+  for _ in 0..15 {
+    wait(1s)
+    toasts = tab.texts(css(".toast > span[id]"))
+    expect toasts.size <= 1
+    text = toasts.first() else continue
+    shown.push(text)
+    for other in ["footer", ".plaque dl"] {
+      expect not tab.bounding_box(css(".toast")).overlaps(tab.bounding_box(css(other)))
+    }
+  }
+
+  expect shown.count(text => text == column_news) >= 3
+  expect shown.count(text => text == "The cave is 100,000 years old.") >= 3
+  expect tab.count(css(".toast")) == 0
 }
