@@ -173,6 +173,9 @@ pub fn Cave.replace(edit self, cell: Cell, material: Material) {
 
 // ## Snapshots
 
+// A browser takes less than this for a drop, a leak or an edit.
+pub const bytes_per_record = 256.0
+
 // All that there is to a cave, in less memory.
 pub type Snapshot {
   stone: PackedStone,
@@ -201,6 +204,10 @@ pub fn Cave.snapshot(self) -> Snapshot {
     year: @year,
     luck: @luck,
   }
+}
+
+pub fn Snapshot.bytes(self) -> F64 {
+  F64(stone.packed_bytes) + F64(@leaks.size + @drops.size) * bytes_per_record
 }
 
 pub fn Snapshot.restore(self) -> Cave {

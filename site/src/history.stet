@@ -7,6 +7,10 @@ import ./timeline { Branch, Checkpoint, Position, Timeline }
 
 const most_undos = 50
 
+// Past `bytes`, checkpoints are dropped, which only slows some jumps. Edits can't be worked out
+// again, so too many of those cost the oldest years or Undos. It takes hours of drawing.
+pub data Limits { bytes: F64 = 200e6, edits: Size = 500_000 }
+
 // Where the visitor was. The checkpoint only saves replaying that year.
 pub data Bookmark { year: Size, chosen: GridX?, pace: Pace, checkpoint: Checkpoint? }
 
@@ -24,14 +28,25 @@ pub type History {
   pub readonly timeline: Timeline,
   changes: List<Change> = [],
   undone: List<Undone> = [],
+  limits: Limits,
 }
 
-pub fn History.new(cave: Cave) -> History { History { timeline: Timeline(cave) } }
+pub fn History.new(cave: Cave, limits: Limits) -> History {
+  History { timeline: Timeline(cave), limits }
+}
 
 pub fn History.can_undo(self) -> Bool { not @changes.is_empty() }
 pub fn History.can_redo(self) -> Bool { not @undone.is_empty() }
 
-pub fn History.reach(edit self, position: Position, cave: Cave) { @timeline.reach(position, cave) }
+pub fn History.reach(edit self, position: Position, cave: Cave) {
+  if not @timeline.reach(position, cave) { return }
+  @timeline.drop_old_checkpoints()
+
+  // A Redo may lead back to the old years, however long ago they now are.
+  if not @can_redo() { @timeline.forget_old_years() }
+  @forget_lost_changes()
+  @thin()
+}
 
 // Ends the timeline at the fork. All that's recorded until the next call is one change.
 pub fn History.begin_change(edit self, fork: Position, take left_at: Bookmark) {
@@ -39,10 +54,20 @@ pub fn History.begin_change(edit self, fork: Position, take left_at: Bookmark) {
   @changes.push(Change { fork, before: Course { later, left_at } })
   @undone.clear()
   if @changes.size > most_undos { _ = @changes.remove(0) }
+  @thin()
 }
 
 pub fn History.record(edit self, position: Position, made: Edit) {
   @timeline.record(position, made)
+
+  (kept, set_aside) = (@timeline.edit_count(), @edits_set_aside())
+  if kept + set_aside <= @limits.edits { return }
+  if set_aside > kept and @can_undo() {
+    _ = @changes.remove(0)
+  } else {
+    @timeline.forget_to_first_checkpoint()
+    @forget_lost_changes()
+  }
 }
 
 // Undo and redo both return where the visitor has to go.
@@ -52,6 +77,7 @@ pub fn History.undo(edit self, take left_at: Bookmark) -> Bookmark? {
   later = @timeline.swap_branch(change.fork, replaced)
   destination = copy change.before.left_at
   @undone.push(Undone { change, after: Course { later, left_at } })
+  @thin()
   destination
 }
 
@@ -64,4 +90,45 @@ pub fn History.redo(edit self) -> Bookmark? {
   replaced.end_at(change.before.later.last_year)
   @changes.push(Change { ..change, before: Course { ..change.before, later: replaced } })
   left_at
+}
+
+// ## Keeping to the limits
+
+// Undo can't get past a change whose start has been forgotten.
+fn History.forget_lost_changes(edit self) {
+  latest_lost = @changes.find_last_where(change => @timeline.has_forgotten(change.fork)) else return
+  @changes.remove_range(0, latest_lost + 1)
+}
+
+fn History.edits_set_aside(self) -> Size {
+  var count: Size = 0
+  for change in @changes { count.add_capped(change.before.later.edit_count()) }
+  count
+}
+
+pub fn History.bytes(self) -> F64 {
+  @timeline.bytes()
+    + @changes.sum(change => change.before.bytes())
+    + @undone.sum(step => step.change.before.bytes() + step.after.bytes())
+}
+
+fn Course.bytes(self) -> F64 { @later.bytes() + (@left_at.checkpoint?.cave.bytes() else 0) }
+
+// The checkpoints that are the most Undos or Redos away go first.
+fn History.thin(edit self) {
+  var excess_bytes = @bytes() - @limits.bytes
+  for edit change in @changes { change.before.thin(change.fork, edit excess_bytes) }
+  for edit step in @undone {
+    step.change.before.thin(step.change.fork, edit excess_bytes)
+    step.after.thin(step.change.fork, edit excess_bytes)
+  }
+
+  @timeline.thin(edit excess_bytes)
+}
+
+fn Course.thin(edit self, fork: Position, edit excess_bytes: F64) {
+  @later.thin(fork, edit excess_bytes)
+  if excess_bytes > 0 and @left_at.checkpoint.take() is some(dropped) {
+    excess_bytes -= dropped.cave.bytes()
+  }
 }

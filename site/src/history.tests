@@ -2,7 +2,7 @@ import shading { vec2 }
 import ./likeness { are_alike }
 import ./travels {
   carry_out, cut_at_50_000, cut_pendant, figures, figures_in, hurry_to, one_leak,
-  one_leak_at_50_000,
+  one_leak_at_20_000, one_leak_at_50_000,
 }
 import ./world { Deed, World }
 
@@ -94,4 +94,95 @@ test "fifty changes can be undone, and all redone" {
   expect world.cave.leaks.size == 10 and years_of(world) == (80, 80)
   for _ in 0..50 { carry_out(edit world, :redo) }
   expect are_alike(world.cave, latest)
+}
+
+// ## Limits
+
+test "after 600,000 years the Great Hall still has the latest 500,000" {
+  set_time_limit(5m)
+  var world = World(:great_hall)
+  hurry_to(edit world, 604_400)
+  left = copy world.cave
+  expect world.history.bytes() < 90e6
+
+  expect figures_in(edit world, 120_000) == (20_290_182, 145_610, 1_963_408, 22_399_200)
+  carry_out(edit world, :travel(0))
+  expect years_of(world) == (104_000, 604_400)
+  carry_out(edit world, :travel(605_000))
+  expect are_alike(world.cave, left)
+}
+
+test "a change is forgotten with its years, but a later one can still be undone" {
+  set_time_limit(5m)
+  var world = World(:bare)
+  world.apply(:tap_roof(vec2(150, 100), 1))
+  hurry_to(edit world, 30_000)
+  before_plug = copy world.cave
+  world.apply(:plug)
+  hurry_to(edit world, 530_000)
+  expect world.history.timeline.marks() == [30_000]
+
+  carry_out(edit world, :undo)
+  expect are_alike(world.cave, before_plug) and not world.history.can_undo()
+}
+
+test "Redo still works after time has run far past its years" {
+  set_time_limit(5m)
+  var world = World(:bare)
+  world.apply(:tap_roof(vec2(150, 100), 5))
+  hurry_to(edit world, 21_000)
+  left = copy world.cave
+
+  carry_out(edit world, :undo)
+  hurry_to(edit world, 800_000)
+  expect world.history.timeline.first_year() == 300_000 and world.history.bytes() < 90e6
+  carry_out(edit world, :redo)
+  expect are_alike(world.cave, left) and world.history.timeline.first_year() == 0
+  expect figures_in(edit world, 20_000) == one_leak_at_20_000
+}
+
+test "fifty changes that each remove many years stay within the limit, and can all be undone" {
+  set_time_limit(5m)
+  var world = one_leak()
+  first = copy world.cave
+  for k in 0..50 {
+    carry_out(edit world, :travel(60_000 - 1_000 * k))
+    world.apply(:set_pace(1 + k % 2))
+    hurry_to(edit world, 60_400)
+    expect world.history.bytes() <= 200e6
+  }
+
+  expect world.history.bytes() > 190e6
+  for _ in 0..50 {
+    carry_out(edit world, :undo)
+    expect world.history.bytes() <= 200e6
+  }
+
+  carry_out(edit world, :travel(61_000))
+  expect are_alike(world.cave, first)
+}
+
+test "endless drawing stays within the limit, in one year or on many branches" {
+  set_time_limit(5m)
+  goes_back = each(false, true)
+  var world = World(:bare, limits: Limits { edits: 2_000 })
+  hurry_to(edit world, 20_000)
+  for drag in 0..12 {
+    if goes_back { carry_out(edit world, :step_back) }
+    for x in 0..400 {
+      at = vec2(F32(x), F32(100 + 9 * drag))
+      world.apply(:stroke(:rock, at, at))
+    }
+
+    world.apply(:let_go)
+    expect world.history.timeline.edit_count() + world.history.edits_set_aside() <= 2_010
+  }
+
+  expect (world.history.timeline.first_year() == 0) == goes_back
+  drawn = copy world.cave
+  for deed in [Deed.undo, :travel(0), :redo, :travel(0), :travel(20_000)] {
+    carry_out(edit world, deed)
+  }
+
+  expect are_alike(world.cave, drawn)
 }

@@ -174,10 +174,12 @@ pub fn Stone.replace(edit self, cell: Cell, material: Material) -> Size {
 
 // ## Packing
 
+// In a browser, stone takes up to 24 bytes for each cell until it's packed.
+pub const packed_bytes = 6 * cell_count
+
 // From the low end, a cell's word has a bit for bedrock, a bit for curtains, and then its calcite.
 type Word = u16 where it / 4 <= capacity and (it % 2 == 0 or it < 4)
 
-// In a browser, stone takes up to 24 bytes for each cell, and this takes 6.
 pub type PackedStone { words: List<Word>, years: List<u32> }
   where words.size == years.size == cell_count
 

@@ -1,9 +1,11 @@
 // A cave's past. The same edits at the same times always grow the same cave, so those are all
 // that has to be kept. Checkpoints along the way only save replaying from the start.
-import ./cave { Cave, Snapshot, years_per_tick }
+import ./cave { Cave, Snapshot, bytes_per_record, years_per_tick }
 import ./edits { Edit }
 
 pub const years_per_step = 1_000
+
+const years_kept = 500_000
 
 // A jump replays at most this much, which takes an ordinary cave about a tenth of a second.
 const years_between_checkpoints = 5_000
@@ -39,14 +41,16 @@ pub fn Timeline.new(cave: Cave) -> Timeline {
   Timeline { origin: Checkpoint { position: Position {}, cave: cave.snapshot() } }
 }
 
-pub fn Timeline.first_year(self) -> Size { @origin.position.year }
+pub fn Timeline.first_year(self) -> Size {
+  max(@origin.position.year, step_at_or_before(max(@last_year - years_kept, 0)))
+}
 
 // The first step at which each edit shows.
 pub fn Timeline.marks(self) -> List<Int> {
   var steps = List<Int>()
   for entry in @entries {
     step = step_at_or_after(entry.position.year)
-    if steps.last() != step { steps.push(step) }
+    if step >= @first_year() and steps.last() != step { steps.push(step) }
   }
 
   steps
@@ -67,16 +71,20 @@ pub fn Timeline.checkpoint_for(self, year: Size) -> read Checkpoint {
   @checkpoints.last_where(checkpoint => checkpoint.position.year <= year) else @origin
 }
 
-// Notes that a cave has got this far, whether for the first time or in a replay.
-pub fn Timeline.reach(edit self, position: Position, cave: Cave) {
+// Notes that a cave has got this far, whether for the first time or in a replay. Returns whether
+// that added a checkpoint.
+pub fn Timeline.reach(edit self, position: Position, cave: Cave) -> Bool {
   @last_year = max(@last_year, position.year)
 
   passed = @checkpoints_up_to(position)
   latest = if passed == 0 { @origin.position } else { @checkpoints[passed - 1].position }
-  if position.year / years_between_checkpoints > latest.year / years_between_checkpoints
-      or position.edits - latest.edits >= edits_between_checkpoints {
+  is_due = position.year / years_between_checkpoints > latest.year / years_between_checkpoints
+    or position.edits - latest.edits >= edits_between_checkpoints
+  if is_due {
     @checkpoints.insert(passed, Checkpoint { position, cave: cave.snapshot() })
   }
+
+  is_due
 }
 
 // ## Changing
@@ -121,4 +129,56 @@ fn Timeline.entries_before(self, position: Position) -> Size {
 
 fn Timeline.checkpoints_up_to(self, position: Position) -> Size {
   @checkpoints.count(checkpoint => checkpoint.position.turns() <= position.turns())
+}
+
+// ## Forgetting
+
+pub fn Timeline.has_forgotten(self, position: Position) -> Bool {
+  position.turns() < @origin.position.turns()
+}
+
+// The latest checkpoint before the first year is needed to replay that year, but no older one is.
+pub fn Timeline.drop_old_checkpoints(edit self) {
+  expired = @checkpoints.count(checkpoint => checkpoint.position.year < @first_year())
+  @checkpoints.remove_range(0, max(expired - 1, 0))
+}
+
+pub fn Timeline.forget_old_years(edit self) {
+  if @checkpoints.first() is some(oldest) and oldest.position.year < @first_year() {
+    @forget_to_first_checkpoint()
+  }
+}
+
+pub fn Timeline.forget_to_first_checkpoint(edit self) {
+  if @checkpoints.is_empty() { return }
+  @origin = @checkpoints.remove(0)
+  @entries.remove_range(0, @entries_before(@origin.position))
+}
+
+pub fn Timeline.edit_count(self) -> Size { @entries.size }
+pub fn Branch.edit_count(self) -> Size { @entries.size }
+
+pub fn Timeline.bytes(self) -> F64 { @origin.cave.bytes() + bytes_of(@entries, @checkpoints) }
+pub fn Branch.bytes(self) -> F64 { bytes_of(@entries, @checkpoints) }
+
+fn bytes_of(entries: [Entry], checkpoints: [Checkpoint]) -> F64 {
+  F64(entries.size) * bytes_per_record + checkpoints.sum(checkpoint => checkpoint.cave.bytes())
+}
+
+pub fn Timeline.thin(edit self, edit excess_bytes: F64) {
+  thin(edit @checkpoints, @origin.position, edit excess_bytes)
+}
+
+pub fn Branch.thin(edit self, fork: Position, edit excess_bytes: F64) {
+  thin(edit @checkpoints, fork, edit excess_bytes)
+}
+
+// Drops the checkpoints that save the least replaying, until there's no excess.
+fn thin(edit checkpoints: List<Checkpoint>, start: Position, edit excess_bytes: F64) {
+  while excess_bytes > 0 {
+    turns = [start.turns()] + checkpoints.map(checkpoint => checkpoint.position.turns())
+    least =
+      List.filled_by(checkpoints.size, k => k).min_by(k => turns[k + 1] - turns[k]) else return
+    excess_bytes -= checkpoints.remove(least).cave.bytes()
+  }
 }

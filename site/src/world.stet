@@ -3,7 +3,7 @@ import shading { Vec2, vec2 }
 import ./cave { Cave, account_is_full, years_per_tick }
 import ./chambers { Chamber }
 import ./edits { Edit, StrokeEnd }
-import ./history { Bookmark, History }
+import ./history { Bookmark, History, Limits }
 import ./journey { Journey, effort_per_leg }
 import ./leak { Leak }
 import ./pace { Pace }
@@ -67,12 +67,12 @@ pub type Deed =
   | step_back
   | step_forward
 
-pub fn World.new(chamber: Chamber) -> World {
+pub fn World.new(chamber: Chamber, limits: Limits = Limits {}) -> World {
   claim never panics except [account_is_full]
   claim terminates
 
   var cave = chamber.build(1), position = Position {}
-  var history = History(cave)
+  var history = History(cave, limits)
   for _ in 0..chamber.head_start / years_per_tick {
     cave.tick()
     position = position.after_tick()
