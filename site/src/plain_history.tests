@@ -1,0 +1,187 @@
+// Compares the world with a slow, plain model of the timeline and Undo, which copies its whole log
+// for each change and grows each year's cave from scratch.
+import shading { vec2 }
+import ./cave { Cave }
+import ./chambers { Chamber }
+import ./history { Limits }
+import ./likeness { are_alike }
+import ./pace { Pace }
+import ./sculpting
+import ./stone { Cell }
+import ./tools { Tool }
+import ./travels { finish, hurry_to }
+import ./world { Speed, World }
+
+type Spot = Int where 0 <= it <= 2
+type Blade = Tool where it != :leak
+type Steps = Int where 0 <= it <= 90
+type Millennium = Int where 0 <= it <= 16
+
+// A drag has two moves, and time may run between them.
+type Action =
+  | run(Steps)
+  | travel(Millennium)
+  | step_back
+  | undo
+  | redo
+  | tap(Spot, Pace)
+  | plug
+  | drag_rate(Pace, Pace, Speed)
+  | drag_tool(Blade, Spot, Speed)
+
+fn x_of(spot: Spot) -> Int { 150 + 12 * spot }
+
+// ## The model
+
+type Act = leak(x: Int, pace: Pace) | plug(x: Int) | stroke(tool: Blade, from_x: Int)
+data State { log: List<(Int, Act)> = [], year: Int = 0, last_year: Int = 0, chosen: Int? = none }
+data Model { now: State = State {}, undos: List<State> = [], redos: List<(State, State)> = [] }
+
+fn State.cave(self) -> Cave {
+  var cave = Chamber.bare.build(1)
+  for (year, act) in @log {
+    if year > @year { break }
+    while cave.year < year { cave.tick() }
+    match act {
+      :leak(x, pace) => cave.set_leak(x, pace)
+      :plug(x) => cave.plug_leak(x)
+      :stroke(tool, x) => {
+        (from, to) = (Cell { x, y: 68 }, Cell { x: x + 8, y: 68 })
+        if tool == :ceiling {
+          sculpting.draw_ceiling(edit cave, from, to)
+        } else {
+          sculpting.brush(edit cave, from, to, if tool == :rock { :bedrock } else { :air })
+        }
+
+        _ = sculpting.crumble_loose(edit cave)
+      }
+    }
+  }
+
+  while cave.year < @year { cave.tick() }
+  cave
+}
+
+fn State.has_leak(self, x: Int) -> Bool {
+  var is_open = false
+  for (year, act) in @log {
+    if year <= @year and act is :leak(at, _) | :plug(at) and at == x {
+      is_open = act is :leak(_, _)
+    }
+  }
+
+  is_open
+}
+
+fn State.go_to(edit self, year: Int) {
+  @year = year.clamp(0, @last_year)
+  if @chosen is some(x) and not @has_leak(x) { @chosen = none }
+}
+
+fn State.run(edit self, years: Int) {
+  for (year, act) in @log {
+    if act is :plug(x) and x == @chosen and @year < year <= @year + years { @chosen = none }
+  }
+
+  @year += years
+  @last_year = max(@last_year, @year)
+}
+
+// `years` pass after each act.
+fn Model.change(edit self, acts: [Act], years: Int) {
+  @undos.push(@now)
+  @redos.clear()
+  year = copy @now.year
+  @now.log.retain(entry => entry.0 <= year)
+  @now.last_year = year
+  for act in acts {
+    @now.log.push((@now.year, act))
+    @now.run(years)
+  }
+}
+
+fn Model.carry_out(edit self, action: Action) {
+  match action {
+    :run(steps) => @now.run(80 * steps)
+    :travel(millennium) => @now.go_to(1_000 * millennium)
+    :step_back => @now.go_to((@now.year - 1) / 1_000 * 1_000)
+    :undo => if @undos.pop() is some(before) { @redos.push((before, replace(edit @now, before))) }
+    :redo => if @redos.pop() is some((before, after)) {
+      @undos.push(before)
+      @now = after
+    }
+    :tap(spot, pace) => {
+      if not @now.has_leak(x_of(spot)) { @change([:leak(x_of(spot), pace)], 0) }
+      @now.chosen = x_of(spot)
+    }
+    :plug => if copy @now.chosen is some(x) {
+      @change([:plug(x)], 0)
+      @now.chosen = none
+    }
+    :drag_rate(first, second, speed) => match copy @now.chosen {
+      some(x) => @change([:leak(x, first), :leak(x, second)], 8 * speed.ticks_per_step)
+      none => @now.run(16 * speed.ticks_per_step)
+    }
+    :drag_tool(tool, spot, speed) =>
+      @change([:stroke(tool, x_of(spot) - 8), :stroke(tool, x_of(spot))], 8 * speed.ticks_per_step)
+  }
+}
+
+// ## The real thing
+
+// A jump is left unfinished unless the action has to wait for it.
+fn carry_out(edit world: World, action: Action) {
+  if action is not :travel(_) | :step_back | :undo | :redo { finish(edit world) }
+  match action {
+    :run(steps) => for _ in 0..steps { step(edit world, :hurry) }
+    :travel(millennium) => world.apply(:travel(1_000 * millennium))
+    :step_back => world.apply(:step_back)
+    :undo => world.apply(:undo)
+    :redo => world.apply(:redo)
+    :tap(spot, pace) => world.apply(:tap_roof(vec2(F32(x_of(spot)), 100), pace))
+    :plug => world.apply(:plug)
+    :drag_rate(first, second, speed) => for pace in [first, second] {
+      world.apply(:set_pace(pace))
+      step(edit world, speed)
+    }
+    :drag_tool(tool, spot, speed) => for x in [x_of(spot) - 8, x_of(spot)] {
+      world.apply(:stroke(tool, vec2(F32(x), 68), vec2(F32(x + 8), 68)))
+      step(edit world, speed)
+    }
+  }
+
+  world.apply(:let_go)
+  world.catch_up()
+}
+
+// A replayed edit may cut a step short, so the rest is made up.
+fn step(edit world: World, speed: Speed) {
+  goal = world.year() + 8 * speed.ticks_per_step
+  world.step(speed, none)
+  finish(edit world)
+  hurry_to(edit world, goal)
+}
+
+test "any travel, undoing and speeds leave the cave that the changes alone would grow" (
+  actions: [Action; 16],
+  is_short_of_memory: Bool,
+) {
+  set_time_limit(10m)
+  var world =
+    World(:bare, limits: if is_short_of_memory { Limits { bytes: 2e6 } } else { Limits {} })
+  var model = Model {}
+  opening: List<Action> = [:tap(1, 4), :run(90)]
+  for action in opening + actions[..] {
+    carry_out(edit world, action)
+    model.carry_out(action)
+    expect (world.year(), world.history.timeline.last_year) == (model.now.year, model.now.last_year)
+    expect world.history.can_undo() == not model.undos.is_empty()
+    expect world.history.can_redo() == not model.redos.is_empty()
+
+    // Whether a leak stays chosen depends on which years were shown.
+    if world.is_jumping() and model.now.chosen != world.chosen { finish(edit world) }
+    if not world.is_busy() {
+      expect are_alike(world.cave, model.now.cave()) and world.chosen == model.now.chosen
+    }
+  }
+}
