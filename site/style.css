@@ -77,6 +77,7 @@ footer { position: fixed; inset: auto 0.5rem 0.75rem; pointer-events: none; }
   color: #f3e3c8;
   background: linear-gradient(rgb(0 0 0 / 65%), transparent);
   font-variant-numeric: tabular-nums;
+  text-shadow: 0 0 4px black;
   pointer-events: none;
 }
 

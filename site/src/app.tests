@@ -66,6 +66,22 @@ test "a leak keeps its mark when the roof is chiseled away to the top" {
   expect has_water(tab, 258.5, 1, 9)
 }
 
+test "a leak in a high roof has its mark below the figures, and not among them" {
+  set_time_limit(10m)
+  tab = open_cave()
+  for key in ["p", "4"] { tab.press(key) }
+  drag(tab, (478, 60), (478, 16))
+  point_at(tab, 200, 130)
+  look(tab)
+
+  // The window has one and a half pixels for each cell. The sides of a mark are clear of its crack.
+  figures = tab.bounding_box(css("dl"))
+  bottom = ((figures.y + figures.height) / 1.5).ceil().to_int() else panic("it's a number")
+  for x in [403.5, 479.8] {
+    expect not has_water(tab, x, 0, bottom) and has_water(tab, x, bottom, bottom + 9)
+  }
+}
+
 test "choosing a leak shows its pace" {
   set_time_limit(10m)
   tab = open_without_gpu()

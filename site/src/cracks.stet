@@ -3,6 +3,7 @@ import gpu
 import graphics { RenderPass }
 import shading { Quad, Rgba, Vec2, abs, exp, fract, noise, rgb, saturate, smoothstep, vec2 }
 import ./cave { Cave }
+import ./framing { Area }
 import ./leak { mouth }
 import ./pace { habits }
 import ./stone { Cell }
@@ -12,6 +13,9 @@ const gold = rgb(1.6, 1, 0.3)
 const length: F32 = 56
 const mark_above_mouth: F32 = 9
 
+// This takes in the ring round a chosen leak's mark.
+const mark_reach: F32 = 5.2
+
 // A crack has to end this far down, for its mark and ring to be in the picture.
 const highest_end = 14
 
@@ -20,9 +24,9 @@ type EndRow = Int where it >= highest_end
 // `phase` runs from 0 to 1 between one drop and the next.
 data Crack { mouth: Vec2, pace: F32, phase: F32, is_chosen: Bool }
 
-pub fn draw(edit pass: RenderPass, cave: Cave, chosen: Int?) {
+pub fn draw(edit pass: RenderPass, cave: Cave, chosen: Int?, labels: [Area]) {
   cracks = cave.leaks.filter_map(leak => Crack {
-    mouth: vec2(F32(leak.x) + 0.5, F32(end_row(try mouth(cave.stone, leak.x)))),
+    mouth: crack_end(try mouth(cave.stone, leak.x), labels),
     pace: F32(leak.pace),
     phase: F32(leak.waited) / F32(habits(leak.pace).interval),
     is_chosen: leak.x == chosen,
@@ -37,6 +41,16 @@ pub fn draw(edit pass: RenderPass, cave: Cave, chosen: Int?) {
 }
 
 fn end_row(opening: Cell) -> EndRow { max(opening.y, highest_end) }
+
+// A mark that would be among the page's words is drawn below them. They're listed from the top.
+fn crack_end(opening: Cell, labels: [Area]) -> Vec2 {
+  var mark = vec2(F32(opening.x) + 0.5, F32(end_row(opening)) - mark_above_mouth)
+  for label in labels {
+    if label.is_within(mark_reach, mark) { mark.y = label.bottom_right.y + mark_reach }
+  }
+
+  mark + vec2(0, mark_above_mouth)
+}
 
 fn Crack.color_at(self, at: Vec2) -> Rgba {
   above = @mouth.y - at.y

@@ -64,6 +64,14 @@ pub fn Framing.place_at(self, x: F64, y: F64) -> Vec2 {
   )
 }
 
+// A rectangle of the cave.
+pub data Area { top_left: Vec2, bottom_right: Vec2 }
+
+pub fn Area.is_within(self, reach: F32, place: Vec2) -> Bool {
+  @top_left.x - reach < place.x < @bottom_right.x + reach
+    and @top_left.y - reach < place.y < @bottom_right.y + reach
+}
+
 pub fn Framing.camera(self) -> Camera2d {
   top_left = @place_at(0, 0)
   Camera2d { top_left, size: @place_at(@width, @height) - top_left }

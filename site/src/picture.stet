@@ -6,6 +6,7 @@ import ./backdrop
 import ./bedrock
 import ./calcite
 import ./cracks
+import ./framing { Area }
 import ./lake
 import ./light { Light, flame }
 import ./maps { Maps }
@@ -17,7 +18,8 @@ const glow_samples = 32
 // Turning by this much each time spreads samples evenly around a point.
 const golden_angle: F32 = 2.4
 
-pub fn draw(world: World, camera: Camera2d, canvas: HTMLCanvasElement) {
+// `labels` are where the page has words over the picture.
+pub fn draw(world: World, camera: Camera2d, labels: [Area], canvas: HTMLCanvasElement) {
   var frame = Frame.new(canvas)
   pixel_size = camera.size.y / F32(frame.height)
   maps = Maps.draw(edit frame, world.cave.stone)
@@ -26,7 +28,7 @@ pub fn draw(world: World, camera: Camera2d, canvas: HTMLCanvasElement) {
   scene = frame.render_to_texture(frame.width, frame.height, transparent, (edit pass) => {
     pass.camera = camera
     pass.fill(pixel => scene_at(pixel.position_2d(), maps, light, pixel_size))
-    cracks.draw(edit pass, world.cave, world.chosen)
+    cracks.draw(edit pass, world.cave, world.chosen, labels)
     water.draw(edit pass, world.cave.drops, world.spray, light)
   })
 

@@ -8,7 +8,7 @@ import extra/gestures
 import widgets/dialog
 import ./chambers { Chamber }
 import ./dial { Dial }
-import ./framing { Framing, scene_size }
+import ./framing { Area, Framing, scene_size }
 import ./news
 import ./pace { Pace }
 import ./picture
@@ -93,9 +93,19 @@ pub fn play(canvas: HTMLCanvasElement) {
 
     if @has_gpu == true {
       graphics.resize_to_display(canvas, most_pixels: 2_500_000)
-      picture.draw(world, @framing.camera(), canvas)
+      picture.draw(world, @framing.camera(), areas_under_plaque(), canvas)
     }
   }
+}
+
+fn areas_under_plaque() -> List<Area> {
+  [".plaque > div", ".plaque > dl"].filter_map(selector => {
+    box = (try document.query_selector(selector)).get_bounding_client_rect()
+    Area {
+      top_left: @framing.place_at(box.left, box.top),
+      bottom_right: @framing.place_at(box.right, box.bottom),
+    }
+  })
 }
 
 fn carry_out_deeds(edit world: World) {
