@@ -17,6 +17,7 @@ canvas {
 
 footer { position: fixed; inset: auto 0.5rem 0.75rem; pointer-events: none; }
 .hint { margin: 0 0 0.4rem; color: #c5d6df; font-size: 13px; text-align: center; text-shadow: 0 0 6px black, 0 1px 2px black; }
+.hint:has(+ .hint) { margin: 0; }
 
 .controls {
   pointer-events: auto;

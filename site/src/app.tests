@@ -258,6 +258,25 @@ test "the keys reach the leaks at both ends of the cave, in any window and zoome
   }
 }
 
+test "a phone is told to drag to the rest of the cave, and a wide window isn't" {
+  set_time_limit(10m)
+  tab = open_without_gpu()
+  expect tab.bounding_box(css("canvas")).width == 768 and tab.count(css(".hint")) == 1
+
+  tab.resize(390, 760)
+  wait(200ms)
+  expect tab.is_visible("Drag to see the rest of the cave.")
+
+  // The leak at 36 has a pace of 2, and the drag brings it to 69 pixels from the left.
+  drag(tab, (10, 200), (250, 200))
+  tap(tab, 46, 200)
+  expect tab.value("Drip rate") == "2"
+
+  // One finger would cut the stone.
+  tab.click("Chisel")
+  expect tab.is_visible("Drag with two fingers to see the rest of the cave.")
+}
+
 test "the arrow keys still move the slider" {
   set_time_limit(10m)
   tab = open_without_gpu()

@@ -18,6 +18,12 @@ table likely_result(pace: Pace) -> Str {
 
 pub view Controls() {
   <footer>
+    if visit.is_narrow {
+      <p class="hint">
+        if visit.tool == :leak { "Drag" } else { "Drag with two fingers" }
+        " to see the rest of the cave."
+      </p>
+    }
     <p class="hint">{visit.tool.hint}</p>
     <div class="controls">
       <div class="history">

@@ -27,6 +27,8 @@ fn Framing.pixels_per_cell(self) -> F64 {
   (@width / scene_width).clamp(@height / scene_height * 0.8, @height / scene_height)
 }
 
+pub fn Framing.is_narrow(self) -> Bool { scene_width * @pixels_per_cell() > @width + 1 }
+
 fn Framing.across(self) -> Extent { Extent(@width, scene_width * @pixels_per_cell()) }
 fn Framing.down(self) -> Extent { Extent(@height, scene_height * @pixels_per_cell()) }
 

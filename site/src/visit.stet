@@ -40,6 +40,8 @@ var framing = Framing()
 var fingers = gestures.Pointers()
 var pointer: Vec2? = none
 
+pub live is_narrow = @framing.is_narrow()
+
 // Where the lamp was last drawn.
 var lamp = Vec2.zero()
 
