@@ -14,6 +14,10 @@ pub data Limits { bytes: F64 = 200e6, edits: Size = 500_000 }
 // Where the visitor was. The checkpoint only saves replaying that year.
 pub data Bookmark { year: Size, chosen: GridX?, pace: Pace, checkpoint: Checkpoint? }
 
+spec fn Bookmark.is_same_place(self, other: Bookmark) -> Bool {
+  (@year, @chosen, @pace) == (other.year, other.chosen, other.pace)
+}
+
 // One way that things went on from a fork, and where the visitor was when it was left.
 data Course { later: Branch, left_at: Bookmark }
 
@@ -39,6 +43,11 @@ pub fn History.can_undo(self) -> Bool { not @changes.is_empty() }
 pub fn History.can_redo(self) -> Bool { not @undone.is_empty() }
 
 pub fn History.reach(edit self, position: Position, cave: Cave) {
+  // Passing time forgets none of the latest 500,000 years, and never takes away a Redo.
+  claim @timeline.last_year == max(old @timeline.last_year, position.year)
+  claim @timeline.first_year() <= max(old @timeline.first_year(), @timeline.last_year - 500_000)
+  claim @undone.size == old @undone.size
+
   if not @timeline.reach(position, cave) { return }
   @timeline.drop_old_checkpoints()
 
@@ -50,6 +59,9 @@ pub fn History.reach(edit self, position: Position, cave: Cave) {
 
 // Ends the timeline at the fork. All that's recorded until the next call is one change.
 pub fn History.begin_change(edit self, fork: Position, take left_at: Bookmark) {
+  claim @timeline.last_year == fork.year and not @can_redo()
+  claim @changes.size >= min(old @changes.size + 1, 50)
+
   later = @timeline.swap_branch(fork, Branch.empty(fork.year))
   @changes.push(Change { fork, before: Course { later, left_at } })
   @undone.clear()
@@ -72,6 +84,16 @@ pub fn History.record(edit self, position: Position, made: Edit) {
 
 // Undo and redo both return where the visitor has to go.
 pub fn History.undo(edit self, take left_at: Bookmark) -> Bookmark? {
+  claim (result is not none) == old @can_undo()
+
+  // What's kept for Redo is the visitor's place and the far end, as they are now.
+  claim if result is not none {
+    @undone.size == old @undone.size + 1
+      and @undone.last() is some(step)
+      and step.after.left_at.is_same_place(left_at)
+      and step.after.later.last_year == old @timeline.last_year
+  }
+
   var change = try @changes.pop()
   replaced = replace(edit change.before.later, Branch.empty(change.before.later.last_year))
   later = @timeline.swap_branch(change.fork, replaced)
@@ -82,6 +104,14 @@ pub fn History.undo(edit self, take left_at: Bookmark) -> Bookmark? {
 }
 
 pub fn History.redo(edit self) -> Bookmark? {
+  claim (result is not none) == old @can_redo()
+  claim if (old @undone).last() is some(step) {
+    result is some(place)
+      and place.is_same_place(step.after.left_at)
+      and @timeline.last_year == step.after.later.last_year
+      and @changes.size == old @changes.size + 1
+  }
+
   Undone { change, after } = try @undone.pop()
   Course { later, left_at } = take after
   var replaced = @timeline.swap_branch(change.fork, later)
@@ -116,6 +146,9 @@ fn Course.bytes(self) -> F64 { @later.bytes() + (@left_at.checkpoint?.cave.bytes
 
 // The checkpoints that are the most Undos or Redos away go first.
 fn History.thin(edit self) {
+  claim @undone.size == old @undone.size
+    and every k, step in old @undone { @undone[k].after.leads_where(step.after) }
+
   var excess_bytes = @bytes() - @limits.bytes
   for edit change in @changes { change.before.thin(change.fork, edit excess_bytes) }
   for edit step in @undone {
@@ -126,7 +159,13 @@ fn History.thin(edit self) {
   @timeline.thin(edit excess_bytes)
 }
 
+spec fn Course.leads_where(self, other: Course) -> Bool {
+  @later.last_year == other.later.last_year and @left_at.is_same_place(other.left_at)
+}
+
 fn Course.thin(edit self, fork: Position, edit excess_bytes: F64) {
+  claim @leads_where(old self)
+
   @later.thin(fork, edit excess_bytes)
   if excess_bytes > 0 and @left_at.checkpoint.take() is some(dropped) {
     excess_bytes -= dropped.cave.bytes()

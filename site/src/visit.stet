@@ -110,12 +110,16 @@ fn areas_under_plaque() -> List<Area> {
   })
 }
 
+// A deed that has to wait for a jump holds up those behind it.
 fn carry_out_deeds(edit world: World) {
   started = Clock.monotonic()
   for _ in 0..most_legs_per_frame {
-    while @deeds.first() is some(deed) and world.is_ready_for(deed) {
-      world.apply(deed)
-      _ = @deeds.remove(0)
+    for deed in replace(edit @deeds, []) {
+      if @deeds.is_empty() and world.is_ready_for(deed) {
+        world.apply(deed)
+      } else {
+        @deeds.push(deed)
+      }
     }
 
     if not world.is_busy() or Clock.monotonic() - started > longest_catching_up { return }

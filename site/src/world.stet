@@ -121,6 +121,7 @@ pub fn World.is_busy(self) -> Bool {
 pub fn World.catch_up(edit self) {
   claim never panics except [account_is_full]
   claim terminates
+  claim @is_worked == old @is_worked
 
   var journey = @journey.take() else return @replay_edits()
   if journey.advance(edit @history) { @arrive(journey) } else { @journey = journey }
@@ -206,6 +207,11 @@ pub fn World.apply(edit self, deed: Deed) {
   claim never panics except [account_is_full]
   claim terminates
   claim deed is :enter(_) or @is_worked or (identical(@cave, old @cave) and not old @is_worked)
+
+  // Setting out for another year isn't a change, and loses nothing.
+  claim if deed is :travel(_) | :step_back | :step_forward {
+    @is_worked == old @is_worked and (old @was_sculpted or identical(@history, old @history))
+  }
 
   match deed {
     :tap_roof(at, pace) => @open_or_choose(cell_at(at).x, pace)
