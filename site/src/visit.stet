@@ -74,6 +74,7 @@ pub fn play(canvas: HTMLCanvasElement) {
   loop {
     now = await Window.next_frame()
     @framing.resize(F64(canvas.client_width), F64(canvas.client_height))
+    was_awaited = world.is_busy() or not @deeds.is_empty()
     carry_out_deeds(edit world)
 
     // A replay's news is told from the year that it starts in.
@@ -88,7 +89,11 @@ pub fn play(canvas: HTMLCanvasElement) {
     }
 
     follow(world)
-    if @survey is none or now - last_survey > milliseconds_between_surveys {
+    is_survey_due = @survey is none or now - last_survey > milliseconds_between_surveys
+
+    // Drawing the slider again at every frame would slow a hurry.
+    if was_awaited or is_survey_due { turn_dial(world) }
+    if is_survey_due {
       report(edit world)
       last_survey = now
     }
@@ -132,13 +137,13 @@ fn follow(world: World) {
   (@can_undo, @can_redo) = (world.history.can_undo(), world.history.can_redo())
 
   // A slider stays where it was put until the world has heard of that.
-  if not @deeds.is_empty() {
-    @dial.is_busy = world.is_busy()
-    return
+  if @deeds.is_empty() {
+    (@has_chosen_leak, @pace) = (world.chosen is not none, world.pace)
   }
+}
 
-  @dial = Dial.of(world)
-  (@has_chosen_leak, @pace) = (world.chosen is not none, world.pace)
+fn turn_dial(world: World) {
+  if @deeds.is_empty() { @dial = Dial.of(world) } else { @dial.is_busy = world.is_busy() }
 }
 
 fn report(edit world: World) {
