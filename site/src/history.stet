@@ -9,7 +9,7 @@ const most_undos = 50
 
 // Past `bytes`, checkpoints are dropped, which only slows some jumps. Edits can't be worked out
 // again, so too many of those cost the oldest years or Undos. It takes hours of drawing.
-pub data Limits { bytes: F64 = 200e6, edits: Size = 500_000 }
+pub data Limits { bytes: F64 = 220e6, edits: Size = 500_000 }
 
 // Where the visitor was. The checkpoint only saves replaying that year.
 pub data Bookmark { year: Size, chosen: GridX?, pace: Pace, checkpoint: Checkpoint? }

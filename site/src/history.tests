@@ -103,7 +103,7 @@ test "after 600,000 years the Great Hall still has the latest 500,000" {
   var world = World(:great_hall)
   hurry_to(edit world, 604_400)
   left = copy world.cave
-  expect world.history.bytes() < 90e6
+  expect world.history.bytes() < 110e6
 
   expect figures_in(edit world, 120_000) == (20_290_182, 145_610, 1_963_408, 22_399_200)
   carry_out(edit world, :travel(0))
@@ -135,7 +135,7 @@ test "Redo still works after time has run far past its years" {
 
   carry_out(edit world, :undo)
   hurry_to(edit world, 800_000)
-  expect world.history.timeline.first_year() == 300_000 and world.history.bytes() < 90e6
+  expect world.history.timeline.first_year() == 300_000 and world.history.bytes() < 110e6
   carry_out(edit world, :redo)
   expect are_alike(world.cave, left) and world.history.timeline.first_year() == 0
   expect figures_in(edit world, 20_000) == one_leak_at_20_000
@@ -149,13 +149,13 @@ test "fifty changes that each remove many years stay within the limit, and can a
     carry_out(edit world, :travel(60_000 - 1_000 * k))
     world.apply(:set_pace(1 + k % 2))
     hurry_to(edit world, 60_400)
-    expect world.history.bytes() <= 200e6
+    expect world.history.bytes() <= 220e6
   }
 
-  expect world.history.bytes() > 190e6
+  expect world.history.bytes() > 210e6
   for _ in 0..50 {
     carry_out(edit world, :undo)
-    expect world.history.bytes() <= 200e6
+    expect world.history.bytes() <= 220e6
   }
 
   carry_out(edit world, :travel(61_000))

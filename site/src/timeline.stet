@@ -7,9 +7,8 @@ pub const years_per_step = 1_000
 
 const years_kept = 500_000
 
-// A jump replays at most this much, which takes an ordinary cave about a tenth of a second.
-const years_between_checkpoints = 5_000
-const edits_between_checkpoints = 500
+// This is 4,000 years if there are no edits, which an ordinary cave replays in a tenth of a second.
+const turns_between_checkpoints = 500
 
 // A place on a timeline, by how many years have passed and how many edits have been made.
 pub data Position { year: Size = 0, edits: Size = 0 }
@@ -76,15 +75,12 @@ pub fn Timeline.checkpoint_for(self, year: Size) -> read Checkpoint {
 pub fn Timeline.reach(edit self, position: Position, cave: Cave) -> Bool {
   @last_year = max(@last_year, position.year)
 
-  passed = @checkpoints_up_to(position)
-  latest = if passed == 0 { @origin.position } else { @checkpoints[passed - 1].position }
-  is_due = position.year / years_between_checkpoints > latest.year / years_between_checkpoints
-    or position.edits - latest.edits >= edits_between_checkpoints
-  if is_due {
-    @checkpoints.insert(passed, Checkpoint { position, cave: cave.snapshot() })
-  }
-
-  is_due
+  // This doesn't go by the gap since the last one, or one that's dropped would be due again at
+  // once.
+  if position.turns() % turns_between_checkpoints != 0 { return false }
+  if @checkpoints.any(checkpoint => checkpoint.position == position) { return false }
+  @checkpoints.insert(@checkpoints_up_to(position), Checkpoint { position, cave: cave.snapshot() })
+  true
 }
 
 // ## Changing

@@ -1,4 +1,5 @@
 import shading { vec2 }
+import ./chambers { Chamber }
 import ./likeness { are_alike }
 import ./survey { Survey }
 import ./travels {
@@ -99,14 +100,14 @@ test "steps go by whole thousands, stop at both ends, and count from where a jum
 }
 
 test "during a jump the old cave is shown, time stands still, and changes have to wait" {
-  var world = one_leak()
-  world.apply(:travel(24_000))
+  var world = World(:great_hall)
+  world.apply(:travel(23_000))
   world.catch_up()
   world.step(:hurry, none)
-  expect world.is_busy() and world.cave.year == 60_400 and not world.is_ready_for(:plug)
+  expect world.is_busy() and world.cave.year == 60_000 and not world.is_ready_for(:plug)
 
   finish(edit world)
-  expect world.cave.year == 24_000 and world.is_ready_for(:plug)
+  expect world.cave.year == 23_000 and world.is_ready_for(:plug)
 }
 
 test "a replay spreads a year's many edits over several frames, and makes them all before going on" {
@@ -124,4 +125,17 @@ test "a replay spreads a year's many edits over several frames, and makes them a
   expect world.is_busy() and world.year() == 80
   finish(edit world)
   expect are_alike(world.cave, built)
+}
+
+test "a checkpoint that's dropped for lack of memory isn't taken again at every turn" {
+  cave = Chamber.bare.build(1)
+  var timeline = Timeline(cave), position = Position {}, taken = 0
+  for turn in 0..2_000 {
+    position = if turn % 3 == 0 { position.after_edit() } else { position.after_tick() }
+    if timeline.reach(position, cave) { taken += 1 }
+    var excess_bytes = 1e9
+    timeline.thin(edit excess_bytes)
+  }
+
+  expect taken == 4
 }

@@ -96,7 +96,7 @@ test "a long jump says that it's working, and a change waits for it while the co
   }
 
   hurry_past(tab, 5_000)
-  tab.type("Year", "4000")
+  tab.type("Year", "3000")
   expect tab.is_visible("Working…") and age(tab) > 5_000
   tab.press("3")
   expect tab.texts(css("[aria-pressed=true]")) == ["Rock", "Pause"] and tab.is_visible("Working…")
@@ -104,7 +104,7 @@ test "a long jump says that it's working, and a change waits for it while the co
 
   expect becomes_true(10s, () => not tab.is_visible("Working…"))
   wait(200ms)
-  expect age(tab) == 4_000 and far_end(tab) == "4,000"
+  expect age(tab) == 3_000 and far_end(tab) == "3,000"
 }
 
 test "a leak from a later year has no mark and isn't chosen, and looking round loses nothing" {
