@@ -101,6 +101,12 @@ footer { position: fixed; inset: auto 0.5rem 0.75rem; pointer-events: none; }
   .controls .segmented button { padding-inline: 0.5rem; }
 }
 
+/* Here the last buttons need a row anyway, so the timeline shares it. */
+@media (701px <= width <= 830px) {
+  .history { flex: 1 1 60%; order: 1; }
+  .extras { order: 2; }
+}
+
 @media (max-width: 600px) {
   footer { bottom: 0.25rem; }
   .controls { row-gap: 0.2rem; padding: 0.3rem; }

@@ -239,10 +239,9 @@ test "each drag and each key press is a change of its own" {
 
 test "the timeline, Undo and Redo cover no other control, nor the cave above the lake" {
   set_time_limit(10m)
-  (width, height, waterline, is_touched) =
-    each((1024, 640, 512.0, false), (390, 760, 563.0, false), (390, 760, 563.0, true))
+  (width, height, waterline) = each((1024, 640, 512.0), (390, 760, 563.0))
   tab = open_blank_tab()
-  if is_touched { tab.add_touch_screen() }
+  if each(false, true) { tab.add_touch_screen() }
   tab.resize(width, height)
   tab.set_frame_rate(10)
   tab.visit("/")
