@@ -180,6 +180,10 @@ test "the keys in the guide find a leak, slow it, plug it and pause" {
   set_time_limit(10m)
   tab = open_without_gpu()
   tab.click("Guide")
+  expect tab.has_text(
+    css("dialog"),
+    "Z undoes, Y redoes, B goes back 1,000 years and N goes forward.",
+  )
   tab.click("Keys")
   expect tab.is_visible("Use the tool at the lamp")
   tab.click("Back to the cave")

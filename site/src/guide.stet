@@ -26,13 +26,13 @@ pub view Guide() {
       <p>
         "The "
         <b>"Year"</b>
-        " slider goes back in time, and its marks show where you made changes. Watch or Hurry from there to see it all happen again. A change in the past starts a new history, and the later years go."
+        " slider pauses and goes back in time, as far as 500,000 years, and its marks show where you made changes. Watch or Hurry from there to see it all happen again. A change in the past starts a new history, and the later years go."
       </p>
       <p>
         <b>"Undo"</b>
-        " goes back to just before your latest leak, plug, stroke or change of rate, and brings back any years that it removed. "
+        " goes back to just before your latest leak, plug, stroke or change of rate, and brings back any years that it removed. It can do that 50 times. "
         <b>"Redo"</b>
-        " returns to where you were. Z undoes, Y redoes, B goes back 1,000 years and N goes forward."
+        " returns to where you were, until you make another change. New cave starts a fresh history. Z undoes, Y redoes, B goes back 1,000 years and N goes forward."
       </p>
       <details>
         <summary>"Keys"</summary>
