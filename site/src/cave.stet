@@ -161,6 +161,13 @@ pub fn Cave.set_leak(edit self, x: GridX, pace: Pace) {
 
 pub fn Cave.plug_leak(edit self, x: Int) { @leaks.retain(leak => leak.x != x) }
 
+// The leak keeps its turn among the others, and the time to its next drop.
+pub fn Cave.move_leak(edit self, from: GridX, to: GridX) {
+  for edit leak in @leaks {
+    if leak.x == from { (leak.x, leak.is_sealed) = (to, false) }
+  }
+}
+
 // Calcite that's cut away or built over is washed down the drain.
 pub fn Cave.replace(edit self, cell: Cell, material: Material) {
   claim @seeped == old @seeped and @drops == old @drops

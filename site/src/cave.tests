@@ -33,6 +33,31 @@ test "a leak drips at once, and then at its pace until it's plugged" {
   expect cave.seeped == 13 * pace.load and cave.drops.is_empty()
 }
 
+test "a leak that's moved keeps its pace and its beat, and nothing else changes" {
+  var cave = gallery()
+  for (x, pace) in [(150, 2), (250, 4), (350, 9)] { cave.set_leak(x, pace) }
+  for _ in 0..1_000 { cave.tick() }
+  before = copy cave
+
+  cave.move_leak(250, 120)
+  expect cave.leaks == [before.leaks[0], Leak { x: 120, pace: 4, waited: 9 }, before.leaks[2]]
+  expect cave.stone == before.stone and cave.drops == before.drops
+  cave.move_leak(120, 250)
+  expect are_alike(cave, before)
+}
+
+test "a leak that was sealed in drips again once it's moved" {
+  var cave = gallery()
+  for y in 0..stone.height { cave.replace(Cell { x: 250, y }, :bedrock) }
+  cave.set_leak(250, 4)
+  for _ in 0..30 { cave.tick() }
+  expect cave.leaks[0].is_sealed and cave.seeped == 0
+
+  cave.move_leak(250, 251)
+  cave.tick()
+  expect cave.seeped == pace.load
+}
+
 test "a fast leak over the lake sends nearly everything down the drain" {
   var cave = gallery()
   cave.set_leak(50, 9)

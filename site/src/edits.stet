@@ -10,6 +10,7 @@ pub type StrokeEnd = Cell where -1000 <= it.x <= 1500 and -1000 <= it.y <= 1500
 pub type Edit =
   | set_leak(x: GridX, pace: Pace)
   | plug(x: GridX)
+  | move_leak(from: GridX, to: GridX)
   | ceiling(from: StrokeEnd, to: StrokeEnd)
   | brush(from: StrokeEnd, to: StrokeEnd, material: Material)
   | crumble
@@ -19,6 +20,7 @@ pub fn Edit.make(self, edit cave: Cave) -> List<Cell> {
   match self {
     :set_leak(x, pace) => cave.set_leak(x, pace)
     :plug(x) => cave.plug_leak(x)
+    :move_leak(from, to) => cave.move_leak(from, to)
     :ceiling(from, to) => sculpting.draw_ceiling(edit cave, from, to)
     :brush(from, to, material) => sculpting.brush(edit cave, from, to, material)
     :crumble => return sculpting.crumble_loose(edit cave)
@@ -27,12 +29,12 @@ pub fn Edit.make(self, edit cave: Cave) -> List<Cell> {
   []
 }
 
-pub fn Edit.is_sculpting(self) -> Bool { self is not :set_leak(_, _) | :plug(_) }
+pub fn Edit.is_sculpting(self) -> Bool { self is not :set_leak(_, _) | :plug(_) | :move_leak(_, _) }
 
 // Roughly how long it takes, by how many moves a drop could make meanwhile.
 pub fn Edit.effort(self) -> Size {
   match self {
-    :set_leak(_, _) | :plug(_) => 1
+    :set_leak(_, _) | :plug(_) | :move_leak(_, _) => 1
     :ceiling(from, to) | :brush(from, to, _) =>
       10 * (1 + max((to.x - from.x).abs(), (to.y - from.y).abs()))
     :crumble => 4_000

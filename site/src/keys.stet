@@ -1,5 +1,6 @@
 // Keyboard shortcuts.
 import widgets/shortcuts { Command }
+import ./flow { Side }
 import ./tools { Tool }
 import ./visit
 import ./world { Speed }
@@ -10,6 +11,7 @@ pub type Key =
   | use_tool
   | pick_up(Tool)
   | change_pace(i8)
+  | nudge_leak(Side)
   | plug
   | toggle(Speed)
   | undo
@@ -31,6 +33,8 @@ pub const commands: List<Command<Key>> = [
   Command { id: :pick_up(:chisel), label: "Chisel stone away", keys: "4" },
   Command { id: :change_pace(-1), label: "Drip slower", keys: "s" },
   Command { id: :change_pace(1), label: "Drip faster", keys: "f" },
+  Command { id: :nudge_leak(:left), label: "Move the leak left", keys: "a" },
+  Command { id: :nudge_leak(:right), label: "Move the leak right", keys: "d" },
   Command { id: :plug, label: "Plug the leak", keys: "x" },
   Command { id: :toggle(:hurry), label: "Hurry, or stop hurrying", keys: "h" },
   Command { id: :toggle(:pause), label: "Pause, or go on", keys: "p" },
@@ -50,6 +54,7 @@ pub fn press(event: KeyEvent) {
     :use_tool => visit.use_tool_at_lamp()
     :pick_up(tool) => visit.pick_up(tool)
     :change_pace(by) => visit.nudge_pace(by)
+    :nudge_leak(side) => visit.nudge_leak(side)
     :plug => visit.plug_leak()
     :toggle(speed) => visit.set_speed(if visit.speed == speed { :watch } else { speed })
     :undo => visit.undo()

@@ -8,6 +8,7 @@ import extra/gestures
 import widgets/dialog
 import ./chambers { Chamber }
 import ./dial { Dial }
+import ./flow { Side }
 import ./framing { Area, Framing, scene_size }
 import ./news
 import ./pace { Pace }
@@ -259,6 +260,8 @@ pub fn nudge_pace(by: i8) {
   @pace = Pace.of(@pace + by) else return
   do_by_key(:set_pace(@pace))
 }
+
+pub fn nudge_leak(side: Side) { @deeds.push(:nudge_leak(side)) }
 
 // Each press is a change of its own, even in the middle of a drag.
 fn do_by_key(deed: Deed) { @deeds.extend([:let_go, deed, :let_go]) }

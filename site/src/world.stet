@@ -4,6 +4,7 @@ import ./cave { Cave, account_is_full, years_per_tick }
 import ./chambers { Chamber }
 import ./edits { Edit, StrokeEnd }
 import ./history { Bookmark, History, Limits }
+import ./flow { Side }
 import ./journey { Journey, effort_per_leg }
 import ./leak { Leak }
 import ./pace { Pace }
@@ -58,6 +59,7 @@ pub type Deed =
   | tap_roof(at: Vec2, pace: Pace)
   | set_pace(Pace)
   | plug
+  | nudge_leak(Side)
   | enter(Chamber)
   | stroke(tool: Tool, from: Vec2, to: Vec2)
   | let_go
@@ -199,7 +201,8 @@ pub fn World.take_upsets(edit self) -> Upsets { replace(edit @upsets, Upsets {})
 
 // A deed that's aimed at the cave has to wait until that's there.
 pub fn World.is_ready_for(self, deed: Deed) -> Bool {
-  deed is not :tap_roof(_, _) | :set_pace(_) | :plug | :stroke(_, _, _) or not @is_busy()
+  deed is not :tap_roof(_, _) | :set_pace(_) | :plug | :nudge_leak(_) | :stroke(_, _, _)
+    or not @is_busy()
 }
 
 pub fn World.apply(edit self, deed: Deed) {
@@ -220,6 +223,7 @@ pub fn World.apply(edit self, deed: Deed) {
       @pace = pace
     }
     :plug => if @chosen is some(x) { @change(:plug(x)) }
+    :nudge_leak(side) => if @chosen is some(x) { @move_leak(x, x + side.sign) }
     :enter(chamber) => self = World { ..World(chamber), lamp: @lamp, seconds: @seconds }
     :stroke(tool, from, to) => @sculpt(tool, cell_at(from), cell_at(to))
     :let_go => @drag = none
@@ -290,6 +294,17 @@ fn World.open_or_choose(edit self, x: Int, pace: Pace) {
   }
 
   @follow_chosen_leak()
+}
+
+// A leak goes only where a tap could open one, if it weren't there itself.
+fn World.move_leak(edit self, from: GridX, to: Int) {
+  proved require -1000 <= to <= 1500
+
+  is_crowded =
+    @cave.leaks.any(other => other.x != from and (other.x - to).abs() <= choosing_distance)
+  if to == from or is_crowded or leak.mouth(@cave.stone, to) is none { return }
+  @change(:move_leak(from, to))
+  @chosen = to
 }
 
 fn cell_at(at: Vec2) -> StrokeEnd {

@@ -1,4 +1,5 @@
 import ./stone { Stone, height, width }
+import ./travels { carry_out }
 
 fn leaks_of(world: World) -> List<(Int, Int)> {
   world.cave.leaks.map(leak => (leak.x, Int(leak.pace)))
@@ -27,6 +28,31 @@ test "a tap beyond the walls opens nothing" {
   var world = World(:bare)
   world.apply(:tap_roof(vec2(each(-30, 0, 511, 1e9), 90), 2))
   expect world.cave.leaks.is_empty()
+}
+
+test "each nudge moves the chosen leak a cell, and is a change unless there's no room" {
+  var world = World(:bare)
+  for (x, pace) in [(8, 2), (2, 7)] { world.apply(:tap_roof(vec2(F32(x), 90), pace)) }
+  var places = List<Int?>()
+  for side in [Side.left, :left, :right, :right, :right] {
+    world.apply(:nudge_leak(side))
+    places.push(world.chosen)
+  }
+
+  expect leaks_of(world) == [(8, 2), (3, 7)] and not world.upsets.has_drawn
+  for _ in 0..3 {
+    carry_out(edit world, :undo)
+    places.push(world.chosen)
+  }
+
+  expect places == [1, 1, 2, 3, 3, 2, 1, 2] and leaks_of(world) == [(8, 2), (2, 7)]
+}
+
+test "a nudge does nothing if no leak is chosen" {
+  var world = World(:bare)
+  for x in [100, 200] { world.apply(:tap_roof(vec2(F32(x), 90), 2)) }
+  for deed in [Deed.plug, :nudge_leak(each(Side.left, Side.right))] { world.apply(deed) }
+  expect leaks_of(world) == [(100, 2)] and world.chosen is none
 }
 
 test "each tool's stroke does its own work" {
