@@ -31,7 +31,8 @@ const choosing_distance = 4
 
 // `cave` is the one that's shown, and `position` is its place on the timeline. `chosen` is the x of
 // the leak that the controls apply to, and `pace` is that leak's, or else the one for new leaks.
-// `is_worked` says that the visitor has changed this cave, and so has something to lose.
+// `is_worked` says that the visitor has changed this cave, and so has something to lose. `held` is
+// the x of the leak whose mark was last pressed, for as long as a drag can move it.
 pub type World {
   pub readonly cave: Cave,
   pub readonly history: History,
@@ -45,12 +46,14 @@ pub type World {
   pub readonly is_worked: Bool = false,
   was_sculpted: Bool = false,
   drag: Drag? = none,
+  held: GridX? = none,
   pub readonly upsets: Upsets = Upsets {},
 }
   claim @is_worked or not @was_sculpted
 
-// A run of strokes, or of new paces, is one change until the visitor lets go.
-type Drag = tool | rate
+// A run of strokes, or of new paces, is one change until the visitor lets go. A leak's moves are
+// one until a leak is next held, so a key that changes nothing doesn't split them.
+type Drag = tool | rate | leak
 
 // What has happened to the cave that's shown, besides the work of water and time.
 pub data Upsets { has_drawn: Bool = false, has_jumped: Bool = false }
@@ -60,6 +63,8 @@ pub type Deed =
   | set_pace(Pace)
   | plug
   | nudge_leak(Side)
+  | hold_leak(x: GridX)
+  | slide_leak(to: Vec2)
   | enter(Chamber)
   | stroke(tool: Tool, from: Vec2, to: Vec2)
   | let_go
@@ -143,11 +148,13 @@ fn World.follow_edit(edit self, made: Edit, fallen: [Cell]) {
   @history.reach(@position, @cave)
   @spray.shatter(fallen)
   if made.is_sculpting() { @upsets.has_drawn = true }
+  if @held is some(x) and not @has_leak_at(x) { @held = none }
   @follow_chosen_leak()
 }
 
 fn World.travel(edit self, year: Int) {
   @finish_change()
+  @held = none
   goal = max(min(year, @history.timeline.last_year), @history.timeline.first_year())
   start = @history.timeline.checkpoint_for(goal)
 
@@ -185,7 +192,7 @@ fn World.bookmark(self) -> Bookmark {
 fn World.go_back_to(edit self, bookmark: Bookmark) {
   start = bookmark.checkpoint else @history.timeline.checkpoint_for(bookmark.year)
   @journey = Journey.starting_at(start, bookmark.year)
-  (@chosen, @pace) = (bookmark.chosen, bookmark.pace)
+  (@chosen, @pace, @held) = (bookmark.chosen, bookmark.pace, none)
 }
 
 fn World.arrive(edit self, take journey: Journey) {
@@ -201,7 +208,7 @@ pub fn World.take_upsets(edit self) -> Upsets { replace(edit @upsets, Upsets {})
 
 // A deed that's aimed at the cave has to wait until that's there.
 pub fn World.is_ready_for(self, deed: Deed) -> Bool {
-  deed is not :tap_roof(_, _) | :set_pace(_) | :plug | :nudge_leak(_) | :stroke(_, _, _)
+  deed is :enter(_) | :let_go | :undo | :redo | :travel(_) | :step_back | :step_forward
     or not @is_busy()
 }
 
@@ -224,9 +231,11 @@ pub fn World.apply(edit self, deed: Deed) {
     }
     :plug => if @chosen is some(x) { @change(:plug(x)) }
     :nudge_leak(side) => if @chosen is some(x) { @move_leak(x, x + side.sign) }
+    :hold_leak(x) => (@held, @drag) = (if @has_leak_at(x) { x } else { none }, none)
+    :slide_leak(to) => if @held is some(x) { @slide_leak(x, cell_at(to).x) }
     :enter(chamber) => self = World { ..World(chamber), lamp: @lamp, seconds: @seconds }
     :stroke(tool, from, to) => @sculpt(tool, cell_at(from), cell_at(to))
-    :let_go => @drag = none
+    :let_go => if @drag != :leak { @drag = none }
     :undo => @undo()
     :redo => @redo()
     :travel(year) => @travel(year)
@@ -273,6 +282,8 @@ fn World.crumble(edit self) {
   @follow_edit(:crumble, fallen)
 }
 
+fn World.has_leak_at(self, x: GridX) -> Bool { @cave.leaks.any(leak => leak.x == x) }
+
 pub fn World.chosen_leak(self) -> Leak? { @cave.leaks.first_where(leak => leak.x == @chosen) }
 
 fn World.follow_chosen_leak(edit self) {
@@ -296,15 +307,26 @@ fn World.open_or_choose(edit self, x: Int, pace: Pace) {
   @follow_chosen_leak()
 }
 
+fn World.slide_leak(edit self, from: GridX, to: Int) {
+  proved require -1000 <= to <= 1500
+
+  @chosen = from
+  @follow_chosen_leak()
+  @move_leak(from, to, drag: :leak)
+}
+
 // A leak goes only where a tap could open one, if it weren't there itself.
-fn World.move_leak(edit self, from: GridX, to: Int) {
+fn World.move_leak(edit self, from: GridX, to: Int, drag: Drag? = none) {
   proved require -1000 <= to <= 1500
 
   is_crowded =
     @cave.leaks.any(other => other.x != from and (other.x - to).abs() <= choosing_distance)
   if to == from or is_crowded or leak.mouth(@cave.stone, to) is none { return }
-  @change(:move_leak(from, to))
+
+  was_held = @held == from
+  @change(:move_leak(from, to), drag: drag)
   @chosen = to
+  if was_held { @held = to }
 }
 
 fn cell_at(at: Vec2) -> StrokeEnd {
