@@ -3,6 +3,7 @@
 import shading { vec2 }
 import ./cave { Cave }
 import ./chambers { Chamber }
+import ./flow { Side }
 import ./history { Limits }
 import ./likeness { are_alike }
 import ./pace { Pace }
@@ -13,6 +14,7 @@ import ./travels { finish, hurry_to }
 import ./world { Speed, World }
 
 type Spot = Int where 0 <= it <= 2
+type Column = Int where 144 <= it <= 180
 type Blade = Tool where it != :leak
 type Steps = Int where 0 <= it <= 90
 type Millennium = Int where 0 <= it <= 16
@@ -28,12 +30,23 @@ type Action =
   | plug
   | drag_rate(Pace, Pace, Speed)
   | drag_tool(Blade, Spot, Speed)
+  | drag_leak(Spot, Column, Column, Speed)
+  | nudge(Side)
 
 fn x_of(spot: Spot) -> Int { 150 + 12 * spot }
 
+fn nearest(places: [Int], spot: Spot) -> Int? {
+  places.sorted().min_by(x => (x - x_of(spot)).abs())
+}
+
 // ## The model
 
-type Act = leak(x: Int, pace: Pace) | plug(x: Int) | stroke(tool: Blade, from_x: Int)
+type Act =
+  | leak(x: Int, pace: Pace)
+  | plug(x: Int)
+  | move(x: Int, to: Int)
+  | stroke(tool: Blade, from_x: Int)
+
 data State { log: List<(Int, Act)> = [], year: Int = 0, last_year: Int = 0, chosen: Int? = none }
 data Model { now: State = State {}, undos: List<State> = [], redos: List<(State, State)> = [] }
 
@@ -45,6 +58,7 @@ fn State.cave(self) -> Cave {
     match act {
       :leak(x, pace) => cave.set_leak(x, pace)
       :plug(x) => cave.plug_leak(x)
+      :move(x, to) => cave.move_leak(x, to)
       :stroke(tool, x) => {
         (from, to) = (Cell { x, y: 68 }, Cell { x: x + 8, y: 68 })
         if tool == :ceiling {
@@ -62,25 +76,28 @@ fn State.cave(self) -> Cave {
   cave
 }
 
-fn State.has_leak(self, x: Int) -> Bool {
-  var is_open = false
+// Where the leaks are.
+fn State.places(self) -> List<Int> {
+  var places = List<Int>()
   for (year, act) in @log {
-    if year <= @year and act is :leak(at, _) | :plug(at) and at == x {
-      is_open = act is :leak(_, _)
-    }
+    if year > @year { break }
+    if act is :leak(x, _) | :plug(x) | :move(x, _) { places.retain(other => other != x) }
+    if act is :leak(x, _) | :move(_, x) { places.push(x) }
   }
 
-  is_open
+  places
 }
 
 fn State.go_to(edit self, year: Int) {
   @year = year.clamp(0, @last_year)
-  if @chosen is some(x) and not @has_leak(x) { @chosen = none }
+  if @chosen is some(x) and not @places().has(x) { @chosen = none }
 }
 
 fn State.run(edit self, years: Int) {
   for (year, act) in @log {
-    if act is :plug(x) and x == @chosen and @year < year <= @year + years { @chosen = none }
+    if act is :plug(x) | :move(x, _) and x == @chosen and @year < year <= @year + years {
+      @chosen = none
+    }
   }
 
   @year += years
@@ -100,6 +117,22 @@ fn Model.change(edit self, acts: [Act], years: Int) {
   }
 }
 
+// Takes the chosen leak to each target that has room, and `years` pass after each try.
+fn Model.move_chosen(edit self, targets: [Int], years: Int) {
+  var has_moved = false
+  for to in targets {
+    if copy @now.chosen is some(x)
+        and to != x
+        and @now.places().all(other => other == x or (other - to).abs() > 4) {
+      if not replace(edit has_moved, true) { @change([], 0) }
+      @now.log.push((@now.year, :move(x, to)))
+      @now.chosen = to
+    }
+
+    @now.run(years)
+  }
+}
+
 fn Model.carry_out(edit self, action: Action) {
   match action {
     :run(steps) => @now.run(80 * steps)
@@ -111,8 +144,9 @@ fn Model.carry_out(edit self, action: Action) {
       @now = after
     }
     :tap(spot, pace) => {
-      if not @now.has_leak(x_of(spot)) { @change([:leak(x_of(spot), pace)], 0) }
-      @now.chosen = x_of(spot)
+      close = nearest(@now.places().filter(x => (x - x_of(spot)).abs() <= 4), spot)
+      if close is none { @change([:leak(x_of(spot), pace)], 0) }
+      @now.chosen = close else x_of(spot)
     }
     :plug => if copy @now.chosen is some(x) {
       @change([:plug(x)], 0)
@@ -124,6 +158,11 @@ fn Model.carry_out(edit self, action: Action) {
     }
     :drag_tool(tool, spot, speed) =>
       @change([:stroke(tool, x_of(spot) - 8), :stroke(tool, x_of(spot))], 8 * speed.ticks_per_step)
+    :drag_leak(spot, first, second, speed) => if nearest(@now.places(), spot) is some(x) {
+      @now.chosen = x
+      @move_chosen([first, second], 8 * speed.ticks_per_step)
+    }
+    :nudge(side) => if copy @now.chosen is some(x) { @move_chosen([x + side.sign], 0) }
   }
 }
 
@@ -148,6 +187,16 @@ fn carry_out(edit world: World, action: Action) {
       world.apply(:stroke(tool, vec2(F32(x), 68), vec2(F32(x + 8), 68)))
       step(edit world, speed)
     }
+    :drag_leak(spot, first, second, speed) => {
+      if nearest(world.cave.leaks.map(leak => Int(leak.x)), spot) is some(x) {
+        world.apply(:hold_leak(x))
+        for to in [first, second] {
+          world.apply(:slide_leak(vec2(F32(to), 100)))
+          step(edit world, speed)
+        }
+      }
+    }
+    :nudge(side) => world.apply(:nudge_leak(side))
   }
 
   world.apply(:let_go)
@@ -163,7 +212,7 @@ fn step(edit world: World, speed: Speed) {
 }
 
 test "any travel, undoing and speeds leave the cave that the changes alone would grow" (
-  actions: [Action; 16],
+  actions: [Action; 20],
   is_short_of_memory: Bool,
 ) {
   set_time_limit(10m)
