@@ -16,6 +16,9 @@ const mark_above_mouth: F32 = 9
 // This takes in the ring round a chosen leak's mark.
 const mark_reach: F32 = 5.2
 
+// A drag that begins this many cells from a mark, or closer, moves its leak.
+const holding_distance: F32 = 8
+
 // A crack has to end this far down, for its mark and ring to be in the picture.
 const highest_end = 14
 
@@ -26,7 +29,7 @@ data Crack { mouth: Vec2, pace: F32, phase: F32, is_chosen: Bool }
 
 pub fn draw(edit pass: RenderPass, cave: Cave, chosen: Int?, labels: [Area]) {
   cracks = cave.leaks.filter_map(leak => Crack {
-    mouth: crack_end(try mouth(cave.stone, leak.x), labels),
+    mouth: mark_of(try mouth(cave.stone, leak.x), labels) + vec2(0, mark_above_mouth),
     pace: F32(leak.pace),
     phase: F32(leak.waited) / F32(habits(leak.pace).interval),
     is_chosen: leak.x == chosen,
@@ -43,13 +46,22 @@ pub fn draw(edit pass: RenderPass, cave: Cave, chosen: Int?, labels: [Area]) {
 fn end_row(opening: Cell) -> EndRow { max(opening.y, highest_end) }
 
 // A mark that would be among the page's words is drawn below them. They're listed from the top.
-fn crack_end(opening: Cell, labels: [Area]) -> Vec2 {
+fn mark_of(opening: Cell, labels: [Area]) -> Vec2 {
   var mark = vec2(F32(opening.x) + 0.5, F32(end_row(opening)) - mark_above_mouth)
   for label in labels {
     if label.is_within(mark_reach, mark) { mark.y = label.bottom_right.y + mark_reach }
   }
 
-  mark + vec2(0, mark_above_mouth)
+  mark
+}
+
+// The x of the leak that a drag from this place would move. Of two that tie, it's the left one.
+pub fn leak_marked_near(place: Vec2, mouths: [Cell], labels: [Area]) -> Int? {
+  (distance, x) = try mouths
+    .sorted_by(opening => opening.x)
+    .map(opening => ((mark_of(opening, labels) - place).length(), opening.x))
+    .min_by(found => found.0)
+  if distance <= holding_distance { x } else { none }
 }
 
 fn Crack.color_at(self, at: Vec2) -> Rgba {

@@ -22,6 +22,11 @@ pub view Guide() {
         <li><b>"Mounds"</b>" grow under fast leaks."</li>
         <li><b>"Columns"</b>" close when a pendant meets its stalagmite."</li>
       </ul>
+      <p>
+        "To move a leak, drag its blue mark with the "
+        <b>"Leak"</b>
+        " tool. It keeps over 4 cells from other leaks and out of solid walls, and waits while you carry it past them. A and D move the chosen leak one cell left or right."
+      </p>
       <p>"Hold the lamp to the stone to see its bands. Scroll or pinch to look closer."</p>
       <p>
         "The "
@@ -30,7 +35,7 @@ pub view Guide() {
       </p>
       <p>
         <b>"Undo"</b>
-        " goes back to just before your latest leak, plug, stroke or change of rate, and brings back any years that it removed. It can do that 50 times. "
+        " goes back to just before your latest leak, move, plug, stroke or change of rate, and brings back any years that it removed. It can do that 50 times. "
         <b>"Redo"</b>
         " returns to where you were, until you make another change. New cave starts a fresh history. Z undoes, Y redoes, B goes back 1,000 years and N goes forward."
       </p>

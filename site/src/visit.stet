@@ -7,12 +7,15 @@ import shading { Vec2, vec2 }
 import extra/gestures
 import widgets/dialog
 import ./chambers { Chamber }
+import ./cracks
 import ./dial { Dial }
 import ./flow { Side }
 import ./framing { Area, Framing, scene_size }
+import ./leak { mouth }
 import ./news
 import ./pace { Pace }
 import ./picture
+import ./stone { Cell }
 import ./survey { Survey }
 import ./tools { Tool }
 import ./world { Deed, Speed, World, first_pace, step_seconds }
@@ -45,6 +48,12 @@ pub live is_narrow = @framing.is_narrow()
 
 // Where the lamp was last drawn.
 var lamp = Vec2.zero()
+
+// Where the leaks that were last drawn come out of the roof.
+var mouths: List<Cell> = []
+
+// Whether the drag that's under way began on a leak's mark.
+var is_on_mark = false
 
 // How far the stroke that's being drawn has got.
 var stroke_end: Vec2? = none
@@ -136,6 +145,7 @@ fn carry_out_deeds(edit world: World) {
 fn follow(world: World) {
   (@lamp, @is_worked) = (world.lamp, world.is_worked)
   (@can_undo, @can_redo) = (world.history.can_undo(), world.history.can_redo())
+  @mouths = world.cave.leaks.filter_map(leak => mouth(world.cave.stone, leak.x))
 
   // A slider stays where it was put until the world has heard of that.
   if @deeds.is_empty() {
@@ -283,14 +293,29 @@ pub fn press(event: PointerEvent) {
   if event.button != 0 { return }
   let_go()
   @fingers.press(event)
-  @pointer = @framing.place_at(event.x, event.y)
-  @stroke_end = if @tool != :leak and @fingers.count() == 1 { @pointer } else { none }
+  at = @framing.place_at(event.x, event.y)
+  @pointer = at
+  end_drag()
+  if @fingers.count() != 1 { return }
+
+  if @tool != :leak {
+    @stroke_end = at
+  } else if cracks.leak_marked_near(at, @mouths, areas_under_plaque()) is some(x) {
+    @is_on_mark = true
+    @deeds.push(:hold_leak(x))
+  }
 }
 
-// A drag moves the view, unless it's one finger with a tool that draws.
+// A drag moves the view, unless it's one finger on a leak's mark or with a tool that draws.
 pub fn move(event: PointerEvent) {
   if @fingers.move(event) is some(motion) {
-    if @stroke_end is none { @framing.follow(motion) } else { extend_stroke(event) }
+    if @is_on_mark {
+      @deeds.push(:slide_leak(@framing.place_at(event.x, event.y)))
+    } else if @stroke_end is none {
+      @framing.follow(motion)
+    } else {
+      extend_stroke(event)
+    }
   }
 
   @pointer = @framing.place_at(event.x, event.y)
@@ -303,13 +328,15 @@ pub fn lift(event: PointerEvent) {
   }
 
   extend_stroke(event)
-  @stroke_end = none
+  end_drag()
 }
 
 pub fn cancel(event: PointerEvent) {
   @fingers.cancel(event)
-  @stroke_end = none
+  end_drag()
 }
+
+fn end_drag() { (@stroke_end, @is_on_mark) = (none, false) }
 
 fn extend_stroke(event: PointerEvent) {
   from = @stroke_end else return

@@ -77,6 +77,15 @@ pub fn drag(tab: BrowserTab, from: (F64, F64), to: (F64, F64)) {
   wait(100ms)
 }
 
+// Takes the pointer along a level line, a cell at a time.
+pub fn creep(tab: BrowserTab, from: Int, to: Int, y: F64) {
+  for k in 1..=(to - from).abs() {
+    tab.point_at(css("canvas"), (F64(from + k * (to - from).clamp(-1, 1)) + 0.5) * scale, y * scale)
+  }
+
+  wait(100ms)
+}
+
 pub fn touch(tab: BrowserTab, x: F64, y: F64) {
   tab.finger_down(css("canvas"), x * scale, y * scale)
   tab.finger_up()

@@ -63,7 +63,7 @@ pub type Deed =
   | set_pace(Pace)
   | plug
   | nudge_leak(Side)
-  | hold_leak(x: GridX)
+  | hold_leak(x: Int)
   | slide_leak(to: Vec2)
   | enter(Chamber)
   | stroke(tool: Tool, from: Vec2, to: Vec2)
@@ -282,7 +282,7 @@ fn World.crumble(edit self) {
   @follow_edit(:crumble, fallen)
 }
 
-fn World.has_leak_at(self, x: GridX) -> Bool { @cave.leaks.any(leak => leak.x == x) }
+fn World.has_leak_at(self, x: Int) -> Bool { @cave.leaks.any(leak => leak.x == x) }
 
 pub fn World.chosen_leak(self) -> Leak? { @cave.leaks.first_where(leak => leak.x == @chosen) }
 
