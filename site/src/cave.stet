@@ -161,8 +161,23 @@ pub fn Cave.set_leak(edit self, x: GridX, pace: Pace) {
 
 pub fn Cave.plug_leak(edit self, x: Int) { @leaks.retain(leak => leak.x != x) }
 
+// Whether the leak at `from` is now at `to`, and all else is just as it was.
+pub spec fn Cave.has_moved_leak(self, before: Cave, from: Int, to: Int) -> Bool {
+  identical(self, Cave { ..before, leaks: @leaks })
+    and @leaks.size == before.leaks.size
+    and every k, leak in before.leaks {
+      if leak.x == from {
+        @leaks[k].x == to and @leaks[k].pace == leak.pace and @leaks[k].waited == leak.waited
+      } else {
+        @leaks[k] == leak
+      }
+    }
+}
+
 // The leak keeps its turn among the others, and the time to its next drop.
 pub fn Cave.move_leak(edit self, from: GridX, to: GridX) {
+  claim @has_moved_leak(old self, from, to)
+
   for edit leak in @leaks {
     if leak.x == from { (leak.x, leak.is_sealed) = (to, false) }
   }

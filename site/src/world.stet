@@ -223,6 +223,18 @@ pub fn World.apply(edit self, deed: Deed) {
     @is_worked == old @is_worked and (old @was_sculpted or identical(@history, old @history))
   }
 
+  // These move the leak that they're aimed at or do nothing, and never crowd two leaks together.
+  // The exception is for stone that a stroke has just cut loose, which falls first.
+  claim if deed is :hold_leak(_) | :slide_leak(_) | :nudge_leak(_) and not old @was_sculpted {
+    aim = if deed is :nudge_leak(_) { old @chosen } else { old @held }
+    is_moved = aim is some(from)
+      and @chosen is some(to)
+      and may_move(old @cave, from, to)
+      and @cave.has_moved_leak(old @cave, from, to)
+    (is_moved or (identical(@cave, old @cave) and identical(@history, old @history)))
+      and (are_apart(@cave.leaks) or not are_apart(old @cave.leaks))
+  }
+
   match deed {
     :tap_roof(at, pace) => @open_or_choose(cell_at(at).x, pace)
     :set_pace(pace) => {
@@ -315,9 +327,26 @@ fn World.slide_leak(edit self, from: GridX, to: Int) {
   @move_leak(from, to, drag: :leak)
 }
 
+spec fn are_apart(leaks: [Leak]) -> Bool {
+  every j, one in leaks {
+    every k, other in leaks { j == k or (one.x - other.x).abs() > 4 }
+  }
+}
+
 // A leak goes only where a tap could open one, if it weren't there itself.
+spec fn may_move(cave: Cave, from: Int, to: Int) -> Bool {
+  to != from
+    and (every other in cave.leaks { other.x == from or (other.x - to).abs() > 4 })
+    and 0 <= to < stone.width
+    and any y in 0..stone.height { not cave.stone.is_bedrock(Cell { x: to, y }) }
+}
+
 fn World.move_leak(edit self, from: GridX, to: Int, drag: Drag? = none) {
   proved require -1000 <= to <= 1500
+  claim if not may_move(old @cave, from, to) { identical(self, old self) }
+  claim if may_move(old @cave, from, to) and not old @was_sculpted {
+    @cave.has_moved_leak(old @cave, from, to) and @chosen == to
+  }
 
   is_crowded =
     @cave.leaks.any(other => other.x != from and (other.x - to).abs() <= choosing_distance)
