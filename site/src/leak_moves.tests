@@ -1,5 +1,6 @@
 // Dragging a leak, and what the timeline and Undo make of that.
 import shading { vec2 }
+import ./history { Limits }
 import ./likeness { are_alike }
 import ./travels { carry_out, figures, figures_in, hurry_to, one_leak_at_20_000 }
 import ./world { Deed, World }
@@ -174,6 +175,24 @@ test "a key splits a drag only if it makes a change, and the drag keeps its own 
     expect leaks_of(world) == [(place, 5), (200, 2)] and world.chosen == place
     carry_out(edit world, :undo)
   }
+}
+
+test "a drag is kept as one edit for each move, and an endless one stays within the limit" {
+  var world = World(:bare, limits: Limits { edits: 2_000 })
+  world.apply(:tap_roof(vec2(150, 100), 5))
+  world.apply(:hold_leak(150))
+  slide(edit world, [150, 500, 500, 0, 10])
+  expect world.history.timeline.edit_count() == 3
+
+  for _ in 0..6 {
+    slide_by_cells(edit world, 10, 500)
+    world.step(:hurry, none)
+    expect world.history.timeline.edit_count() <= 2_000
+  }
+
+  left = copy world.cave
+  for deed in [Deed.travel(0), :travel(1_000)] { carry_out(edit world, deed) }
+  expect are_alike(world.cave, left)
 }
 
 test "moving a leak has to wait for a jump" {
