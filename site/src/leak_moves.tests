@@ -70,6 +70,17 @@ test "a replay moves a leak at its own moment, and the choice stays with the pla
   expect leaks_of(world) == [(350, 5)] and figures(world) == moved_at_50_000
 }
 
+test "a leak that's taken away and back in one year is still chosen after a replay" {
+  var world = with_one_leak()
+  hurry_to(edit world, 1_000)
+  for deed in [Deed.nudge_leak(:left), :nudge_leak(:right), :travel(0)] {
+    carry_out(edit world, deed)
+  }
+
+  hurry_to(edit world, 2_000)
+  expect world.chosen == 150
+}
+
 test "a leak waits beside a neighbor on either side, and can be carried past it" {
   var world = with_one_leak()
   world.apply(:tap_roof(vec2(200, 100), 2))

@@ -94,14 +94,13 @@ fn State.go_to(edit self, year: Int) {
 }
 
 fn State.run(edit self, years: Int) {
-  for (year, act) in @log {
-    if act is :plug(x) | :move(x, _) and x == @chosen and @year < year <= @year + years {
-      @chosen = none
-    }
+  goal = @year + years
+  @last_year = max(@last_year, goal)
+  for (year, _) in copy @log {
+    if @year < year <= goal { @go_to(year) }
   }
 
-  @year += years
-  @last_year = max(@last_year, @year)
+  @year = goal
 }
 
 // `years` pass after each act.

@@ -3,8 +3,8 @@ import shading { Vec2, vec2 }
 import ./cave { Cave, account_is_full, years_per_tick }
 import ./chambers { Chamber }
 import ./edits { Edit, StrokeEnd }
-import ./history { Bookmark, History, Limits }
 import ./flow { Side }
+import ./history { Bookmark, History, Limits }
 import ./journey { Journey, effort_per_leg }
 import ./leak { Leak }
 import ./pace { Pace }
@@ -148,6 +148,9 @@ fn World.follow_edit(edit self, made: Edit, fallen: [Cell]) {
   @history.reach(@position, @cave)
   @spray.shatter(fallen)
   if made.is_sculpting() { @upsets.has_drawn = true }
+
+  // The rest of this year's edits may bring a leak back to its place.
+  if @is_busy() { return }
   if @held is some(x) and not @has_leak_at(x) { @held = none }
   @follow_chosen_leak()
 }
