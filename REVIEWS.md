@@ -68,3 +68,69 @@ and in the built site, driven by Chromium's own input events. Places are in cell
   controls, and both sliders dragged out and back by mouse and by finger.
 
 Nothing was run on a real GPU or a real phone.
+
+## 2027-01-08, a second review, of 5c1e200
+
+This one looked at the picture, the drawing tools, the growth of columns and crowded caves. It found
+two more bugs, both seen in the built site in Chromium. Places are in cells.
+
+### Bugs, worst first
+
+**1. Stone that's one cell wide is hardly drawn, so formations seem to hang in midair.**
+
+- Input, for calcite: in a window of 1024 by 640, pause the Great Hall and go to year 60,000. Drag
+  the Chisel from (55, 70) straight down to (55, 92), which grazes the straw at 50. The figures are
+  then 10,570,861 / 113,522 / 526,017 / 11,210,400. Put the lamp at (62, 100), and press I.
+- Input, for rock: in the same window, pause and enter a bare chamber. Tap once with the Ceiling
+  tool at (150, 140). Open a leak at 150 with rate 3, and hurry to 24,000 years.
+- Right: stone that holds a formation up can be seen. The straw either shows the thread that's left,
+  or its end falls, as README.md says of what's chiseled off. The tap either makes rock that can be
+  seen, or makes none.
+- Seen: the straw has a gap of about 25 cells with nothing in it, and its end stays in the air below
+  that. The thread shows faintly before the zoom. On a phone of 390 by 760, at two device pixels to
+  a pixel, it's all but gone without one: try (247, 74) to (247, 96). The Ceiling tap makes a needle
+  of rock nearly 80 cells long, which is drawn as a faint, broken hairline. The leak's mark and its
+  stalactite then float halfway down the chamber.
+
+**2. S or F, pressed during a slow jump, gives a leak a rate that comes from another leak.**
+
+- Input: pause, enter a bare chamber, and open a leak with rate 9 at every fifth cell from 3 to 508.
+  Choose the one at 53, and set it to rate 2. Hurry past 20,000 years, and go to year 0. Go to
+  19,000, which takes about four seconds. While the page says "Working…", tap the mark at 203, and
+  half a second later press F.
+- Right: that leak keeps rate 9, and nothing changes. With S in place of F, it has rate 8. README.md
+  says that a change waits for the jump, and those are the answers if the visitor waits instead.
+- Seen: F, "Drip faster", slows the leak from 9 to 3, and ends the timeline at 19,000. S takes it
+  from 9 to 1. Until the jump is over, the controls show the rate of the leak at 53, and step that.
+
+### For the owner to decide
+
+- **A stroke that touches nothing is still a change, and can lose work for good.** In the Great Hall
+  at 30,000, build a ledge, hurry to 80,000, and Undo. Now tap the Chisel in the open air at
+  (180, 180), as a phone's visitor might to move the lamp. The cave is the same, but Redo is
+  disabled, and neither the ledge nor its 50,000 years can be got back. A drag that never moves its
+  leak is no change, and strokes could have that rule too.
+- **Rock that's cut loose doesn't fall.** Chisel the Great Hall from (504, 140) to (504, 190), and
+  the ledge floats with its stalagmite. README.md says "chisel something off and watch it fall".
+- **A ceiling stops at row 176.** One that's drawn at 200 appears 24 cells above the pointer, and
+  neither the hint nor README.md says so.
+- **A stroke goes on if the page never hears the button come up.** With that event left out, the
+  Chisel followed a mouse that had no button down, and cut off 550,000 units. A context menu in the
+  middle of a drag might do that, but no real one could be opened here.
+
+### Also tried, and nothing found
+
+- 102 leaks at rate 9, and again at rate 4, hurried past 900,000 years. The figures added up and the
+  heap stayed under 170 MB. At rate 9 the page stalled for up to 1.1 s as the cave filled, and the
+  slowest jump took 8 s, with the page still answering.
+- About 440 lone leaks in the three chambers, for up to a million years, and 120 random groups of
+  neighbors. No group's count of columns rose more often than it had leaks. Columns that were
+  counted late, or still dripped, fell within README.md's rules where they were looked into.
+- Both grown chambers to 600,000 years. Water alone made no thread like bug 1's over two cells long.
+- A real crash of the GPU's process, windows from 1 by 1 to 2000 by 3, and huge turns of the wheel.
+  The cave came through each. After a second crash the page said that it needs WebGPU, but its
+  figures and Undo still worked.
+- Closing the menu or the guide by a click on the cave, the other mouse buttons, keys with Ctrl, Alt
+  or Meta, keys after their button is disabled, dismissing announcements, and asking before a reload.
+
+Nothing was run on a real GPU or a real phone.
