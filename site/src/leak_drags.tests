@@ -2,37 +2,13 @@
 import test_tabs { BrowserTab, css, wait }
 import ./visitor {
   age, brightest_in, creep, drag, enter, figures, go_to, has_water, hurry_past, is_air, look,
-  open_cave, open_without_gpu, pinch, point_at, tap,
+  open_cave, open_one_leak, open_without_gpu, pinch, point_at, press_keys, tap, undo_all,
 }
 
 with test_tabs
 
 // How far down the marks are in a bare chamber's roof, and at 258 in the Great Hall's.
 const mark_y = 53.0
-
-// A bare chamber in year 0, with a leak at 150 whose rate is 5.
-fn open_one_leak(tab: BrowserTab) {
-  tab.click("Pause")
-  enter(tab, "A bare chamber")
-  tab.type("Drip rate", "5")
-  tap(tab, 150, 150)
-}
-
-fn press_keys(tab: BrowserTab, keys: Str) {
-  for key in keys.words() { tab.press(key) }
-  wait(300ms)
-}
-
-// How many changes there were to undo.
-fn undo_all(tab: BrowserTab) -> Int {
-  var count = 0
-  while not tab.is_disabled("Undo") {
-    press_keys(tab, "z")
-    count += 1
-  }
-
-  count
-}
 
 fn take_hold(tab: BrowserTab, x: F64) {
   point_at(tab, x + 0.5, mark_y)

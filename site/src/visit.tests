@@ -1,6 +1,6 @@
 import test_tabs { BrowserTab, becomes_true, css, open_blank_tab, wait }
 import ./visitor {
-  age, drag, enter, figures, go_to, has_water, hurry_past, is_air, look, open_cave,
+  age, drag, enter, far_end, figures, go_to, has_water, hurry_past, is_air, look, open_cave,
   open_without_gpu, point_at, tap,
 }
 
@@ -35,8 +35,6 @@ fn press_button(tab: BrowserTab, label: Str) {
   tab.click(label)
   wait(300ms)
 }
-
-fn far_end(tab: BrowserTab) -> Text { tab.texts(css(".far-end"))[0] }
 
 test "the timeline shows the Great Hall's years in any order, and announces nothing" {
   set_time_limit(10m)

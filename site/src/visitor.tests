@@ -50,6 +50,32 @@ pub fn go_to(tab: BrowserTab, year: Int) {
   expect age(tab) == year
 }
 
+// A bare chamber in year 0, with a leak at 150 whose rate is 5.
+pub fn open_one_leak(tab: BrowserTab) {
+  tab.click("Pause")
+  enter(tab, "A bare chamber")
+  tab.type("Drip rate", "5")
+  tap(tab, 150, 150)
+}
+
+pub fn press_keys(tab: BrowserTab, keys: Str) {
+  for key in keys.words() { tab.press(key) }
+  wait(300ms)
+}
+
+// How many changes there were to undo.
+pub fn undo_all(tab: BrowserTab) -> Int {
+  var count = 0
+  while not tab.is_disabled("Undo") {
+    press_keys(tab, "z")
+    count += 1
+  }
+
+  count
+}
+
+pub fn far_end(tab: BrowserTab) -> Text { tab.texts(css(".far-end"))[0] }
+
 pub fn look(tab: BrowserTab) {
   tab.set_gpu_drawing(true)
   wait(100ms)
