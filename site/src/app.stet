@@ -11,7 +11,7 @@ import ./plaque { Plaque }
 import ./visit
 
 view Page() {
-  <main class="dark" on.keydown={keys.press(event)}>
+  <main class="dark" on.keydown={keys.press(event)} on.keyup={visit.lift_key(event)}>
     <canvas
       role="img"
       aria-label="A cave in which dripping water builds straws, curtains, stalagmites and columns."

@@ -3,6 +3,7 @@ import icons { Icon }
 import widgets/menus
 import ./chambers { Chamber }
 import ./guide { Guide }
+import ./keys
 import ./pace { Pace }
 import ./timeline { years_per_step }
 import ./tools { Tool }
@@ -109,10 +110,11 @@ view LeakControls() {
         min="1"
         max="9"
         value={visit.pace}
-        on.pointerdown={visit.let_go()}
+        on.pointerdown={visit.grip_slider()}
         on.input={visit.slide_pace(value)}
-        on.change={visit.let_go()}
-        on.keydown={keep_arrows(event)}
+        on.pointerup={visit.let_go_of_slider()}
+        on.change={visit.let_go_of_slider()}
+        on.keydown={keys.press_on_rate_slider(event)}
       />
     </label>
     <button class="small" disabled={not visit.has_chosen_leak} on.click={visit.plug_leak()}>

@@ -1,10 +1,10 @@
 import shading { vec2 }
 import ./likeness { are_alike }
 import ./travels {
-  carry_out, cut_at_50_000, cut_pendant, figures, figures_in, hurry_to, one_leak,
+  carry_out, cut_at_50_000, cut_pendant, figures, figures_in, hurry_to, one_drag, one_leak,
   one_leak_at_20_000, one_leak_at_50_000,
 }
-import ./world { Deed, World }
+import ./world { Deed, Gesture, World }
 
 // The year that's shown, and the far end.
 fn years_of(world: World) -> (Int, Int) { (world.cave.year, world.history.timeline.last_year) }
@@ -29,7 +29,7 @@ test "one Undo mends a whole cut and brings back the later years, and Redo cuts 
 test "a drag of the rate is one change, and a new change leaves nothing to redo" {
   var world = one_leak()
   carry_out(edit world, :travel(20_000))
-  for pace in 6..=9 { world.apply(:set_pace(pace)) }
+  for pace in 6..=9 { world.apply(:set_pace(pace), one_drag) }
   hurry_to(edit world, 50_400)
   expect figures_in(edit world, 50_000) == (1_682_335, 34_037, 71_628, 1_788_000)
 
@@ -49,7 +49,7 @@ test "a drag that's made as time runs is undone to where it began" {
   var world = one_leak()
   before = copy world.cave
   for x in [120, 150] {
-    world.apply(:stroke(:chisel, vec2(F32(x), 80), vec2(F32(x + 30), 80)))
+    world.apply(:stroke(:chisel, vec2(F32(x), 80), vec2(F32(x + 30), 80)), one_drag)
     for _ in 0..20 { world.step(:hurry, none) }
   }
 
@@ -171,10 +171,9 @@ test "endless drawing stays within the limit, in one year or on many branches" {
     if goes_back { carry_out(edit world, :step_back) }
     for x in 0..400 {
       at = vec2(F32(x), F32(100 + 9 * drag))
-      world.apply(:stroke(:rock, at, at))
+      world.apply(:stroke(:rock, at, at), Gesture(drag))
     }
 
-    world.apply(:let_go)
     expect world.history.timeline.edit_count() + world.history.edits_set_aside() <= 2_010
   }
 

@@ -1,8 +1,9 @@
 // Holding a key down, and what Undo makes of that.
+import random { Rng }
 import test_tabs { BrowserTab, wait }
 import ./visitor {
-  age, far_end, figures, go_to, has_water, hurry_past, look, open_cave, open_one_leak,
-  open_without_gpu, point_at, press_keys,
+  age, drag, drag_rate, far_end, figures, go_to, has_water, hurry_past, look, open_cave,
+  open_one_leak, open_without_gpu, point_at, point_at_rate, press_keys, tap, undo_all,
 }
 
 with test_tabs
@@ -67,6 +68,60 @@ test "one Undo takes back a long hold of U with the chisel" {
   expect far_end(tab) == last_year and tab.is_disabled("Undo")
 }
 
+test "the pointer splits a hold only if it makes a change" {
+  set_time_limit(10m)
+  tab = open_without_gpu()
+  open_one_leak(tab)
+
+  // U opens a leak wherever the lamp is, and X plugs whichever is chosen.
+  tab.key_down("u")
+  for x in [200, 250, 300] {
+    drag(tab, (400, 150), (F64(x), 150))
+    tab.key_repeat("u")
+  }
+
+  tab.key_up("u")
+  tab.key_down("x")
+  for x in [250, 200, 400, 150] {
+    tap(tab, F64(x), 150)
+    tab.key_repeat("x")
+  }
+
+  tab.key_up("x")
+  wait(100ms)
+
+  // The first leak, U, X, the leak that a tap opened at 400, and the rest of X.
+  expect undo_all(tab) == 5
+}
+
+test "a key on the rate slider doesn't join an earlier drag of it" {
+  set_time_limit(10m)
+  tab = open_without_gpu()
+  open_one_leak(tab)
+  drag_rate(tab, [5, 6, 5])
+  hurry_past(tab, 2_000)
+  year = age(tab)
+  tab.focus("Drip rate")
+  press_keys(tab, "right z")
+  expect age(tab) == year and tab.value("Drip rate") == "5"
+}
+
+test "after Undo, the rest of a drag of the rate changes nothing" {
+  set_time_limit(10m)
+  tab = open_without_gpu()
+  open_one_leak(tab)
+  point_at_rate(tab, 7)
+  tab.pointer_down()
+  press_keys(tab, "z")
+  point_at_rate(tab, 9)
+  tab.pointer_up()
+  wait(100ms)
+  expect tab.value("Drip rate") == "5" and not tab.is_disabled("Redo")
+
+  drag_rate(tab, [5, 9])
+  expect tab.value("Drip rate") == "9" and undo_all(tab) == 2
+}
+
 // ## Any keys, held in any order
 
 // The rate slider has the focus, so the keys that have no letter go to that.
@@ -86,7 +141,18 @@ table HeldKey | step: Int {
 
 // Two keys can be down at once, and either may repeat.
 type Finger = Int where 0 <= it <= 1
-type Move = press(Finger, HeldKey) | repeat(Finger) | repeat_both | travel | undo | redo
+type Move = press(Finger, HeldKey) | repeat(Finger) | travel | undo | redo
+
+fn draw_move(edit luck: Rng) -> Move {
+  finger = Finger(luck.below(2))
+  match luck.below(20) {
+    0..=5 => :press(finger, HeldKey.all[luck.below(HeldKey.all.size)])
+    6 => :travel
+    7 | 8 => :undo
+    9 => :redo
+    else => :repeat(finger)
+  }
+}
 
 // Undo and Redo are kept as the rates that they lead to. `maker` made the latest change, and is
 // still down.
@@ -120,7 +186,6 @@ fn play(tab: BrowserTab, edit model: Model, move: Move) {
       tab.key_repeat(key.name)
       model.act(finger, key)
     }
-    :repeat_both => for finger in 0..2 { play(tab, edit model, :repeat(finger)) }
     :travel => {
       tab.press("n")
       model.are_ended.fill(true)
@@ -141,17 +206,18 @@ fn play(tab: BrowserTab, edit model: Model, move: Move) {
   }
 }
 
-test "a hold is one change unless another splits it, and travel, Undo and Redo end it" (
-  moves: [Move; 24],
-) {
+// A page takes seconds to open, so there are a few long runs.
+test "a hold is one change unless another splits it, and travel, Undo and Redo end it" {
   set_time_limit(10m)
   tab = open_without_gpu()
 
   // The lamp starts at 165, and the leak at 216 has a rate of 5.
   press_keys(tab, "p right right right right right right right right u")
   tab.focus("Drip rate")
-  var model = Model { rate: 5 }
-  for move in moves[..] + List.filled(2 * moves.size, Move.undo) {
+  var model = Model { rate: 5 }, luck = random.new(each(0..8))
+  var moves = List<Move>()
+  for _ in 0..120 { moves.push(draw_move(edit luck)) }
+  for move in moves + List.filled(50, Move.undo) {
     play(tab, edit model, move)
     wait(200ms)
     expect tab.value("Drip rate") == "{model.rate}"

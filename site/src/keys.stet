@@ -47,19 +47,36 @@ pub const commands: List<Command<Key>> = [
 var listener = shortcuts.Listener()
 
 pub fn press(event: KeyEvent) {
+  gesture = visit.press_key(event)
   key = @listener.press(event, commands) else return
   match key {
     :carry(right, down) => visit.carry_lamp(right, down)
     :zoom(scale) => visit.zoom_at_lamp(scale)
-    :use_tool => visit.use_tool_at_lamp()
+    :use_tool => visit.use_tool_at_lamp(gesture)
     :pick_up(tool) => visit.pick_up(tool)
-    :change_pace(by) => visit.nudge_pace(by)
-    :nudge_leak(side) => visit.nudge_leak(side)
-    :plug => visit.plug_leak()
+    :change_pace(by) => visit.nudge_pace(by, gesture)
+    :nudge_leak(side) => visit.nudge_leak(side, gesture)
+    :plug => visit.plug_leak(gesture)
     :toggle(speed) => visit.set_speed(if visit.speed == speed { :watch } else { speed })
     :undo => visit.undo()
     :redo => visit.redo()
     :step_back => visit.step_back()
     :step_forward => visit.step_forward()
   }
+}
+
+table steps_on_slider(key: Str) -> i8? {
+  "ArrowLeft" or "ArrowDown" or "PageDown" => -1
+  "ArrowRight" or "ArrowUp" or "PageUp"    => 1
+  "Home"                                   => -8
+  "End"                                    => 8
+  else                                     => none
+}
+
+// The browser would move the rate slider itself, but wouldn't say which press had done that.
+pub fn press_on_rate_slider(event: KeyEvent) {
+  steps = steps_on_slider(event.key) else return
+  event.prevent_default()
+  event.stop_propagation()
+  visit.nudge_pace(steps, visit.press_key(event))
 }

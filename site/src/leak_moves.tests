@@ -2,7 +2,7 @@
 import shading { vec2 }
 import ./history { Limits }
 import ./likeness { are_alike }
-import ./travels { carry_out, figures, figures_in, hurry_to, one_leak_at_20_000 }
+import ./travels { carry_out, figures, figures_in, hurry_to, one_drag, one_leak_at_20_000 }
 import ./world { Deed, World }
 
 const moved_at_50_000 = (688_780, 7_060, 19_360, 715_200)
@@ -18,7 +18,7 @@ fn leaks_of(world: World) -> List<(Int, Int)> {
 }
 
 fn slide(edit world: World, places: [Int]) {
-  for x in places { world.apply(:slide_leak(vec2(F32(x), 200))) }
+  for x in places { world.apply(:slide_leak(vec2(F32(x), 200)), one_drag) }
 }
 
 fn slide_by_cells(edit world: World, from: Int, to: Int) {
@@ -174,9 +174,7 @@ test "a key splits a drag only if it makes a change, and the drag keeps its own 
   world.apply(:tap_roof(vec2(200, 100), 2))
   world.apply(:hold_leak(150))
   slide(edit world, [195])
-  for deed in [Deed.nudge_leak(:right), :let_go, :tap_roof(vec2(200, 100), 5), :let_go] {
-    world.apply(deed)
-  }
+  for deed in [Deed.nudge_leak(:right), :tap_roof(vec2(200, 100), 5)] { world.apply(deed) }
 
   slide(edit world, [220])
   world.apply(:nudge_leak(:right))

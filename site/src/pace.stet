@@ -5,6 +5,9 @@ pub const load = 2400
 
 pub type Pace = Int where 1 <= it <= 9
 
+// The pace that's this many steps faster, or else the fastest or the slowest.
+pub fn stepped(pace: Pace, steps: i8) -> Pace { (pace + steps).clamp(1, 9) }
+
 // `interval` is the ticks from one drop to the next, which is also how long a drop hangs before it
 // falls. It leaves `at_tip` units where it hangs, and `on_roof` for each cell that it runs along
 // overhead. After it lands, its mineral lasts for about `spread` cells. A straw can carry

@@ -11,7 +11,7 @@ import ./sculpting
 import ./stone { Cell }
 import ./tools { Tool }
 import ./travels { finish, hurry_to }
-import ./world { Speed, World }
+import ./world { Gesture, Speed, World }
 
 type Spot = Int where 0 <= it <= 2
 type Column = Int where 144 <= it <= 180
@@ -168,37 +168,36 @@ fn Model.carry_out(edit self, action: Action) {
 // ## The real thing
 
 // A jump is left unfinished unless the action has to wait for it.
-fn carry_out(edit world: World, action: Action) {
+fn carry_out(edit world: World, action: Action, gesture: Gesture) {
   if action is not :travel(_) | :step_back | :undo | :redo { finish(edit world) }
   match action {
     :run(steps) => for _ in 0..steps { step(edit world, :hurry) }
-    :travel(millennium) => world.apply(:travel(1_000 * millennium))
-    :step_back => world.apply(:step_back)
-    :undo => world.apply(:undo)
-    :redo => world.apply(:redo)
-    :tap(spot, pace) => world.apply(:tap_roof(vec2(F32(x_of(spot)), 100), pace))
-    :plug => world.apply(:plug)
+    :travel(millennium) => world.apply(:travel(1_000 * millennium), gesture)
+    :step_back => world.apply(:step_back, gesture)
+    :undo => world.apply(:undo, gesture)
+    :redo => world.apply(:redo, gesture)
+    :tap(spot, pace) => world.apply(:tap_roof(vec2(F32(x_of(spot)), 100), pace), gesture)
+    :plug => world.apply(:plug, gesture)
     :drag_rate(first, second, speed) => for pace in [first, second] {
-      world.apply(:set_pace(pace))
+      world.apply(:set_pace(pace), gesture)
       step(edit world, speed)
     }
     :drag_tool(tool, spot, speed) => for x in [x_of(spot) - 8, x_of(spot)] {
-      world.apply(:stroke(tool, vec2(F32(x), 68), vec2(F32(x + 8), 68)))
+      world.apply(:stroke(tool, vec2(F32(x), 68), vec2(F32(x + 8), 68)), gesture)
       step(edit world, speed)
     }
     :drag_leak(spot, first, second, speed) => {
       if nearest(world.cave.leaks.map(leak => Int(leak.x)), spot) is some(x) {
-        world.apply(:hold_leak(x))
+        world.apply(:hold_leak(x), gesture)
         for to in [first, second] {
-          world.apply(:slide_leak(vec2(F32(to), 100)))
+          world.apply(:slide_leak(vec2(F32(to), 100)), gesture)
           step(edit world, speed)
         }
       }
     }
-    :nudge(side) => world.apply(:nudge_leak(side))
+    :nudge(side) => world.apply(:nudge_leak(side), gesture)
   }
 
-  world.apply(:let_go)
   world.catch_up()
 }
 
@@ -219,8 +218,8 @@ test "any travel, undoing and speeds leave the cave that the changes alone would
     World(:bare, limits: if is_short_of_memory { Limits { bytes: 2e6 } } else { Limits {} })
   var model = Model {}
   opening: List<Action> = [:tap(1, 4), :run(90)]
-  for action in opening + actions[..] {
-    carry_out(edit world, action)
+  for k, action in opening + actions[..] {
+    carry_out(edit world, action, Gesture(k))
     model.carry_out(action)
     expect (world.year(), world.history.timeline.last_year) == (model.now.year, model.now.last_year)
     expect world.history.can_undo() == not model.undos.is_empty()

@@ -3,7 +3,7 @@ import ./chambers { Chamber }
 import ./likeness { are_alike }
 import ./survey { Survey }
 import ./travels {
-  carry_out, cut_at_50_000, cut_pendant, figures, figures_in, finish, hurry_to, one_leak,
+  carry_out, cut_at_50_000, cut_pendant, figures, figures_in, finish, hurry_to, one_drag, one_leak,
   one_leak_at_20_000, one_leak_at_50_000,
 }
 import ./world { Deed, World }
@@ -114,7 +114,7 @@ test "a replay spreads a year's many edits over several frames, and makes them a
   var world = World(:bare)
   hurry_to(edit world, 80)
   for x in 0..600 {
-    world.apply(:stroke(:rock, vec2(F32(x), 150), vec2(F32(x), 151)))
+    world.apply(:stroke(:rock, vec2(F32(x), 150), vec2(F32(x), 151)), one_drag)
   }
 
   world.step(:pause, none)

@@ -1,7 +1,9 @@
 // Steps for tests that take a world through time.
 import shading { vec2 }
 import ./survey { Survey }
-import ./world { Deed, World }
+import ./world { Deed, Gesture, World }
+
+pub const one_drag = Gesture(1)
 
 pub fn finish(edit world: World) {
   while world.is_busy() { world.catch_up() }
@@ -46,9 +48,7 @@ pub fn one_leak() -> World {
 // One drag of the chisel, through that leak's pendant.
 pub fn cut_pendant(edit world: World) {
   for x in 120..180 by 15 {
-    world.apply(:stroke(:chisel, vec2(F32(x), 80), vec2(F32(x + 15), 80)))
+    world.apply(:stroke(:chisel, vec2(F32(x), 80), vec2(F32(x + 15), 80)), one_drag)
     world.step(:pause, none)
   }
-
-  world.apply(:let_go)
 }

@@ -13,12 +13,12 @@ import ./flow { Side }
 import ./framing { Area, Framing, scene_size }
 import ./leak { mouth }
 import ./news
-import ./pace { Pace }
+import ./pace { Pace, stepped }
 import ./picture
 import ./stone { Cell }
 import ./survey { Survey }
 import ./tools { Tool }
-import ./world { Deed, Speed, World, first_pace, step_seconds }
+import ./world { Deed, Gesture, Speed, World, first_pace, step_seconds }
 
 const milliseconds_between_surveys = 190.0
 const cells_per_key_press: F32 = 6
@@ -58,8 +58,14 @@ var is_on_mark = false
 // How far the stroke that's being drawn has got.
 var stroke_end: Vec2? = none
 
+// The gesture that began last, and those that are under way on the cave, the slider and the keys.
+var latest_gesture = Gesture(0)
+var on_cave: Gesture? = none
+var on_slider: Gesture? = none
+var on_keys = Map<Text, Gesture>()
+
 // What the visitor has done that the world hasn't had yet.
-var deeds: List<Deed> = []
+var deeds: List<(Deed, Gesture?)> = []
 
 // ## The loop
 
@@ -129,11 +135,11 @@ fn areas_under_plaque() -> List<Area> {
 fn carry_out_deeds(edit world: World) {
   started = Clock.monotonic()
   for _ in 0..most_legs_per_frame {
-    for deed in replace(edit @deeds, []) {
+    for (deed, gesture) in replace(edit @deeds, []) {
       if @deeds.is_empty() and world.is_ready_for(deed) {
-        world.apply(deed)
+        world.apply(deed, gesture)
       } else {
-        @deeds.push(deed)
+        send(deed, gesture)
       }
     }
 
@@ -174,6 +180,13 @@ fn report(edit world: World) {
   }
 }
 
+fn send(deed: Deed, gesture: Gesture?) { @deeds.push((deed, gesture)) }
+
+fn begin_gesture() -> Gesture {
+  @latest_gesture = Gesture(Int(@latest_gesture).saturating_add(1))
+  @latest_gesture
+}
+
 // ## The controls
 
 pub fn set_speed(wanted: Speed) { @speed = wanted }
@@ -182,13 +195,14 @@ pub fn pick_up(wanted: Tool) { @tool = wanted }
 
 pub fn slide_pace(wanted: Pace) {
   @pace = wanted
-  @deeds.push(:set_pace(wanted))
+  send(:set_pace(wanted), @on_slider)
 }
 
-// Ends a drag, so that whatever comes next is another change.
-pub fn let_go() { @deeds.push(:let_go) }
+pub fn grip_slider() { @on_slider = begin_gesture() }
 
-pub fn plug_leak() { @deeds.push(:plug) }
+pub fn let_go_of_slider() { @on_slider = none }
+
+pub fn plug_leak(gesture: Gesture? = none) { send(:plug, gesture) }
 
 pub fn travel(year: Int) {
   @dial.year = Size.of(year) else panic("the slider has no years before 0")
@@ -205,14 +219,14 @@ pub fn undo() {
 }
 
 pub fn redo() {
-  if @can_redo or @deeds.has(:undo) { jump(:redo) }
+  if @can_redo or @deeds.any(((deed, _)) => deed == :undo) { jump(:redo) }
 }
 
 // Neither the news nor the rest of a stroke that's being drawn was meant for that year.
 fn jump(deed: Deed) {
   news.clear()
   (@speed, @stroke_end) = (:pause, none)
-  @deeds.push(deed)
+  send(deed, begin_gesture())
 }
 
 // ## Leaving
@@ -234,7 +248,7 @@ pub action enter(chamber: Chamber) {
   }
 
   // Any deeds that are waiting for a jump were meant for the old cave.
-  @deeds = [:enter(chamber), :set_pace(@pace)]
+  @deeds = [(:enter(chamber), none), (:set_pace(@pace), none)]
   @survey = none
   news.clear()
 }
@@ -247,6 +261,17 @@ task ask_before_reloading {
 
 // ## The keyboard
 
+// Returns the gesture that the key begins or repeats. Shift may change its case meanwhile.
+pub fn press_key(event: KeyEvent) -> Gesture {
+  name = event.key.lower_ascii()
+  if event.repeat and @on_keys.get(name) is some(held) { return held }
+  gesture = begin_gesture()
+  @on_keys[name] = gesture
+  gesture
+}
+
+pub fn lift_key(event: KeyEvent) { _ = @on_keys.swap_remove(event.key.lower_ascii()) }
+
 pub fn carry_lamp(right: Int, down: Int) {
   moved = lamp_place() + vec2(F32(right), F32(down)) * key_step()
   hold_lamp(moved.max(Vec2.zero()).min(scene_size))
@@ -258,23 +283,21 @@ pub fn zoom_at_lamp(scale: F64) {
 }
 
 // A stroke is as long as a key moves the lamp, so that one joins up with the next.
-pub fn use_tool_at_lamp() {
+pub fn use_tool_at_lamp(gesture: Gesture) {
   (at, half) = (lamp_place(), vec2(key_step() / 2, 0))
   hold_lamp(at)
-  do_by_key(
-    if @tool == :leak { :tap_roof(at, @pace) } else { :stroke(@tool, at - half, at + half) }
+  send(
+    if @tool == :leak { :tap_roof(at, @pace) } else { :stroke(@tool, at - half, at + half) },
+    gesture,
   )
 }
 
-pub fn nudge_pace(by: i8) {
-  @pace = Pace.of(@pace + by) else return
-  do_by_key(:set_pace(@pace))
+pub fn nudge_pace(by: i8, gesture: Gesture) {
+  wanted = stepped(@pace, by)
+  if replace(edit @pace, wanted) != wanted { send(:set_pace(wanted), gesture) }
 }
 
-pub fn nudge_leak(side: Side) { @deeds.push(:nudge_leak(side)) }
-
-// Each press is a change of its own, even in the middle of a drag.
-fn do_by_key(deed: Deed) { @deeds.extend([:let_go, deed, :let_go]) }
+pub fn nudge_leak(side: Side, gesture: Gesture) { send(:nudge_leak(side), gesture) }
 
 fn hold_lamp(at: Vec2) {
   @pointer = at
@@ -291,7 +314,7 @@ fn lamp_place() -> Vec2 { @pointer else @lamp }
 
 pub fn press(event: PointerEvent) {
   if event.button != 0 { return }
-  let_go()
+  @on_cave = begin_gesture()
   @fingers.press(event)
   at = @framing.place_at(event.x, event.y)
   @pointer = at
@@ -302,7 +325,7 @@ pub fn press(event: PointerEvent) {
     @stroke_end = at
   } else if cracks.leak_marked_near(at, @mouths, areas_under_plaque()) is some(x) {
     @is_on_mark = true
-    @deeds.push(:hold_leak(x))
+    send(:hold_leak(x), @on_cave)
   }
 }
 
@@ -310,7 +333,7 @@ pub fn press(event: PointerEvent) {
 pub fn move(event: PointerEvent) {
   if @fingers.move(event) is some(motion) {
     if @is_on_mark {
-      @deeds.push(:slide_leak(@framing.place_at(event.x, event.y)))
+      send(:slide_leak(@framing.place_at(event.x, event.y)), @on_cave)
     } else if @stroke_end is none {
       @framing.follow(motion)
     } else {
@@ -324,7 +347,7 @@ pub fn move(event: PointerEvent) {
 pub fn lift(event: PointerEvent) {
   is_tap = @fingers.lift(event)
   if is_tap and @tool == :leak {
-    @deeds.push(:tap_roof(@framing.place_at(event.x, event.y), @pace))
+    send(:tap_roof(@framing.place_at(event.x, event.y), @pace), none)
   }
 
   extend_stroke(event)
@@ -341,7 +364,7 @@ fn end_drag() { (@stroke_end, @is_on_mark) = (none, false) }
 fn extend_stroke(event: PointerEvent) {
   from = @stroke_end else return
   to = @framing.place_at(event.x, event.y)
-  @deeds.push(:stroke(@tool, from, to))
+  send(:stroke(@tool, from, to), @on_cave)
   @stroke_end = to
 }
 

@@ -1,7 +1,7 @@
 import test_tabs { BrowserTab, becomes_true, css, open_blank_tab, wait }
 import ./visitor {
-  age, drag, enter, far_end, figures, go_to, has_water, hurry_past, is_air, look, open_cave,
-  open_without_gpu, point_at, tap,
+  age, drag, drag_rate, enter, far_end, figures, go_to, has_water, hurry_past, is_air, look,
+  open_cave, open_without_gpu, point_at, tap,
 }
 
 with test_tabs
@@ -16,19 +16,6 @@ fn grow_one_leak(tab: BrowserTab) {
   tab.type("Drip rate", "5")
   tap(tab, 150, 150)
   hurry_past(tab, 60_000)
-}
-
-// Drags the Drip rate slider's thumb through some rates.
-fn drag_rate(tab: BrowserTab, rates: [Int]) {
-  box = tab.bounding_box("Drip rate")
-  for k, rate in rates {
-    tab.point_at("Drip rate", 8 + (box.width - 16) * F64(rate - 1) / 8, box.height / 2)
-    if k == 0 { tab.pointer_down() }
-    wait(100ms)
-  }
-
-  tab.pointer_up()
-  wait(100ms)
 }
 
 fn press_button(tab: BrowserTab, label: Str) {

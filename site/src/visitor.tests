@@ -103,6 +103,24 @@ pub fn drag(tab: BrowserTab, from: (F64, F64), to: (F64, F64)) {
   wait(100ms)
 }
 
+// Takes the pointer to where the Drip rate slider has this rate.
+pub fn point_at_rate(tab: BrowserTab, rate: Int) {
+  box = tab.bounding_box("Drip rate")
+  tab.point_at("Drip rate", 8 + (box.width - 16) * F64(rate - 1) / 8, box.height / 2)
+}
+
+// Drags that slider's thumb through some rates.
+pub fn drag_rate(tab: BrowserTab, rates: [Int]) {
+  for k, rate in rates {
+    point_at_rate(tab, rate)
+    if k == 0 { tab.pointer_down() }
+    wait(100ms)
+  }
+
+  tab.pointer_up()
+  wait(100ms)
+}
+
 // Takes the pointer along a level line, a cell at a time.
 pub fn creep(tab: BrowserTab, from: Int, to: Int, y: F64) {
   for k in 1..=(to - from).abs() {

@@ -32,7 +32,8 @@ const choosing_distance = 4
 // `cave` is the one that's shown, and `position` is its place on the timeline. `chosen` is the x of
 // the leak that the controls apply to, and `pace` is that leak's, or else the one for new leaks.
 // `is_worked` says that the visitor has changed this cave, and so has something to lose. `held` is
-// the x of the leak whose mark was last pressed, for as long as a drag can move it.
+// the x of the leak whose mark was last pressed, for as long as a drag can move it. `maker` is the
+// gesture that can still add to the latest change, and those before `first_live` have been ended.
 pub type World {
   pub readonly cave: Cave,
   pub readonly history: History,
@@ -45,15 +46,16 @@ pub type World {
   pub readonly seconds: F64 = 0,
   pub readonly is_worked: Bool = false,
   was_sculpted: Bool = false,
-  drag: Drag? = none,
+  maker: Gesture? = none,
+  first_live: Gesture = Gesture(0),
   held: GridX? = none,
   pub readonly upsets: Upsets = Upsets {},
 }
   claim @is_worked or not @was_sculpted
 
-// A run of strokes, or of new paces, is one change until the visitor lets go. A leak's moves are
-// one until a leak is next held, so a key that changes nothing doesn't split them.
-type Drag = tool | rate | leak
+// One press of a key, a finger or the mouse, from going down to coming up. Each has a higher number
+// than those that began before it.
+pub type Gesture = distinct Int
 
 // What has happened to the cave that's shown, besides the work of water and time.
 pub data Upsets { has_drawn: Bool = false, has_jumped: Bool = false }
@@ -67,12 +69,15 @@ pub type Deed =
   | slide_leak(to: Vec2)
   | enter(Chamber)
   | stroke(tool: Tool, from: Vec2, to: Vec2)
-  | let_go
   | undo
   | redo
   | travel(year: Int)
   | step_back
   | step_forward
+
+fn Deed.is_jump(self) -> Bool {
+  self is :undo | :redo | :travel(_) | :step_back | :step_forward
+}
 
 pub fn World.new(chamber: Chamber, limits: Limits = Limits {}) -> World {
   claim never panics except [account_is_full]
@@ -211,11 +216,12 @@ pub fn World.take_upsets(edit self) -> Upsets { replace(edit @upsets, Upsets {})
 
 // A deed that's aimed at the cave has to wait until that's there.
 pub fn World.is_ready_for(self, deed: Deed) -> Bool {
-  deed is :enter(_) | :let_go | :undo | :redo | :travel(_) | :step_back | :step_forward
-    or not @is_busy()
+  deed is :enter(_) or deed.is_jump() or not @is_busy()
 }
 
-pub fn World.apply(edit self, deed: Deed) {
+// A gesture's deeds are one change until another change splits them, and a jump ends every gesture
+// that began before its own. A deed that has no gesture is a change by itself.
+pub fn World.apply(edit self, deed: Deed, gesture: Gesture? = none) {
   proved require @is_ready_for(deed)
   claim never panics except [account_is_full]
   claim terminates
@@ -224,6 +230,19 @@ pub fn World.apply(edit self, deed: Deed) {
   // Setting out for another year isn't a change, and loses nothing.
   claim if deed is :travel(_) | :step_back | :step_forward {
     @is_worked == old @is_worked and (old @was_sculpted or identical(@history, old @history))
+  }
+
+  // A gesture goes on with the change that it began, until another one or a jump comes between.
+  claim if gesture is not none and gesture == old @maker { History.begin_change never called }
+  claim if deed is not :enter(_) and not deed.is_jump() {
+    if History.begin_change never called { @maker == old @maker } else { @maker == gesture }
+  }
+
+  // After a jump, the rest of any gesture that was under way does nothing at all.
+  claim deed is :enter(_) or @first_live >= old @first_live
+  claim if gesture is some(own) {
+    (not deed.is_jump() or @first_live >= own)
+      and (own >= old @first_live or identical(self, old self))
   }
 
   // These move the leak that they're aimed at or do nothing, and never crowd two leaks together.
@@ -238,19 +257,23 @@ pub fn World.apply(edit self, deed: Deed) {
       and (are_apart(@cave.leaks) or not are_apart(old @cave.leaks))
   }
 
+  if gesture is some(own) {
+    if own < @first_live { return }
+    if deed.is_jump() { @first_live = own }
+  }
+
   match deed {
-    :tap_roof(at, pace) => @open_or_choose(cell_at(at).x, pace)
+    :tap_roof(at, pace) => @open_or_choose(cell_at(at).x, pace, gesture)
     :set_pace(pace) => {
-      if @chosen is some(x) { @change(:set_leak(x, pace), drag: :rate) }
+      if @chosen is some(x) { @change(:set_leak(x, pace), gesture) }
       @pace = pace
     }
-    :plug => if @chosen is some(x) { @change(:plug(x)) }
-    :nudge_leak(side) => if @chosen is some(x) { @move_leak(x, x + side.sign) }
-    :hold_leak(x) => (@held, @drag) = (if @has_leak_at(x) { x } else { none }, none)
-    :slide_leak(to) => if @held is some(x) { @slide_leak(x, cell_at(to).x) }
+    :plug => if @chosen is some(x) { @change(:plug(x), gesture) }
+    :nudge_leak(side) => if @chosen is some(x) { @move_leak(x, x + side.sign, gesture) }
+    :hold_leak(x) => @held = if @has_leak_at(x) { x } else { none }
+    :slide_leak(to) => if @held is some(x) { @slide_leak(x, cell_at(to).x, gesture) }
     :enter(chamber) => self = World { ..World(chamber), lamp: @lamp, seconds: @seconds }
-    :stroke(tool, from, to) => @sculpt(tool, cell_at(from), cell_at(to))
-    :let_go => if @drag != :leak { @drag = none }
+    :stroke(tool, from, to) => @sculpt(tool, cell_at(from), cell_at(to), gesture)
     :undo => @undo()
     :redo => @redo()
     :travel(year) => @travel(year)
@@ -259,11 +282,11 @@ pub fn World.apply(edit self, deed: Deed) {
   }
 }
 
-fn World.change(edit self, made: Edit, drag: Drag? = none) {
-  if drag is none or drag != @drag {
+fn World.change(edit self, made: Edit, gesture: Gesture?) {
+  if gesture is none or gesture != @maker {
     @finish_change()
     @history.begin_change(@position, @bookmark())
-    @drag = drag
+    @maker = gesture
   }
 
   @history.record(@position, made)
@@ -271,12 +294,12 @@ fn World.change(edit self, made: Edit, drag: Drag? = none) {
   @is_worked = true
 }
 
-fn World.sculpt(edit self, tool: Tool, from: StrokeEnd, to: StrokeEnd) {
+fn World.sculpt(edit self, tool: Tool, from: StrokeEnd, to: StrokeEnd, gesture: Gesture?) {
   match tool {
     :leak => return
-    :ceiling => @change(:ceiling(from, to), drag: :tool)
-    :rock => @change(:brush(from, to, :bedrock), drag: :tool)
-    :chisel => @change(:brush(from, to, :air), drag: :tool)
+    :ceiling => @change(:ceiling(from, to), gesture)
+    :rock => @change(:brush(from, to, :bedrock), gesture)
+    :chisel => @change(:brush(from, to, :air), gesture)
   }
 
   @was_sculpted = true
@@ -285,7 +308,7 @@ fn World.sculpt(edit self, tool: Tool, from: StrokeEnd, to: StrokeEnd) {
 // What a stroke brings down is part of the same change.
 fn World.finish_change(edit self) {
   @crumble()
-  @drag = none
+  @maker = none
 }
 
 // The search for loose stone is slow, so it's only kept for a replay if it found some.
@@ -308,26 +331,26 @@ fn World.follow_chosen_leak(edit self) {
   }
 }
 
-fn World.open_or_choose(edit self, x: Int, pace: Pace) {
+fn World.open_or_choose(edit self, x: Int, pace: Pace, gesture: Gesture?) {
   proved require -1000 <= x <= 1500
 
   nearest = @cave.leaks.map(leak => leak.x).min_by(other => (other - x).abs())
   if nearest is some(other) and (other - x).abs() <= choosing_distance {
     @chosen = other
   } else if leak.mouth(@cave.stone, x) is not none {
-    @change(:set_leak(x, pace))
+    @change(:set_leak(x, pace), gesture)
     @chosen = x
   }
 
   @follow_chosen_leak()
 }
 
-fn World.slide_leak(edit self, from: GridX, to: Int) {
+fn World.slide_leak(edit self, from: GridX, to: Int, gesture: Gesture?) {
   proved require -1000 <= to <= 1500
 
   @chosen = from
   @follow_chosen_leak()
-  @move_leak(from, to, drag: :leak)
+  @move_leak(from, to, gesture)
 }
 
 spec fn are_apart(leaks: [Leak]) -> Bool {
@@ -344,7 +367,7 @@ spec fn may_move(cave: Cave, from: Int, to: Int) -> Bool {
     and any y in 0..stone.height { not cave.stone.is_bedrock(Cell { x: to, y }) }
 }
 
-fn World.move_leak(edit self, from: GridX, to: Int, drag: Drag? = none) {
+fn World.move_leak(edit self, from: GridX, to: Int, gesture: Gesture?) {
   proved require -1000 <= to <= 1500
   claim if not may_move(old @cave, from, to) { identical(self, old self) }
   claim if may_move(old @cave, from, to) and not old @was_sculpted {
@@ -356,7 +379,7 @@ fn World.move_leak(edit self, from: GridX, to: Int, drag: Drag? = none) {
   if to == from or is_crowded or leak.mouth(@cave.stone, to) is none { return }
 
   was_held = @held == from
-  @change(:move_leak(from, to), drag: drag)
+  @change(:move_leak(from, to), gesture)
   @chosen = to
   if was_held { @held = to }
 }
