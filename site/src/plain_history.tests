@@ -48,28 +48,39 @@ type Act =
   | stroke(tool: Blade, from_x: Int)
 
 data State { log: List<(Int, Act)> = [], year: Int = 0, last_year: Int = 0, chosen: Int? = none }
-data Model { now: State = State {}, undos: List<State> = [], redos: List<(State, State)> = [] }
+
+// `has_begun` says that the action which is under way has made a change.
+data Model {
+  now: State = State {},
+  undos: List<State> = [],
+  redos: List<(State, State)> = [],
+  has_begun: Bool = false,
+}
+
+fn Act.make(self, edit cave: Cave) {
+  match self {
+    :leak(x, pace) => cave.set_leak(x, pace)
+    :plug(x) => cave.plug_leak(x)
+    :move(x, to) => cave.move_leak(x, to)
+    :stroke(tool, x) => {
+      (from, to) = (Cell { x, y: 68 }, Cell { x: x + 8, y: 68 })
+      if tool == :ceiling {
+        sculpting.draw_ceiling(edit cave, from, to)
+      } else {
+        sculpting.brush(edit cave, from, to, if tool == :rock { :bedrock } else { :air })
+      }
+
+      _ = sculpting.crumble_loose(edit cave)
+    }
+  }
+}
 
 fn State.cave(self) -> Cave {
   var cave = Chamber.bare.build(1)
   for (year, act) in @log {
     if year > @year { break }
     while cave.year < year { cave.tick() }
-    match act {
-      :leak(x, pace) => cave.set_leak(x, pace)
-      :plug(x) => cave.plug_leak(x)
-      :move(x, to) => cave.move_leak(x, to)
-      :stroke(tool, x) => {
-        (from, to) = (Cell { x, y: 68 }, Cell { x: x + 8, y: 68 })
-        if tool == :ceiling {
-          sculpting.draw_ceiling(edit cave, from, to)
-        } else {
-          sculpting.brush(edit cave, from, to, if tool == :rock { :bedrock } else { :air })
-        }
-
-        _ = sculpting.crumble_loose(edit cave)
-      }
-    }
+    act.make(edit cave)
   }
 
   while cave.year < @year { cave.tick() }
@@ -103,28 +114,34 @@ fn State.run(edit self, years: Int) {
   @year = goal
 }
 
-// `years` pass after each act.
-fn Model.change(edit self, acts: [Act], years: Int) {
-  @undos.push(@now)
-  @redos.clear()
+fn State.is_altered_by(self, act: Act) -> Bool {
+  var cave = @cave()
+  (stone, leaks) = (copy cave.stone, cave.leaks.map(leak => (leak.x, leak.pace)))
+  act.make(edit cave)
+  cave.stone != stone or cave.leaks.map(leak => (leak.x, leak.pace)) != leaks
+}
+
+// A change begins with the first of a gesture's acts that alters the cave.
+fn Model.act(edit self, act: Act) {
+  if not @now.is_altered_by(act) { return }
   year = copy @now.year
-  @now.log.retain(entry => entry.0 <= year)
-  @now.last_year = year
-  for act in acts {
-    @now.log.push((@now.year, act))
-    @now.run(years)
+  if not replace(edit @has_begun, true) {
+    @undos.push(@now)
+    @redos.clear()
+    @now.log.retain(entry => entry.0 <= year)
+    @now.last_year = year
   }
+
+  @now.log.push((year, act))
 }
 
 // Takes the chosen leak to each target that has room, and `years` pass after each try.
 fn Model.move_chosen(edit self, targets: [Int], years: Int) {
-  var has_moved = false
   for to in targets {
     if copy @now.chosen is some(x)
         and to != x
         and @now.places().all(other => other == x or (other - to).abs() > 4) {
-      if not replace(edit has_moved, true) { @change([], 0) }
-      @now.log.push((@now.year, :move(x, to)))
+      @act(:move(x, to))
       @now.chosen = to
     }
 
@@ -133,6 +150,7 @@ fn Model.move_chosen(edit self, targets: [Int], years: Int) {
 }
 
 fn Model.carry_out(edit self, action: Action) {
+  @has_begun = false
   match action {
     :run(steps) => @now.run(80 * steps)
     :travel(millennium) => @now.go_to(1_000 * millennium)
@@ -144,19 +162,21 @@ fn Model.carry_out(edit self, action: Action) {
     }
     :tap(spot, pace) => {
       close = nearest(@now.places().filter(x => (x - x_of(spot)).abs() <= 4), spot)
-      if close is none { @change([:leak(x_of(spot), pace)], 0) }
+      if close is none { @act(:leak(x_of(spot), pace)) }
       @now.chosen = close else x_of(spot)
     }
     :plug => if copy @now.chosen is some(x) {
-      @change([:plug(x)], 0)
+      @act(:plug(x))
       @now.chosen = none
     }
-    :drag_rate(first, second, speed) => match copy @now.chosen {
-      some(x) => @change([:leak(x, first), :leak(x, second)], 8 * speed.ticks_per_step)
-      none => @now.run(16 * speed.ticks_per_step)
+    :drag_rate(first, second, speed) => for pace in [first, second] {
+      if copy @now.chosen is some(x) { @act(:leak(x, pace)) }
+      @now.run(8 * speed.ticks_per_step)
     }
-    :drag_tool(tool, spot, speed) =>
-      @change([:stroke(tool, x_of(spot) - 8), :stroke(tool, x_of(spot))], 8 * speed.ticks_per_step)
+    :drag_tool(tool, spot, speed) => for x in [x_of(spot) - 8, x_of(spot)] {
+      @act(:stroke(tool, x))
+      @now.run(8 * speed.ticks_per_step)
+    }
     :drag_leak(spot, first, second, speed) => if nearest(@now.places(), spot) is some(x) {
       @now.chosen = x
       @move_chosen([first, second], 8 * speed.ticks_per_step)

@@ -232,6 +232,13 @@ pub fn World.apply(edit self, deed: Deed, gesture: Gesture? = none) {
     @is_worked == old @is_worked and (old @was_sculpted or identical(@history, old @history))
   }
 
+  // A deed that leaves the stone and the leaks as they were costs no years, Undo or Redo.
+  claim if deed is not :enter(_) and not deed.is_jump() and not old @was_sculpted {
+    if @cave.stone == old @cave.stone and @cave.leaks == old @cave.leaks {
+      identical(@history, old @history) and @is_worked == old @is_worked
+    }
+  }
+
   // A gesture goes on with the change that it began, until another one or a jump comes between.
   claim if gesture is not none and gesture == old @maker { History.begin_change never called }
   claim if deed is not :enter(_) and not deed.is_jump() {
