@@ -366,9 +366,14 @@ test "after any kind of work, both ways out of the cave ask first" {
   set_time_limit(10m)
   tab = open_without_gpu()
 
-  // The lamp goes to the leak at 142, to slow it, plug it, open another, or use each tool.
+  // The lamp goes to the leak at 142, to slow it, plug it, open another, or use each tool. The
+  // chisel has to go up to the roof to find any stone.
   for _ in 0..4 { tab.press("left") }
-  for key in each("u s", "u x", "left left u", "2 u", "3 u", "4 u").words() { tab.press(key) }
+  for key in each("u s", "u x", "left left u", "2 u", "3 u", "4 up up up up up up up up up up u")
+      .words() {
+    tab.press(key)
+  }
+
   wait(200ms)
 
   enter(tab, "A bare chamber")

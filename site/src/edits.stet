@@ -29,6 +29,16 @@ pub fn Edit.make(self, edit cave: Cave) -> List<Cell> {
   []
 }
 
+// Whether it would leave any stone different, or any leak's place or pace. A steep ceiling can put
+// back what it has just cut, so the only sure way to tell is to try it.
+pub fn Edit.alters(self, cave: Cave) -> Bool {
+  var trial = copy cave
+  _ = @make(edit trial)
+  settings_of(trial) != settings_of(cave) or trial.stone != cave.stone
+}
+
+fn settings_of(cave: Cave) -> List<(GridX, Pace)> { cave.leaks.map(leak => (leak.x, leak.pace)) }
+
 pub fn Edit.is_sculpting(self) -> Bool { self is not :set_leak(_, _) | :plug(_) | :move_leak(_, _) }
 
 // Roughly how long it takes, by how many moves a drop could make meanwhile.

@@ -57,6 +57,48 @@ test "a drag that's made as time runs is undone to where it began" {
   expect are_alike(world.cave, before) and years_of(world) == (60_400, 60_400)
 }
 
+test "a drag that begins in the air as time runs is undone to where it first met stone" {
+  var world = one_leak()
+  world.apply(:stroke(:chisel, vec2(90, 80), vec2(120, 80)), one_drag)
+  hurry_to(edit world, 62_400)
+  before = copy world.cave
+  world.apply(:stroke(:chisel, vec2(120, 80), vec2(180, 80)), one_drag)
+  expect world.history.timeline.marks() == [0, 63_000]
+
+  carry_out(edit world, :undo)
+  expect are_alike(world.cave, before) and years_of(world) == (62_400, 62_400)
+}
+
+test "a deed that leaves the cave as it was keeps the later years and the Redo" {
+  var world = one_leak()
+  for deed in [Deed.stroke(:ceiling, vec2(290, 100), vec2(310, 100)), :plug, :undo] {
+    carry_out(edit world, deed)
+  }
+
+  hurry_to(edit world, 62_400)
+  carry_out(edit world, :travel(61_000))
+  world.apply(
+    each(
+      Deed.set_pace(5),
+      Deed.stroke(:ceiling, vec2(295, 100), vec2(305, 100)),
+      Deed.stroke(:ceiling, vec2(300, 90), vec2(300, 100)),
+      Deed.stroke(:chisel, vec2(-50, 100), vec2(-5, 100)),
+      Deed.stroke(:rock, vec2(100, 290), vec2(200, 290)),
+    )
+  )
+  expect years_of(world) == (61_000, 62_400) and world.history.can_redo()
+}
+
+test "a stroke doesn't split a drag by touching only what that has just cut loose" {
+  var world = one_leak()
+  before = copy world.cave
+  world.apply(:stroke(:chisel, vec2(120, 70), vec2(180, 70)), one_drag)
+  world.apply(:stroke(:chisel, vec2(150, 90), vec2(150, 90)))
+  world.apply(:stroke(:chisel, vec2(180, 70), vec2(180, 50)), one_drag)
+  carry_out(edit world, :undo)
+  expect are_alike(world.cave, before)
+}
+
 test "what a stroke brings down belongs to it, even if the next deed comes in the same frame" {
   var world = one_leak()
   carry_out(edit world, :travel(50_000))

@@ -207,7 +207,7 @@ test "each drag and each key press is a change of its own" {
   tab.press("z")
   expect tab.texts(css("[aria-pressed=true]")) == ["Leak", "Watch"]
 
-  for key in "u f f 3 u u".words() { tab.press(key) }
+  for key in "u f f 3 u down u".words() { tab.press(key) }
   for y in [120.0, 140.0] { drag(tab, (300, y), (340, y)) }
   for rates in [[5, 6, 5], [5, 7, 8]] { drag_rate(tab, rates) }
   for _ in 0..2 { tab.press_in("Drip rate", "left") }

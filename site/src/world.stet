@@ -232,10 +232,12 @@ pub fn World.apply(edit self, deed: Deed, gesture: Gesture? = none) {
     @is_worked == old @is_worked and (old @was_sculpted or identical(@history, old @history))
   }
 
-  // A deed that leaves the stone and the leaks as they were costs no years, Undo or Redo.
+  // Until a gesture alters the stone or the leaks, it costs no years, Undo or Redo.
   claim if deed is not :enter(_) and not deed.is_jump() and not old @was_sculpted {
-    if @cave.stone == old @cave.stone and @cave.leaks == old @cave.leaks {
-      identical(@history, old @history) and @is_worked == old @is_worked
+    if (gesture is none or gesture != old @maker)
+        and @cave.stone == old @cave.stone
+        and @cave.leaks == old @cave.leaks {
+      identical(@history, old @history) and (@is_worked, @maker) == (old @is_worked, old @maker)
     }
   }
 
@@ -289,9 +291,11 @@ pub fn World.apply(edit self, deed: Deed, gesture: Gesture? = none) {
   }
 }
 
+// A change begins with a gesture's first edit that alters the cave.
 fn World.change(edit self, made: Edit, gesture: Gesture?) {
   if gesture is none or gesture != @maker {
-    @finish_change()
+    @crumble()
+    if not made.alters(@cave) { return }
     @history.begin_change(@position, @bookmark())
     @maker = gesture
   }
@@ -299,6 +303,7 @@ fn World.change(edit self, made: Edit, gesture: Gesture?) {
   @history.record(@position, made)
   @follow_edit(made, made.make(edit @cave))
   @is_worked = true
+  if made.is_sculpting() { @was_sculpted = true }
 }
 
 fn World.sculpt(edit self, tool: Tool, from: StrokeEnd, to: StrokeEnd, gesture: Gesture?) {
@@ -308,8 +313,6 @@ fn World.sculpt(edit self, tool: Tool, from: StrokeEnd, to: StrokeEnd, gesture: 
     :rock => @change(:brush(from, to, :bedrock), gesture)
     :chisel => @change(:brush(from, to, :air), gesture)
   }
-
-  @was_sculpted = true
 }
 
 // What a stroke brings down is part of the same change.
