@@ -158,11 +158,54 @@ test "a drag in the air moves the view, a tap only chooses, and a chisel on a ma
   expect not is_air(tab, 315, 80)
 }
 
-test "a tap that's near a mark, but over 4 cells to its side, still opens a leak" {
+// In a window of 390 by 760, a cell is 1.9 pixels, and the scene is in the middle.
+fn slide_on_phone(tab: BrowserTab, from: (F64, F64), to: (F64, F64)) {
+  tab.finger_down(css("canvas"), 195 + (from.0 - 256) * 1.9, 76 + from.1 * 1.9)
+  tab.finger_move(css("canvas"), 195 + (to.0 - 256) * 1.9, 76 + to.1 * 1.9)
+  tab.finger_up()
+  wait(100ms)
+}
+
+test "on a phone, a very short slide from a mark only chooses its leak" {
   set_time_limit(10m)
   tab = open_without_gpu()
-  tap(tab, 264, mark_y)
-  expect tab.value("Drip rate") == "3" and undo_all(tab) == 1
+  tab.resize(390, 760)
+  press_keys(tab, "p")
+  for (from, to) in [(258.5, 263.5), (258.5, 253.5), (260.5, 263.5)] {
+    slide_on_phone(tab, (242.5, 150), (242.5, 150))
+    slide_on_phone(tab, (from, mark_y), (to, mark_y))
+    expect tab.value("Drip rate") == "6" and tab.is_disabled("Undo")
+  }
+
+  slide_on_phone(tab, (258.5, mark_y), (264.5, mark_y))
+  slide_on_phone(tab, (268.5, 150), (268.5, 150))
+  expect tab.value("Drip rate") == "6" and undo_all(tab) == 1
+}
+
+test "a click that's near a mark only chooses its leak, but one that's below it opens another" {
+  set_time_limit(10m)
+  tab = open_without_gpu()
+  tab.resize(1024, 640)
+  press_keys(tab, "p")
+
+  // A cell is 2 pixels, and the leak at 242 has a rate of 1.
+  for (from, to, y, rate) in [
+    (261, 263, 53, "6"),
+    (242, 242, 120, "1"),
+    (264, 264, 53, "6"),
+    (264, 264, 120, "6"),
+  ] {
+    expect tab.is_disabled("Undo")
+    tab.point_at(css("canvas"), F64(2 * from), F64(2 * y))
+    tab.pointer_down()
+    tab.point_at(css("canvas"), F64(2 * to), F64(2 * y))
+    tab.pointer_up()
+    wait(100ms)
+    expect tab.value("Drip rate") == rate and not tab.is_disabled("Plug")
+  }
+
+  // Undo takes away the new leak, and leaves the one at 258 chosen.
+  expect undo_all(tab) == 1 and tab.value("Drip rate") == "6"
 }
 
 test "a mark that's drawn below the figures is dragged from there, as time runs" {
