@@ -1,5 +1,9 @@
 // Moving a leak on the page, by the pointer and the keys.
+import math { tau }
+import random
 import test_tabs { BrowserTab, css, wait }
+import ./chambers { Chamber }
+import ./leak { mouth }
 import ./visitor {
   age, brightest_in, creep, drag, enter, figures, go_to, has_water, hurry_past, is_air, look,
   open_cave, open_one_leak, open_without_gpu, pinch, point_at, press_keys, tap, undo_all,
@@ -206,6 +210,33 @@ test "a click that's near a mark only chooses its leak, but one that's below it 
 
   // Undo takes away the new leak, and leaves the one at 258 chosen.
   expect undo_all(tab) == 1 and tab.value("Drip rate") == "6"
+}
+
+test "no press within 8 cells of a mark opens a leak, and each chooses the nearest mark's" {
+  set_time_limit(10m)
+  tab = open_without_gpu()
+  tab.resize(390, 760)
+  press_keys(tab, "p")
+  hall = Chamber.great_hall.build(1)
+  marks = hall.leaks
+    .filter(leak => 240 < leak.x < 340)
+    .filter_map(leak => (F64(leak.x) + 0.5, F64((try mouth(hall.stone, leak.x)).y - 9), leak.pace))
+
+  var luck = random.new(1)
+  for _ in 0..30 {
+    around = marks[luck.below(marks.size)]
+    (angle, distance) = (tau * luck.float(), 7.9 * luck.float().sqrt())
+    (x, y) = (around.0 + distance * angle.cos(), around.1 + distance * angle.sin())
+    nearest = marks.min_by(mark => (mark.0 - x).hypot(mark.1 - y)) else panic("there are marks")
+
+    // A new leak would get the rate of the one at 216, which none of these has.
+    slide_on_phone(tab, (216.5, 150), (216.5, 150))
+    slide_on_phone(tab, (x, y), (x + 14 * luck.float() - 7, y + 6 * luck.float() - 3))
+    expect tab.value("Drip rate") == "{nearest.2}" and not tab.is_disabled("Plug")
+
+    // A slide that was long enough has moved the leak.
+    if not tab.is_disabled("Undo") { press_keys(tab, "z") }
+  }
 }
 
 test "a mark that's drawn below the figures is dragged from there, as time runs" {
