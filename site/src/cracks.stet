@@ -16,7 +16,7 @@ const mark_above_mouth: F32 = 9
 // This takes in the ring round a chosen leak's mark.
 const mark_reach: F32 = 5.2
 
-// A drag that begins this many cells from a mark, or closer, moves its leak.
+// A press that begins this many cells from a mark, or closer, chooses or moves its leak.
 const holding_distance: F32 = 8
 
 // A crack has to end this far down, for its mark and ring to be in the picture.
@@ -55,7 +55,7 @@ fn mark_of(opening: Cell, labels: [Area]) -> Vec2 {
   mark
 }
 
-// The x of the leak that a drag from this place would move. Of two that tie, it's the left one.
+// The x of the leak that a press at this place would take. Of two that tie, it's the left one.
 pub fn leak_marked_near(place: Vec2, mouths: [Cell], labels: [Area]) -> Int? {
   (distance, x) = try mouths
     .sorted_by(opening => opening.x)

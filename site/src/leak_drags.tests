@@ -218,13 +218,14 @@ test "no press within 8 cells of a mark opens a leak, and each chooses the neare
   tab.resize(390, 760)
   press_keys(tab, "p")
   hall = Chamber.great_hall.build(1)
-  marks = hall.leaks
-    .filter(leak => 240 < leak.x < 340)
-    .filter_map(leak => (F64(leak.x) + 0.5, F64((try mouth(hall.stone, leak.x)).y - 9), leak.pace))
+  marks = hall.leaks.filter_map(
+    leak => (F64(leak.x) + 0.5, F64((try mouth(hall.stone, leak.x)).y - 9), leak.pace)
+  )
 
+  in_view = marks.filter(mark => 240 < mark.0 < 340)
   var luck = random.new(1)
   for _ in 0..30 {
-    around = marks[luck.below(marks.size)]
+    around = in_view[luck.below(in_view.size)]
     (angle, distance) = (tau * luck.float(), 7.9 * luck.float().sqrt())
     (x, y) = (around.0 + distance * angle.cos(), around.1 + distance * angle.sin())
     nearest = marks.min_by(mark => (mark.0 - x).hypot(mark.1 - y)) else panic("there are marks")

@@ -208,6 +208,11 @@ test "moving a leak has to wait for a jump" {
   var world = World(:great_hall)
   world.apply(:travel(23_000))
   expect not world.is_ready_for(
-    each(Deed.hold_leak(258), Deed.slide_leak(vec2(270, 0)), Deed.nudge_leak(:left))
+    each(
+      Deed.hold_leak(258),
+      Deed.choose_held_leak,
+      Deed.slide_leak(vec2(270, 0)),
+      Deed.nudge_leak(:left),
+    )
   )
 }

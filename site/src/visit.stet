@@ -52,7 +52,7 @@ var lamp = Vec2.zero()
 // Where the leaks that were last drawn come out of the roof.
 var mouths: List<Cell> = []
 
-// Whether the drag that's under way began on a leak's mark.
+// Whether the press that's under way began on a leak's mark.
 var is_on_mark = false
 
 // How far the stroke that's being drawn has got.
@@ -346,7 +346,9 @@ pub fn move(event: PointerEvent) {
 
 pub fn lift(event: PointerEvent) {
   is_tap = @fingers.lift(event)
-  if is_tap and @tool == :leak {
+  if is_tap and @is_on_mark {
+    send(:choose_held_leak, @on_cave)
+  } else if is_tap and @tool == :leak {
     send(:tap_roof(@framing.place_at(event.x, event.y), @pace), none)
   }
 

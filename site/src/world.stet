@@ -66,6 +66,7 @@ pub type Deed =
   | plug
   | nudge_leak(Side)
   | hold_leak(x: Int)
+  | choose_held_leak
   | slide_leak(to: Vec2)
   | enter(Chamber)
   | stroke(tool: Tool, from: Vec2, to: Vec2)
@@ -256,7 +257,8 @@ pub fn World.apply(edit self, deed: Deed, gesture: Gesture? = none) {
 
   // These move the leak that they're aimed at or do nothing, and never crowd two leaks together.
   // The exception is for stone that a stroke has just cut loose, which falls first.
-  claim if deed is :hold_leak(_) | :slide_leak(_) | :nudge_leak(_) and not old @was_sculpted {
+  claim if deed is :hold_leak(_) | :choose_held_leak | :slide_leak(_) | :nudge_leak(_)
+      and not old @was_sculpted {
     aim = if deed is :nudge_leak(_) { old @chosen } else { old @held }
     is_moved = aim is some(from)
       and @chosen is some(to)
@@ -280,6 +282,7 @@ pub fn World.apply(edit self, deed: Deed, gesture: Gesture? = none) {
     :plug => if @chosen is some(x) { @change(:plug(x), gesture) }
     :nudge_leak(side) => if @chosen is some(x) { @move_leak(x, x + side.sign, gesture) }
     :hold_leak(x) => @held = if @has_leak_at(x) { x } else { none }
+    :choose_held_leak => if @held is some(x) { @choose(x) }
     :slide_leak(to) => if @held is some(x) { @slide_leak(x, cell_at(to).x, gesture) }
     :enter(chamber) => self = World { ..World(chamber), lamp: @lamp, seconds: @seconds }
     :stroke(tool, from, to) => @sculpt(tool, cell_at(from), cell_at(to), gesture)
@@ -341,6 +344,11 @@ fn World.follow_chosen_leak(edit self) {
   }
 }
 
+fn World.choose(edit self, x: GridX) {
+  @chosen = x
+  @follow_chosen_leak()
+}
+
 fn World.open_or_choose(edit self, x: Int, pace: Pace, gesture: Gesture?) {
   proved require -1000 <= x <= 1500
 
@@ -358,8 +366,7 @@ fn World.open_or_choose(edit self, x: Int, pace: Pace, gesture: Gesture?) {
 fn World.slide_leak(edit self, from: GridX, to: Int, gesture: Gesture?) {
   proved require -1000 <= to <= 1500
 
-  @chosen = from
-  @follow_chosen_leak()
+  @choose(from)
   @move_leak(from, to, gesture)
 }
 
