@@ -1,8 +1,14 @@
 // Whether stone that's one cell thick shows in the picture.
-import shading { Vec2, vec2 }
+import math { tau }
+import random
+import shading { Vec2, direction, vec2 }
 import test_tabs { BrowserTab, css, wait }
+import ./cave { Cave }
 import ./framing { Framing }
+import ./stone { Cell, Stone }
+import ./tools { Tool }
 import ./visitor { enter, figures, go_to, hurry_past, look, open_cave, press_keys }
+import ./world { World }
 
 with test_tabs
 
@@ -110,4 +116,100 @@ test "the needle that a tap of the Ceiling tool makes shows in every row" {
     view.look_by(lamp)
     expect view.unseen_rows(150, 63, 140) == []
   }
+}
+
+// ## Slivers that run any way
+
+data Stroke { tool: Tool, from: Vec2, to: Vec2 }
+
+// These leave slivers of new ledges, and of the Great Hall's stalagmite, curtain and straw.
+fn draw_strokes(seed: Int) -> List<Stroke> {
+  var luck = random.new(seed), strokes = List<Stroke>()
+  for k in 0..8 {
+    middle = vec2(F32(190 + 40 * (k % 4)), F32(125 + 32 * (k / 4)))
+    half = (direction(F32(tau * (F64(k) + luck.float() * F64(k % 2)) / 16)) * 10).map(shading.round)
+    aside = if half.x.abs() > half.y.abs() { vec2(0, 1) } else { vec2(1, 0) }
+    strokes.push(Stroke { tool: :rock, from: middle - half, to: middle + half })
+    strokes.push(Stroke { tool: :chisel, from: middle - half + aside, to: middle + half + aside })
+  }
+
+  for (from, to) in [
+    (vec2(257, 192), vec2(247, 214)),
+    (vec2(272, 192), vec2(262, 214)),
+    (vec2(160, 56), vec2(190, 56)),
+    (vec2(160, 68), vec2(190, 68)),
+    (vec2(247, 74), vec2(247, 96)),
+  ] {
+    strokes.push(Stroke { tool: :chisel, from, to })
+  }
+
+  strokes
+}
+
+fn middle_of(cell: Cell) -> Vec2 { vec2(F32(cell.x), F32(cell.y)) + 0.5 }
+
+fn is_empty(stone: Stone, cell: Cell) -> Bool {
+  not stone.is_solid(cell) and stone.calcite_at(cell) == 0
+}
+
+// If the cell is solid, and some line through it has only air to each side, this gives a place
+// on each side that's clear of all stone.
+fn air_beside_thread(stone: Stone, cell: Cell) -> List<Vec2>? {
+  if not stone.is_solid(cell) { return none }
+  (right, down) = try [(1, 0), (0, 1), (1, 1), (1, -1)].first_where(((right, down)) => {
+    [-1, 1].all(side => {
+      far = cell.offset(3 * side * right, 3 * side * down)
+      is_empty(stone, cell.offset(side * right, side * down))
+        and is_empty(stone, far)
+        and far.neighbors().all(next => is_empty(stone, next))
+    })
+  })
+
+  [-3, 3].map(far => middle_of(cell.offset(right * far, down * far)))
+}
+
+// A falling drop trails upward.
+fn is_wet(cave: Cave, place: Vec2) -> Bool {
+  cave.drops.any(drop => {
+    to_drop = middle_of(drop.at) - place
+    to_drop.x.abs() < 2 and -3 < to_drop.y < 12
+  })
+}
+
+test "any stone that's one cell thick stands out from the air, and joins the stone next to it" {
+  set_time_limit(10m)
+  (seed, width, height, zooms) = each((1, 768, 480, 0), (2, 390, 760, 0), (3, 768, 480, 3))
+  var view = View.open(width, height), world = World(:great_hall)
+  for stroke in draw_strokes(seed) {
+    view.tab.press(if stroke.tool == :rock { "3" } else { "4" })
+    view.drag(stroke.from, stroke.to)
+    world.apply(:stroke(stroke.tool, stroke.from, stroke.to))
+  }
+
+  // The chips have to fall out of the way.
+  world.step(:pause, none)
+  wait(3s)
+  for _ in 0..zooms { view.zoom_in_on(vec2(250, 172)) }
+  view.look_by(vec2(280, 180))
+
+  (camera, stone) = (view.framing.camera(), world.cave.stone)
+  var places = List<(Vec2, List<Vec2>)>()
+  for y in 58..220 {
+    for x in 160..330 {
+      cell = Cell { x, y }
+      from_middle = (middle_of(cell) - camera.top_left - camera.size / 2).map(shading.abs)
+      if from_middle.x > camera.size.x / 2 - 4 or from_middle.y > camera.size.y / 2 - 4 { continue }
+      air = air_beside_thread(stone, cell) else continue
+      if (air + [middle_of(cell)]).any(place => is_wet(world.cave, place)) { continue }
+      for (right, down) in [(0, 0), (1, 0), (-1, 1), (0, 1), (1, 1)] {
+        next = cell.offset(right, down)
+        if stone.is_solid(next) {
+          places.push((middle_of(cell).mix(middle_of(next), 0.5), air))
+        }
+      }
+    }
+  }
+
+  expect places.size > 50
+  expect places.filter(((place, air)) => not view.stands_out(place, air)) == []
 }
