@@ -6,6 +6,9 @@ import ./maps { Maps, inside_walls }
 const slate = rgb(0.05, 0.06, 0.085)
 const buff = rgb(0.13, 0.105, 0.095)
 
+// Rock is about as bright as the mist, so a thread of it is made paler.
+const chalk = rgb(0.15, 0.14, 0.13)
+
 pub fn color_at(at: Vec2, maps: Maps, light: Light) -> Rgb {
   // The beds tilt and sag a little, and each has a dark joint along its top.
   depth = (at.y + at.x * 0.08 + noise(at * 0.018) * 16 + noise(at * 0.13) * 1.6) / 9
@@ -20,6 +23,7 @@ pub fn color_at(at: Vec2, maps: Maps, light: Light) -> Rgb {
   nearness = smoothstep(0.98, 0.5, maps.bulk_at(at).bedrock) * smoothstep(-14, 2, inside_walls(at))
   exposure = mix(0.4, 1.7, nearness)
   (color * light.falling_on(at, normal) + light.glint(at, normal) * 0.02) * exposure
+    + (color + chalk) * light.around_thread(at, maps)
 }
 
 // Rotating by a short vector also scales, and the rotation hides the noise's grid.

@@ -21,7 +21,7 @@ pub fn color_at(at: Vec2, maps: Maps, light: Light, pixel_size: F32) -> Rgb {
   thickness = relief.thickness + sin(pleat).powi(2) * curtain * 6
   color = band(age.millennia + cos(pleat) * curtain * 1.5, age.change_per_cell * pixel_size)
 
-  color * light.falling_on(at, normal)
+  color * (light.falling_on(at, normal) + light.around_thread(at, maps) * 0.5)
     + light.glint(at, normal) * (0.6 + crystals(at, light.lamp) * 3)
     + shining_through(color, thickness) * (light.nearness(at).powi(2) + 0.012)
 }

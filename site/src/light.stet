@@ -59,6 +59,11 @@ pub fn Light.falling_on(self, at: Vec2, normal: Vec3) -> Rgb {
     + @lamplight(at) * (1.1 * saturate(normal.dot(@toward_lamp(at))))
 }
 
+// Light gets all round a bare thread of stone, which keeps it plain to see wherever the lamp is.
+pub fn Light.around_thread(self, at: Vec2, maps: Maps) -> Rgb {
+  (@lamplight(at) + 0.5) * maps.threads_at(at).bareness
+}
+
 // The highlights on a wet surface.
 pub fn Light.glint(self, at: Vec2, normal: Vec3) -> Rgb {
   halfway = (@toward_lamp(at) + vec3(0, 0, 1)).normalize_or_zero()

@@ -9,7 +9,7 @@ import ./cracks
 import ./framing { Area }
 import ./lake
 import ./light { Light, flame }
-import ./maps { Maps }
+import ./maps { Maps, thread_edge }
 import ./water
 import ./world { World }
 
@@ -51,12 +51,17 @@ fn scene_at(at: Vec2, maps: Maps, light: Light, pixel_size: F32) -> Rgb {
 }
 
 fn cave_at(at: Vec2, maps: Maps, light: Light, pixel_size: F32) -> Rgb {
-  cover = maps.cover_at(at)
+  (cover, threads) = (maps.cover_at(at), maps.threads_at(at))
   edge = min(pixel_size * 0.35, 0.4)
   crags = (noise(at * 0.45) - 0.5) * 0.55
-  rock = smoothstep(0.5 - edge, 0.5 + edge, cover.bedrock * (1 + crags))
-  dripstone =
-    smoothstep(0.55 - edge, 0.55 + edge, cover.calcite + min(cover.bedrock, cover.calcite))
+
+  // Crags don't hide a thread of calcite that fills a crack.
+  craggy = min(cover.bedrock * (1 + crags), 1.5 - thread_edge - threads.calcite)
+  rock = max(smoothstep(0.5 - edge, 0.5 + edge, craggy), thread_shown(threads.bedrock, edge))
+  dripstone = max(
+    smoothstep(0.55 - edge, 0.55 + edge, cover.calcite + min(cover.bedrock, cover.calcite)),
+    thread_shown(threads.calcite, edge),
+  )
 
   var color = black
   if rock < 1 and dripstone < 1 { color = backdrop.color_at(at, maps, light) }
@@ -66,6 +71,11 @@ fn cave_at(at: Vec2, maps: Maps, light: Light, pixel_size: F32) -> Rgb {
 
   if rock > 0 { color = color.mix(bedrock.color_at(at, maps, light), rock) }
   color
+}
+
+// A thread fades only outside its edge, so that large pixels widen it and don't dim it.
+fn thread_shown(amount: F32, edge: F32) -> F32 {
+  smoothstep(max(thread_edge - 2 * edge, 0), thread_edge, amount)
 }
 
 fn glow_at(uv: Vec2, scene: Texture, camera: Camera2d) -> Rgb {
