@@ -287,14 +287,15 @@ pub fn use_tool_at_lamp(gesture: Gesture) {
   (at, half) = (lamp_place(), vec2(key_step() / 2, 0))
   hold_lamp(at)
   send(
-    if @tool == :leak { :tap_roof(at, @pace) } else { :stroke(@tool, at - half, at + half) },
+    if @tool == :leak { :tap_roof(at, none) } else { :stroke(@tool, at - half, at + half) },
     gesture,
   )
 }
 
+// The slider moves at once, but only the world knows which leak will be chosen when it hears this.
 pub fn nudge_pace(by: i8, gesture: Gesture) {
-  wanted = stepped(@pace, by)
-  if replace(edit @pace, wanted) != wanted { send(:set_pace(wanted), gesture) }
+  @pace = stepped(@pace, by)
+  send(:step_pace(by), gesture)
 }
 
 pub fn nudge_leak(side: Side, gesture: Gesture) { send(:nudge_leak(side), gesture) }
@@ -349,7 +350,7 @@ pub fn lift(event: PointerEvent) {
   if is_tap and @is_on_mark {
     send(:choose_held_leak, @on_cave)
   } else if is_tap and @tool == :leak {
-    send(:tap_roof(@framing.place_at(event.x, event.y), @pace), none)
+    send(:tap_roof(@framing.place_at(event.x, event.y), none), none)
   }
 
   extend_stroke(event)

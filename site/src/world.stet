@@ -7,7 +7,7 @@ import ./flow { Side }
 import ./history { Bookmark, History, Limits }
 import ./journey { Journey, effort_per_leg }
 import ./leak { Leak }
-import ./pace { Pace }
+import ./pace { Pace, stepped }
 import ./spray { Spray }
 import ./stone { Cell, GridX }
 import ./timeline { Checkpoint, Position, step_at_or_after, step_at_or_before, years_per_step }
@@ -60,9 +60,12 @@ pub type Gesture = distinct Int
 // What has happened to the cave that's shown, besides the work of water and time.
 pub data Upsets { has_drawn: Bool = false, has_jumped: Bool = false }
 
+// A deed may wait for a jump, so it says what was asked for, and nothing that the page has worked
+// out from the cave as it was. A tap that names no pace opens a leak at the world's.
 pub type Deed =
-  | tap_roof(at: Vec2, pace: Pace)
+  | tap_roof(at: Vec2, pace: Pace?)
   | set_pace(Pace)
+  | step_pace(steps: i8)
   | plug
   | nudge_leak(Side)
   | hold_leak(x: Int)
@@ -255,6 +258,17 @@ pub fn World.apply(edit self, deed: Deed, gesture: Gesture? = none) {
       and (own >= old @first_live or identical(self, old self))
   }
 
+  // A step goes from the chosen leak's own pace, and leaves every other leak alone.
+  claim if deed is :step_pace(steps)
+      and (gesture else old @first_live) >= old @first_live
+      and not old @was_sculpted {
+    @cave.leaks.size == old @cave.leaks.size
+      and (every k, leak in old @cave.leaks { leak.x == old @chosen or @cave.leaks[k] == leak })
+      and if old @chosen_leak() is some(leak) {
+        @chosen_leak()?.pace == (leak.pace + steps).clamp(1, 9)
+      }
+  }
+
   // These move the leak that they're aimed at or do nothing, and never crowd two leaks together.
   // The exception is for stone that a stroke has just cut loose, which falls first.
   claim if deed is :hold_leak(_) | :choose_held_leak | :slide_leak(_) | :nudge_leak(_)
@@ -274,11 +288,9 @@ pub fn World.apply(edit self, deed: Deed, gesture: Gesture? = none) {
   }
 
   match deed {
-    :tap_roof(at, pace) => @open_or_choose(cell_at(at).x, pace, gesture)
-    :set_pace(pace) => {
-      if @chosen is some(x) { @change(:set_leak(x, pace), gesture) }
-      @pace = pace
-    }
+    :tap_roof(at, pace) => @open_or_choose(cell_at(at).x, pace else @pace, gesture)
+    :set_pace(pace) => @set_pace(pace, gesture)
+    :step_pace(steps) => @set_pace(stepped(@chosen_leak()?.pace else @pace, steps), gesture)
     :plug => if @chosen is some(x) { @change(:plug(x), gesture) }
     :nudge_leak(side) => if @chosen is some(x) { @move_leak(x, x + side.sign, gesture) }
     :hold_leak(x) => @held = if @has_leak_at(x) { x } else { none }
@@ -342,6 +354,14 @@ fn World.follow_chosen_leak(edit self) {
     some(leak) => @pace = leak.pace
     none => @chosen = none
   }
+}
+
+fn World.set_pace(edit self, pace: Pace, gesture: Gesture?) {
+  if @chosen_leak() is some(leak) and leak.pace != pace {
+    @change(:set_leak(leak.x, pace), gesture)
+  }
+
+  @pace = pace
 }
 
 fn World.choose(edit self, x: GridX) {

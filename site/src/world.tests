@@ -24,6 +24,16 @@ test "only the chosen leak is changed or plugged" {
   expect leaks_of(world) == [(100, 2)] and world.chosen is none
 }
 
+test "a step past the fastest pace is no edit, and a new leak takes the pace that was left" {
+  var world = World(:bare)
+  for deed in [Deed.step_pace(1), :tap_roof(vec2(100, 90), none)] { world.apply(deed) }
+  expect leaks_of(world) == [(100, 4)]
+
+  for _ in 0..20 { world.apply(:step_pace(1), Gesture(1)) }
+  world.apply(:tap_roof(vec2(200, 90), none))
+  expect leaks_of(world) == [(100, 9), (200, 9)] and world.history.timeline.edit_count() == 7
+}
+
 test "a tap beyond the walls opens nothing" {
   var world = World(:bare)
   world.apply(:tap_roof(vec2(each(-30, 0, 511, 1e9), 90), 2))
