@@ -1,7 +1,7 @@
 import test_tabs { becomes_true, css, open_tab, wait }
 import ./visitor {
-  brightest_in, brightness, color_at, drag, enter, has_water, is_air, look, open_cave,
-  open_without_gpu, pinch, point_at, tap, touch,
+  bottom_of_figures, brightest_in, brightness, color_at, drag, enter, has_water, is_air, look,
+  open_cave, open_without_gpu, pinch, point_at, tap, touch,
 }
 
 with test_tabs
@@ -74,9 +74,8 @@ test "a leak in a high roof has its mark below the figures, and not among them" 
   point_at(tab, 200, 130)
   look(tab)
 
-  // The window has one and a half pixels for each cell. The sides of a mark are clear of its crack.
-  figures = tab.bounding_box(css("dl"))
-  bottom = ((figures.y + figures.height) / 1.5).ceil().to_int() else panic("it's a number")
+  // The sides of a mark are clear of its crack.
+  bottom = bottom_of_figures(tab).ceil().to_int() else panic("it's a number")
   for x in [403.5, 479.8] {
     expect not has_water(tab, x, 0, bottom) and has_water(tab, x, bottom, bottom + 9)
   }
@@ -271,9 +270,9 @@ test "a phone is told to drag to the rest of the cave, and a wide window isn't" 
   wait(200ms)
   expect tab.is_visible("Drag to see the rest of the cave.")
 
-  // The leak at 36 has a pace of 2, and the drag brings it to 69 pixels from the left.
-  drag(tab, (10, 200), (250, 200))
-  tap(tab, 46, 200)
+  // The leak at 36 has a pace of 2, and the drag brings it to where 190 was shown.
+  drag(tab, (161, 118), (351, 118))
+  tap(tab, 190, 118)
   expect tab.value("Drip rate") == "2"
 
   // One finger would cut the stone.

@@ -5,8 +5,9 @@ import test_tabs { BrowserTab, css, wait }
 import ./chambers { Chamber }
 import ./leak { mouth }
 import ./visitor {
-  age, brightest_in, creep, drag, enter, figures, go_to, has_water, hurry_past, is_air, look,
-  open_cave, open_one_leak, open_without_gpu, pinch, point_at, press_keys, tap, undo_all,
+  age, bottom_of_figures, flick, move_finger, put_finger, slide_finger, brightest_in, creep, drag,
+  enter, figures, go_to, has_water, hurry_past, is_air, look, open_cave, open_one_leak,
+  open_without_gpu, pinch, point_at, press_keys, tap, undo_all,
 }
 
 with test_tabs
@@ -162,37 +163,27 @@ test "a drag in the air moves the view, a tap only chooses, and a chisel on a ma
   expect not is_air(tab, 315, 80)
 }
 
-// In a window of 390 by 760, a cell is 1.9 pixels, and the scene is in the middle.
-fn slide_on_phone(tab: BrowserTab, from: (F64, F64), to: (F64, F64)) {
-  tab.finger_down(css("canvas"), 195 + (from.0 - 256) * 1.9, 76 + from.1 * 1.9)
-  tab.finger_move(css("canvas"), 195 + (to.0 - 256) * 1.9, 76 + to.1 * 1.9)
-  tab.finger_up()
-  wait(100ms)
-}
-
 test "on a phone, a very short slide from a mark only chooses its leak" {
   set_time_limit(10m)
-  tab = open_without_gpu()
-  tab.resize(390, 760)
+  tab = open_without_gpu(window: :phone)
   press_keys(tab, "p")
   for (from, to) in [(258.5, 263.5), (258.5, 253.5), (260.5, 263.5)] {
-    slide_on_phone(tab, (242.5, 150), (242.5, 150))
-    slide_on_phone(tab, (from, mark_y), (to, mark_y))
+    slide_finger(tab, (242.5, 150), (242.5, 150))
+    slide_finger(tab, (from, mark_y), (to, mark_y))
     expect tab.value("Drip rate") == "6" and tab.is_disabled("Undo")
   }
 
-  slide_on_phone(tab, (258.5, mark_y), (264.5, mark_y))
-  slide_on_phone(tab, (268.5, 150), (268.5, 150))
+  slide_finger(tab, (258.5, mark_y), (264.5, mark_y))
+  slide_finger(tab, (268.5, 150), (268.5, 150))
   expect tab.value("Drip rate") == "6" and undo_all(tab) == 1
 }
 
 test "a click that's near a mark only chooses its leak, but one that's below it opens another" {
   set_time_limit(10m)
-  tab = open_without_gpu()
-  tab.resize(1024, 640)
+  tab = open_without_gpu(window: :desktop)
   press_keys(tab, "p")
 
-  // A cell is 2 pixels, and the leak at 242 has a rate of 1.
+  // The leak at 242 has a rate of 1.
   for (from, to, y, rate) in [
     (261, 263, 53, "6"),
     (242, 242, 120, "1"),
@@ -200,10 +191,7 @@ test "a click that's near a mark only chooses its leak, but one that's below it 
     (264, 264, 120, "6"),
   ] {
     expect tab.is_disabled("Undo")
-    tab.point_at(css("canvas"), F64(2 * from), F64(2 * y))
-    tab.pointer_down()
-    tab.point_at(css("canvas"), F64(2 * to), F64(2 * y))
-    tab.pointer_up()
+    flick(tab, (F64(from), F64(y)), (F64(to), F64(y)))
     wait(100ms)
     expect tab.value("Drip rate") == rate and not tab.is_disabled("Plug")
   }
@@ -214,8 +202,7 @@ test "a click that's near a mark only chooses its leak, but one that's below it 
 
 test "no press within 8 cells of a mark opens a leak, and each chooses the nearest mark's" {
   set_time_limit(10m)
-  tab = open_without_gpu()
-  tab.resize(390, 760)
+  tab = open_without_gpu(window: :phone)
   press_keys(tab, "p")
   hall = Chamber.great_hall.build(1)
   marks = hall.leaks.filter_map(
@@ -231,8 +218,8 @@ test "no press within 8 cells of a mark opens a leak, and each chooses the neare
     nearest = marks.min_by(mark => (mark.0 - x).hypot(mark.1 - y)) else panic("there are marks")
 
     // A new leak would get the rate of the one at 216, which none of these has.
-    slide_on_phone(tab, (216.5, 150), (216.5, 150))
-    slide_on_phone(tab, (x, y), (x + 14 * luck.float() - 7, y + 6 * luck.float() - 3))
+    slide_finger(tab, (216.5, 150), (216.5, 150))
+    slide_finger(tab, (x, y), (x + 14 * luck.float() - 7, y + 6 * luck.float() - 3))
     expect tab.value("Drip rate") == "{nearest.2}" and not tab.is_disabled("Plug")
 
     // A slide that was long enough has moved the leak.
@@ -246,11 +233,10 @@ test "a mark that's drawn below the figures is dragged from there, as time runs"
   tab.press("4")
   drag(tab, (478, 60), (478, 16))
   tab.press("1")
-  words = tab.bounding_box(css("dl"))
   drag(tab, (478, 5), (490, 5))
   expect tab.is_disabled("Plug")
 
-  drag(tab, (478, (words.y + words.height) / 1.5 + 5), (490, 100))
+  drag(tab, (478, bottom_of_figures(tab) + 5), (490, 100))
   tap(tab, 494, 150)
   expect tab.value("Drip rate") == "7" and undo_all(tab) == 2
 }
@@ -261,11 +247,11 @@ test "a second finger ends the move, and a pinch that starts on a mark moves no 
   open_one_leak(tab)
   pinch(tab, (170, mark_y), 20, 10)
 
-  tab.finger_down(css("canvas"), 225, mark_y * 1.5)
-  tab.finger_move(css("canvas"), 300, 200)
-  tab.finger_down(css("canvas"), 500, 200, finger: 2)
+  put_finger(tab, 150, mark_y)
+  move_finger(tab, 200, 133)
+  put_finger(tab, 333, 133, finger: 2)
   tab.finger_up(finger: 2)
-  tab.finger_move(css("canvas"), 400, 200)
+  move_finger(tab, 267, 133)
   tab.finger_up()
   tap(tab, 204, 150)
   expect undo_all(tab) == 2
@@ -288,20 +274,15 @@ test "after travel or Undo, the rest of a drag moves neither the leak nor the vi
 
 test "on a phone, a finger slides a leak while the view stays still, and the hint says how" {
   set_time_limit(10m)
-  tab = open_cave()
-  tab.resize(390, 760)
+  tab = open_cave(window: :phone)
   press_keys(tab, "p")
-
-  // A cell is 1.9 pixels, and the scene is in the middle of the window.
-  y = 76 + mark_y * 1.9
-  tab.finger_down(css("canvas"), 195 + 2.5 * 1.9, y)
-  for x in [8.5, 14.5] { tab.finger_move(css("canvas"), 195 + x * 1.9, y) }
+  put_finger(tab, 258.5, mark_y)
+  for x in [264.5, 270.5] { move_finger(tab, x, mark_y) }
   tab.finger_up()
-  point_at(tab, 20, 250)
+  point_at(tab, 169, 157)
   look(tab)
   for (x, is_marked) in [(242, true), (258, false), (270, true), (282, true)] {
-    (left, top) = ((195 + (F64(x) - 255.5) * 1.9) / 1.5, 114)
-    expect has_water(tab, left, top, top + 8) == is_marked
+    expect has_water(tab, F64(x) + 0.5, 50, 57) == is_marked
   }
 
   expect tab.value("Drip rate") == "6"

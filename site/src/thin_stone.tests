@@ -2,119 +2,106 @@
 import math { tau }
 import random
 import shading { Vec2, direction, vec2 }
-import test_tabs { BrowserTab, css, wait }
+import test_tabs { BrowserTab, wait }
 import ./cave { Cave }
-import ./framing { Framing }
 import ./stone { Cell, Stone }
 import ./tools { Tool }
-import ./visitor { enter, figures, go_to, hurry_past, look, open_cave, press_keys }
+import ./visitor {
+  color_at, enter, figures, flick, go_to, hurry_past, look, move_pointer, open_cave, point_at,
+  press_keys,
+}
+import ./window { Window }
 import ./world { World }
 
 with test_tabs
 
-// A tab, and a copy of its framing, which says where each place in the cave is shown.
-data View { tab: BrowserTab, width: F64, framing: Framing }
+// The picture is `scale` times as large as at first, and the place `about` has stayed still.
+data Zoom { about: Vec2 = Vec2.zero(), scale: F32 = 1 }
 
-fn View.open(width: Int, height: Int, pixel_ratio: F64 = 1) -> View {
-  tab = open_cave()
-  tab.resize(width, height, pixel_ratio: pixel_ratio)
+fn Zoom.shown_at(self, place: Vec2) -> (F64, F64) { as_pair(@about + (place - @about) * @scale) }
+
+fn as_pair(place: Vec2) -> (F64, F64) { (F64(place.x), F64(place.y)) }
+
+// Whether a place is in the window, and at least 4 cells from its edges.
+fn Zoom.shows(self, window: Window, place: Vec2) -> Bool {
+  [place - 4, place + 4].all(corner => {
+    (x, y) = @shown_at(corner)
+    (left, top) = window.pixel_at(x, y)
+    0 <= left <= F64(window.width) and 0 <= top <= F64(window.height)
+  })
+}
+
+fn open_at_60_000(window: Window, pixel_ratio: F64 = 1) -> BrowserTab {
+  tab = open_cave(window: window, pixel_ratio: pixel_ratio)
   go_to(tab, 60_000)
-  var framing = Framing()
-  framing.resize(F64(width), F64(height))
-  View { tab, width: F64(width), framing }
+  tab
 }
 
-fn View.pixel_at(self, place: Vec2) -> (F64, F64) {
-  camera = @framing.camera()
-  (from_corner, scale) = (place - camera.top_left, @width / F64(camera.size.x))
-  (F64(from_corner.x) * scale, F64(from_corner.y) * scale)
-}
-
-fn View.point_at(self, place: Vec2) {
-  (x, y) = @pixel_at(place)
-  @tab.point_at(css("canvas"), x, y)
-}
-
-// Drags from the middle of one cell to the middle of another.
-fn View.drag(self, from: Vec2, to: Vec2) {
-  @point_at(from + 0.5)
-  @tab.pointer_down()
-  @point_at(to + 0.5)
-  @tab.pointer_up()
-}
-
-fn View.look_by(self, lamp: Vec2) {
-  @point_at(lamp)
-  wait(300ms)
-  look(@tab)
-}
-
-fn View.zoom_in_on(edit self, place: Vec2) {
-  @point_at(place)
-  @tab.press("i")
-  @framing.zoom_about(place, 2)
-  @framing.bring_into_view(place)
+fn look_by(tab: BrowserTab, lamp: (F64, F64)) {
+  point_at(tab, lamp.0, lamp.1)
+  look(tab)
 }
 
 // The air is dark blue, or amber near the lamp, and stone has far more red than either.
-fn View.red_at(self, place: Vec2) -> Int {
-  (x, y) = @pixel_at(place)
-  Int(@tab.color_at(css("canvas"), x, y).r)
-}
+fn stands_out(tab: BrowserTab, zoom: Zoom, place: Vec2, air: [Vec2]) -> Bool {
+  reds = ([place] + air).map(each_place => {
+    (x, y) = zoom.shown_at(each_place)
+    color_at(tab, x, y).r
+  })
 
-fn View.stands_out(self, place: Vec2, air: [Vec2]) -> Bool {
-  red = @red_at(place)
-  air.all(beside => red > @red_at(beside) + 30)
+  reds[1..].all(beside => reds[0] > beside + 30)
 }
 
 // The rows in which a column doesn't stand out from the air on both sides.
-fn View.unseen_rows(self, x: F32, top: Int, bottom: Int) -> List<Int> {
+fn unseen_rows(tab: BrowserTab, x: F32, top: Int, bottom: Int, zoom: Zoom = Zoom {}) -> List<Int> {
   List.filled_by(bottom - top, k => top + k).filter(y => {
     place = vec2(x, F32(y)) + 0.5
-    not @stands_out(place, [place - vec2(7, 0), place + vec2(7, 0)])
+    not stands_out(tab, zoom, place, [place - vec2(7, 0), place + vec2(7, 0)])
   })
 }
 
 test "a straw that the chisel grazes shows in every row, by any light and zoomed in" {
   set_time_limit(10m)
-  var view = View.open(1024, 640)
-  press_keys(view.tab, "4")
-  view.drag(vec2(55, 70), vec2(55, 92))
-  for lamp in [vec2(450, 150), vec2(62, 100)] {
-    view.look_by(lamp)
-    expect view.unseen_rows(49, 56, 110) == []
+  tab = open_at_60_000(:desktop)
+  press_keys(tab, "4")
+  flick(tab, (55.5, 70.5), (55.5, 92.5))
+  for lamp in [(450.0, 150.0), (62.0, 100.0)] {
+    look_by(tab, lamp)
+    expect unseen_rows(tab, 49, 56, 110) == []
   }
 
-  expect figures(view.tab) == "10,570,861 / 113,522 / 526,017 / 11,210,400"
-  view.zoom_in_on(vec2(62, 100))
-  look(view.tab)
-  expect view.unseen_rows(49, 56, 110) == []
+  expect figures(tab) == "10,570,861 / 113,522 / 526,017 / 11,210,400"
+
+  // Bringing the lamp into view takes the view to the left wall.
+  tab.press("i")
+  look(tab)
+  expect unseen_rows(tab, 49, 56, 110, zoom: Zoom { about: vec2(0, 100), scale: 2 }) == []
 }
 
 test "a grazed straw shows in every row on a phone" {
   set_time_limit(10m)
-  view = View.open(390, 760, pixel_ratio: 2)
-  press_keys(view.tab, "4")
-  view.drag(vec2(247, 74), vec2(247, 96))
-  view.look_by(vec2(340, 200))
-  expect view.unseen_rows(241, 62, 112) == []
+  tab = open_at_60_000(:phone, pixel_ratio: 2)
+  press_keys(tab, "4")
+  flick(tab, (247.5, 74.5), (247.5, 96.5))
+  look_by(tab, (340, 200))
+  expect unseen_rows(tab, 241, 62, 112) == []
 }
 
 test "the needle that a tap of the Ceiling tool makes shows in every row" {
   set_time_limit(10m)
-  view = View.open(1024, 640)
-  enter(view.tab, "A bare chamber")
+  tab = open_at_60_000(:desktop)
+  enter(tab, "A bare chamber")
   for tool in ["2", "1"] {
-    press_keys(view.tab, tool)
-    view.drag(vec2(150, 140), vec2(150, 140))
+    press_keys(tab, tool)
+    flick(tab, (150.5, 140.5), (150.5, 140.5))
   }
 
-  hurry_past(view.tab, 24_000)
-  go_to(view.tab, 24_000)
-  expect figures(view.tab) == "154,936 / 2,726 / 3,138 / 160,800"
-  for lamp in [vec2(450, 150), vec2(165, 100)] {
-    view.look_by(lamp)
-    expect view.unseen_rows(150, 63, 140) == []
+  hurry_past(tab, 24_000)
+  go_to(tab, 24_000)
+  expect figures(tab) == "154,936 / 2,726 / 3,138 / 160,800"
+  for lamp in [(450.0, 150.0), (165.0, 100.0)] {
+    look_by(tab, lamp)
+    expect unseen_rows(tab, 150, 63, 140) == []
   }
 }
 
@@ -178,27 +165,30 @@ fn is_wet(cave: Cave, place: Vec2) -> Bool {
 
 test "any stone that's one cell thick stands out from the air, and joins the stone next to it" {
   set_time_limit(10m)
-  (seed, width, height, zooms) = each((1, 768, 480, 0), (2, 390, 760, 0), (3, 768, 480, 3))
-  var view = View.open(width, height), world = World(:great_hall)
+  (seed, window, zooms, scale) =
+    each((1, Window.small, 0, 1), (2, Window.phone, 0, 1), (3, Window.small, 3, 6))
+  tab = open_at_60_000(window)
+  var world = World(:great_hall)
   for stroke in draw_strokes(seed) {
-    view.tab.press(if stroke.tool == :rock { "3" } else { "4" })
-    view.drag(stroke.from, stroke.to)
+    tab.press(if stroke.tool == :rock { "3" } else { "4" })
+    flick(tab, as_pair(stroke.from + 0.5), as_pair(stroke.to + 0.5))
     world.apply(:stroke(stroke.tool, stroke.from, stroke.to))
   }
 
   // The chips have to fall out of the way.
   world.step(:pause, none)
   wait(3s)
-  for _ in 0..zooms { view.zoom_in_on(vec2(250, 172)) }
-  view.look_by(vec2(280, 180))
+  move_pointer(tab, 250, 172)
+  for _ in 0..zooms { tab.press("i") }
+  zoom = Zoom { about: vec2(250, 172), scale: F32(scale) }
+  look_by(tab, zoom.shown_at(vec2(280, 180)))
 
-  (camera, stone) = (view.framing.camera(), world.cave.stone)
+  stone = world.cave.stone
   var places = List<(Vec2, List<Vec2>)>()
   for y in 58..220 {
     for x in 160..330 {
       cell = Cell { x, y }
-      from_middle = (middle_of(cell) - camera.top_left - camera.size / 2).map(shading.abs)
-      if from_middle.x > camera.size.x / 2 - 4 or from_middle.y > camera.size.y / 2 - 4 { continue }
+      if not zoom.shows(window, middle_of(cell)) { continue }
       air = air_beside_thread(stone, cell) else continue
       if (air + [middle_of(cell)]).any(place => is_wet(world.cave, place)) { continue }
       for (right, down) in [(0, 0), (1, 0), (-1, 1), (0, 1), (1, 1)] {
@@ -211,5 +201,5 @@ test "any stone that's one cell thick stands out from the air, and joins the sto
   }
 
   expect places.size > 50
-  expect places.filter(((place, air)) => not view.stands_out(place, air)) == []
+  expect places.filter(((place, air)) => not stands_out(tab, zoom, place, air)) == []
 }

@@ -1,22 +1,23 @@
-// Steps for tests of the page. Places are given in the cave's cells.
+// Steps for tests of the page. Places are in the cave's cells, where those are shown until the view
+// is zoomed or dragged.
 import test_tabs { BrowserTab, TestColor, css, open_blank_tab, wait }
-
-// The window has this many pixels for each cell.
-const scale = 1.5
+import ./window { Window }
 
 // For tests that only read the page's text.
-pub fn open_without_gpu() -> BrowserTab { visit_page(open_blank_tab()) }
+pub fn open_without_gpu(window: Window = :small) -> BrowserTab {
+  visit_page(open_blank_tab(), window)
+}
 
 // A test's GPU is slow, so nothing is drawn except by `look`.
-pub fn open_cave() -> BrowserTab {
+pub fn open_cave(window: Window = :small, pixel_ratio: F64 = 1) -> BrowserTab {
   tab = open_blank_tab()
   tab.add_gpu()
   tab.set_gpu_drawing(false)
-  visit_page(tab)
+  visit_page(tab, window, pixel_ratio: pixel_ratio)
 }
 
-fn visit_page(take tab: BrowserTab) -> BrowserTab {
-  tab.resize(768, 480)
+fn visit_page(take tab: BrowserTab, window: Window, pixel_ratio: F64 = 1) -> BrowserTab {
+  tab.resize(window.width, window.height, pixel_ratio: pixel_ratio)
   tab.set_frame_rate(10)
   tab.visit("/")
   wait(300ms)
@@ -82,9 +83,21 @@ pub fn look(tab: BrowserTab) {
   tab.set_gpu_drawing(false)
 }
 
+// The lowest row that the plaque's figures reach.
+pub fn bottom_of_figures(tab: BrowserTab) -> F64 {
+  box = tab.bounding_box(css("dl"))
+  Window.of(tab).place_at(box.x, box.y + box.height).1
+}
+
+// No time passes.
+pub fn move_pointer(tab: BrowserTab, x: F64, y: F64) {
+  (left, top) = Window.of(tab).pixel_at(x, y)
+  tab.point_at(css("canvas"), left, top)
+}
+
 // Moves the pointer, and waits for the lamp to catch up.
 pub fn point_at(tab: BrowserTab, x: F64, y: F64) {
-  tab.point_at(css("canvas"), x * scale, y * scale)
+  move_pointer(tab, x, y)
   wait(300ms)
 }
 
@@ -93,6 +106,14 @@ pub fn tap(tab: BrowserTab, x: F64, y: F64) {
   tab.pointer_down()
   tab.pointer_up()
   wait(100ms)
+}
+
+// No time passes.
+pub fn flick(tab: BrowserTab, from: (F64, F64), to: (F64, F64)) {
+  move_pointer(tab, from.0, from.1)
+  tab.pointer_down()
+  move_pointer(tab, to.0, to.1)
+  tab.pointer_up()
 }
 
 pub fn drag(tab: BrowserTab, from: (F64, F64), to: (F64, F64)) {
@@ -124,14 +145,31 @@ pub fn drag_rate(tab: BrowserTab, rates: [Int]) {
 // Takes the pointer along a level line, a cell at a time.
 pub fn creep(tab: BrowserTab, from: Int, to: Int, y: F64) {
   for k in 1..=(to - from).abs() {
-    tab.point_at(css("canvas"), (F64(from + k * (to - from).clamp(-1, 1)) + 0.5) * scale, y * scale)
+    move_pointer(tab, F64(from + k * (to - from).clamp(-1, 1)) + 0.5, y)
   }
 
   wait(100ms)
 }
 
+pub fn put_finger(tab: BrowserTab, x: F64, y: F64, finger: Int = 1) {
+  (left, top) = Window.of(tab).pixel_at(x, y)
+  tab.finger_down(css("canvas"), left, top, finger: finger)
+}
+
+pub fn move_finger(tab: BrowserTab, x: F64, y: F64, finger: Int = 1) {
+  (left, top) = Window.of(tab).pixel_at(x, y)
+  tab.finger_move(css("canvas"), left, top, finger: finger)
+}
+
 pub fn touch(tab: BrowserTab, x: F64, y: F64) {
-  tab.finger_down(css("canvas"), x * scale, y * scale)
+  put_finger(tab, x, y)
+  tab.finger_up()
+  wait(100ms)
+}
+
+pub fn slide_finger(tab: BrowserTab, from: (F64, F64), to: (F64, F64)) {
+  put_finger(tab, from.0, from.1)
+  move_finger(tab, to.0, to.1)
   tab.finger_up()
   wait(100ms)
 }
@@ -140,20 +178,15 @@ pub fn touch(tab: BrowserTab, x: F64, y: F64) {
 pub fn pinch(tab: BrowserTab, middle: (F64, F64), from: F64, to: F64) {
   (x, y) = middle
   fingers = [(1, -1.0), (2, 1.0)]
-  for (finger, side) in fingers {
-    tab.finger_down(css("canvas"), (x + side * from) * scale, y * scale, finger: finger)
-  }
-
-  for (finger, side) in fingers {
-    tab.finger_move(css("canvas"), (x + side * to) * scale, y * scale, finger: finger)
-  }
-
+  for (finger, side) in fingers { put_finger(tab, x + side * from, y, finger: finger) }
+  for (finger, side) in fingers { move_finger(tab, x + side * to, y, finger: finger) }
   for (finger, _) in fingers { tab.finger_up(finger: finger) }
   wait(100ms)
 }
 
 pub fn color_at(tab: BrowserTab, x: F64, y: F64) -> TestColor {
-  tab.color_at(css("canvas"), x * scale, y * scale)
+  (left, top) = Window.of(tab).pixel_at(x, y)
+  tab.color_at(css("canvas"), left, top)
 }
 
 // From 0 for black to 765 for white.
