@@ -2,7 +2,8 @@
 import random
 import test_tabs { BrowserTab, becomes_true, wait }
 import ./visitor {
-  age, enter, far_end, figures, go_to, hurry_past, open_without_gpu, press_keys, touch,
+  age, enter, far_end, figures, flick, go_to, hurry_past, open_paused, open_without_gpu, press_keys,
+  touch,
 }
 
 with test_tabs
@@ -15,13 +16,18 @@ fn wait_for_jump(tab: BrowserTab) {
   wait(300ms)
 }
 
+// A bare chamber whose leaks are so many and so fast that a jump is slow.
+fn flood(tab: BrowserTab, last_leak: Int) {
+  enter(tab, "A bare chamber")
+  tab.type("Drip rate", "9")
+  for x in 3..=last_leak by 5 { touch(tab, F64(x) + 0.5, 150) }
+}
+
 test "S and F step the rate of a leak that was tapped during a jump" {
   set_time_limit(10m)
   tab = open_without_gpu()
   tab.click("Pause")
-  enter(tab, "A bare chamber")
-  tab.type("Drip rate", "9")
-  for x in 3..=508 by 5 { touch(tab, F64(x) + 0.5, 150) }
+  flood(tab, 508)
   touch(tab, 53.5, mark_y)
   tab.type("Drip rate", "2")
   hurry_past(tab, 20_000)
@@ -39,6 +45,48 @@ test "S and F step the rate of a leak that was tapped during a jump" {
     touch(tab, 53.5, mark_y)
     expect tab.value("Drip rate") == "2"
   }
+}
+
+test "a click on a mark does nothing if the jump reaches a year that hasn't got that leak" {
+  set_time_limit(10m)
+  tab = open_paused()
+  flood(tab, 398)
+  hurry_past(tab, 20_000)
+  go_to(tab, 20_000)
+  touch(tab, 450.5, 150)
+  tab.type("Drip rate", "2")
+  touch(tab, 203.5, 150)
+
+  tab.type("Year", "19000")
+  flick(tab, (450.5, 53.5), (450.5, 53.5))
+  expect tab.is_visible("Working…")
+  wait_for_jump(tab)
+  expect tab.value("Drip rate") == "9" and tab.is_enabled("Plug") and far_end(tab) == "20,000"
+  expect figures(tab) == "68,210,532 / 3,310,029 / 4,511,439 / 76,032,000"
+
+  // The chosen leak is the one at 203, since plugging it makes room there for a slower one.
+  press_keys(tab, "x s")
+  touch(tab, 203.5, 150)
+  expect tab.value("Drip rate") == "8"
+}
+
+test "a click that's waiting for a jump doesn't reach a new cave" {
+  set_time_limit(10m)
+  tab = open_paused()
+  flood(tab, 398)
+  hurry_past(tab, 20_000)
+  go_to(tab, 0)
+  tab.type("Year", "19000")
+  flick(tab, (450.5, 150.5), (450.5, 150.5))
+  enter(tab, "A bare chamber")
+  expect tab.is_visible("Working…")
+  tab.click("Leave")
+  wait(300ms)
+  expect age(tab) == 0 and ["Plug", "Undo", "Redo"].all(button => tab.is_disabled(button))
+
+  tab.click("Watch")
+  expect becomes_true(5s, () => age(tab) >= 1_000)
+  expect figures(tab) == "0 / 0 / 0 / 0"
 }
 
 const letters = ["u", "u", "u", "u", "s", "f", "a", "x"]

@@ -8,6 +8,13 @@ pub fn open_without_gpu(window: Window = :small) -> BrowserTab {
   visit_page(open_blank_tab(), window)
 }
 
+// The Great Hall as a visitor at a desk has it, just after they've paused.
+pub fn open_paused() -> BrowserTab {
+  tab = open_without_gpu(window: :desktop)
+  tab.click("Pause")
+  tab
+}
+
 // A test's GPU is slow, so nothing is drawn except by `look`.
 pub fn open_cave(window: Window = :small, pixel_ratio: F64 = 1) -> BrowserTab {
   tab = open_blank_tab()
