@@ -11,7 +11,8 @@ import ./sculpting
 import ./stone { Cell }
 import ./tools { Tool }
 import ./travels { finish, hurry_to }
-import ./world { Gesture, Speed, World }
+import ./gesture { Gesture }
+import ./world { Speed, World }
 
 type Spot = Int where 0 <= it <= 2
 type Column = Int where 144 <= it <= 180

@@ -1,7 +1,8 @@
 // Steps for tests that take a world through time.
 import shading { vec2 }
 import ./survey { Survey }
-import ./world { Deed, Gesture, World }
+import ./gesture { Gesture }
+import ./world { Deed, World }
 
 pub const one_drag = Gesture(1)
 

@@ -11,6 +11,7 @@ import ./cracks
 import ./dial { Dial }
 import ./flow { Side }
 import ./framing { Area, Framing, scene_size }
+import ./gesture { Gesture }
 import ./leak { mouth }
 import ./news
 import ./pace { Pace, stepped }
@@ -18,7 +19,7 @@ import ./picture
 import ./stone { Cell }
 import ./survey { Survey }
 import ./tools { Tool }
-import ./world { Deed, Gesture, Speed, World, first_pace, step_seconds }
+import ./world { Deed, Speed, World, first_pace, step_seconds }
 
 const milliseconds_between_surveys = 190.0
 const cells_per_key_press: F32 = 6
@@ -52,15 +53,14 @@ var lamp = Vec2.zero()
 // Where the leaks that were last drawn come out of the roof.
 var mouths: List<Cell> = []
 
-// Whether the press that's under way began on a leak's mark.
-var is_on_mark = false
+// What a press on the cave has hold of. `end` is how far a stroke has got.
+type Grip = leak_mark(Gesture) | stroke(gesture: Gesture, end: Vec2)
 
-// How far the stroke that's being drawn has got.
-var stroke_end: Vec2? = none
+// A drag that has hold of nothing moves the view.
+var grip: Grip? = none
 
-// The gesture that began last, and those that are under way on the cave, the slider and the keys.
+// The gesture that began last, and those that are under way on the slider and the keys.
 var latest_gesture = Gesture(0)
-var on_cave: Gesture? = none
 var on_slider: Gesture? = none
 var on_keys = Map<Text, Gesture>()
 
@@ -222,10 +222,11 @@ pub fn redo() {
   if @can_redo or @deeds.any(((deed, _)) => deed == :undo) { jump(:redo) }
 }
 
-// Neither the news nor the rest of a stroke that's being drawn was meant for that year.
+// The news wasn't meant for that year.
 fn jump(deed: Deed) {
   news.clear()
-  (@speed, @stroke_end) = (:pause, none)
+  drop_stroke()
+  @speed = :pause
   send(deed, begin_gesture())
 }
 
@@ -315,30 +316,29 @@ fn lamp_place() -> Vec2 { @pointer else @lamp }
 
 pub fn press(event: PointerEvent) {
   if event.button != 0 { return }
-  @on_cave = begin_gesture()
   @fingers.press(event)
   at = @framing.place_at(event.x, event.y)
   @pointer = at
-  end_drag()
-  if @fingers.count() != 1 { return }
 
-  if @tool != :leak {
-    @stroke_end = at
-  } else if cracks.leak_marked_near(at, @mouths, areas_under_plaque()) is some(x) {
-    @is_on_mark = true
-    send(:hold_leak(x), @on_cave)
-  }
+  // A second finger makes it a pinch.
+  @grip = if @fingers.count() == 1 { take_hold(at) } else { none }
 }
 
-// A drag moves the view, unless it's one finger on a leak's mark or with a tool that draws.
+fn take_hold(at: Vec2) -> Grip? {
+  if @tool != :leak { return :stroke(begin_gesture(), at) }
+  x = try cracks.leak_marked_near(at, @mouths, areas_under_plaque())
+  gesture = begin_gesture()
+  send(:hold_leak(x), gesture)
+  :leak_mark(gesture)
+}
+
 pub fn move(event: PointerEvent) {
   if @fingers.move(event) is some(motion) {
-    if @is_on_mark {
-      send(:slide_leak(@framing.place_at(event.x, event.y)), @on_cave)
-    } else if @stroke_end is none {
-      @framing.follow(motion)
-    } else {
-      extend_stroke(event)
+    at = @framing.place_at(event.x, event.y)
+    match @grip {
+      some(:leak_mark(gesture)) => send(:slide_leak(at), gesture)
+      some(:stroke(_, _)) => extend_stroke(at)
+      none => @framing.follow(motion)
     }
   }
 
@@ -346,29 +346,36 @@ pub fn move(event: PointerEvent) {
 }
 
 pub fn lift(event: PointerEvent) {
-  is_tap = @fingers.lift(event)
-  if is_tap and @is_on_mark {
-    send(:choose_held_leak, @on_cave)
-  } else if is_tap and @tool == :leak {
-    send(:tap_roof(@framing.place_at(event.x, event.y), none), none)
-  }
+  at = @framing.place_at(event.x, event.y)
+  if @fingers.lift(event) { send_tap(at) }
+  extend_stroke(at)
+  @grip = none
+}
 
-  extend_stroke(event)
-  end_drag()
+// A tap on a mark took its leak as it went down, so it keeps that gesture, and a jump since then
+// has ended it. Any other is aimed only now, at the cave that's showing, so it needs none.
+fn send_tap(at: Vec2) {
+  if @grip is some(:leak_mark(gesture)) {
+    send(:choose_held_leak, gesture)
+  } else if @tool == :leak {
+    send(:tap_roof(at, none), none)
+  }
 }
 
 pub fn cancel(event: PointerEvent) {
   @fingers.cancel(event)
-  end_drag()
+  @grip = none
 }
 
-fn end_drag() { (@stroke_end, @is_on_mark) = (none, false) }
+fn extend_stroke(to: Vec2) {
+  some(:stroke(gesture, from)) = copy @grip else return
+  send(:stroke(@tool, from, to), gesture)
+  @grip = :stroke(gesture, to)
+}
 
-fn extend_stroke(event: PointerEvent) {
-  from = @stroke_end else return
-  to = @framing.place_at(event.x, event.y)
-  send(:stroke(@tool, from, to), @on_cave)
-  @stroke_end = to
+// The rest of its drag then moves the view.
+fn drop_stroke() {
+  if @grip is some(:stroke(_, _)) { @grip = none }
 }
 
 pub fn turn_wheel(event: PointerEvent) {

@@ -4,6 +4,7 @@ import ./cave { Cave, account_is_full, years_per_tick }
 import ./chambers { Chamber }
 import ./edits { Edit, StrokeEnd }
 import ./flow { Side }
+import ./gesture { Gesture, Gestures }
 import ./history { Bookmark, History, Limits }
 import ./journey { Journey, effort_per_leg }
 import ./leak { Leak }
@@ -31,9 +32,7 @@ const choosing_distance = 4
 
 // `cave` is the one that's shown, and `position` is its place on the timeline. `chosen` is the x of
 // the leak that the controls apply to, and `pace` is that leak's, or else the one for new leaks.
-// `is_worked` says that the visitor has changed this cave, and so has something to lose. `held` is
-// the x of the leak whose mark was last pressed, for as long as a drag can move it. `maker` is the
-// gesture that can still add to the latest change, and those before `first_live` have been ended.
+// `is_worked` says that the visitor has changed this cave, and so has something to lose.
 pub type World {
   pub readonly cave: Cave,
   pub readonly history: History,
@@ -46,16 +45,10 @@ pub type World {
   pub readonly seconds: F64 = 0,
   pub readonly is_worked: Bool = false,
   was_sculpted: Bool = false,
-  maker: Gesture? = none,
-  first_live: Gesture = Gesture(0),
-  held: GridX? = none,
+  gestures: Gestures = Gestures(),
   pub readonly upsets: Upsets = Upsets {},
 }
   claim @is_worked or not @was_sculpted
-
-// One press of a key, a finger or the mouse, from going down to coming up. Each has a higher number
-// than those that began before it.
-pub type Gesture = distinct Int
 
 // What has happened to the cave that's shown, besides the work of water and time.
 pub data Upsets { has_drawn: Bool = false, has_jumped: Bool = false }
@@ -160,13 +153,12 @@ fn World.follow_edit(edit self, made: Edit, fallen: [Cell]) {
 
   // The rest of this year's edits may bring a leak back to its place.
   if @is_busy() { return }
-  if @held is some(x) and not @has_leak_at(x) { @held = none }
+  if @gestures.held_leak is some(x) and not @has_leak_at(x) { @gestures.held_leak = none }
   @follow_chosen_leak()
 }
 
 fn World.travel(edit self, year: Int) {
-  @finish_change()
-  @held = none
+  @crumble()
   goal = max(min(year, @history.timeline.last_year), @history.timeline.first_year())
   start = @history.timeline.checkpoint_for(goal)
 
@@ -182,7 +174,7 @@ fn World.travel(edit self, year: Int) {
 }
 
 fn World.undo(edit self) {
-  @finish_change()
+  @crumble()
   if @history.undo(@bookmark()) is some(before) { @go_back_to(before) }
 }
 
@@ -204,7 +196,7 @@ fn World.bookmark(self) -> Bookmark {
 fn World.go_back_to(edit self, bookmark: Bookmark) {
   start = bookmark.checkpoint else @history.timeline.checkpoint_for(bookmark.year)
   @journey = Journey.starting_at(start, bookmark.year)
-  (@chosen, @pace, @held) = (bookmark.chosen, bookmark.pace, none)
+  (@chosen, @pace) = (bookmark.chosen, bookmark.pace)
 }
 
 fn World.arrive(edit self, take journey: Journey) {
@@ -238,29 +230,37 @@ pub fn World.apply(edit self, deed: Deed, gesture: Gesture? = none) {
 
   // Until a gesture alters the stone or the leaks, it costs no years, Undo or Redo.
   claim if deed is not :enter(_) and not deed.is_jump() and not old @was_sculpted {
-    if (gesture is none or gesture != old @maker)
+    if (gesture is none or gesture != old @gestures.maker)
         and @cave.stone == old @cave.stone
         and @cave.leaks == old @cave.leaks {
-      identical(@history, old @history) and (@is_worked, @maker) == (old @is_worked, old @maker)
+      identical(@history, old @history)
+        and (@is_worked, @gestures.maker) == (old @is_worked, old @gestures.maker)
     }
   }
 
   // A gesture goes on with the change that it began, until another one or a jump comes between.
-  claim if gesture is not none and gesture == old @maker { History.begin_change never called }
+  claim if gesture is not none and gesture == old @gestures.maker {
+    History.begin_change never called
+  }
+
   claim if deed is not :enter(_) and not deed.is_jump() {
-    if History.begin_change never called { @maker == old @maker } else { @maker == gesture }
+    if History.begin_change never called {
+      @gestures.maker == old @gestures.maker
+    } else {
+      @gestures.maker == gesture
+    }
   }
 
   // After a jump, the rest of any gesture that was under way does nothing at all.
-  claim deed is :enter(_) or @first_live >= old @first_live
+  claim deed is :enter(_) or @gestures.first_live >= old @gestures.first_live
   claim if gesture is some(own) {
-    (not deed.is_jump() or @first_live >= own)
-      and (own >= old @first_live or identical(self, old self))
+    (not deed.is_jump() or @gestures.first_live >= own)
+      and (own >= old @gestures.first_live or identical(self, old self))
   }
 
   // A step goes from the chosen leak's own pace, and leaves every other leak alone.
   claim if deed is :step_pace(steps)
-      and (gesture else old @first_live) >= old @first_live
+      and (gesture else old @gestures.first_live) >= old @gestures.first_live
       and not old @was_sculpted {
     @cave.leaks.size == old @cave.leaks.size
       and (every k, leak in old @cave.leaks { leak.x == old @chosen or @cave.leaks[k] == leak })
@@ -273,7 +273,7 @@ pub fn World.apply(edit self, deed: Deed, gesture: Gesture? = none) {
   // The exception is for stone that a stroke has just cut loose, which falls first.
   claim if deed is :hold_leak(_) | :choose_held_leak | :slide_leak(_) | :nudge_leak(_)
       and not old @was_sculpted {
-    aim = if deed is :nudge_leak(_) { old @chosen } else { old @held }
+    aim = if deed is :nudge_leak(_) { old @chosen } else { old @gestures.held_leak }
     is_moved = aim is some(from)
       and @chosen is some(to)
       and may_move(old @cave, from, to)
@@ -282,10 +282,8 @@ pub fn World.apply(edit self, deed: Deed, gesture: Gesture? = none) {
       and (are_apart(@cave.leaks) or not are_apart(old @cave.leaks))
   }
 
-  if gesture is some(own) {
-    if own < @first_live { return }
-    if deed.is_jump() { @first_live = own }
-  }
+  if @gestures.has_ended(gesture) { return }
+  if deed.is_jump() { @gestures.end_all_before(gesture) }
 
   match deed {
     :tap_roof(at, pace) => @open_or_choose(cell_at(at).x, pace else @pace, gesture)
@@ -293,9 +291,9 @@ pub fn World.apply(edit self, deed: Deed, gesture: Gesture? = none) {
     :step_pace(steps) => @set_pace(stepped(@chosen_leak()?.pace else @pace, steps), gesture)
     :plug => if @chosen is some(x) { @change(:plug(x), gesture) }
     :nudge_leak(side) => if @chosen is some(x) { @move_leak(x, x + side.sign, gesture) }
-    :hold_leak(x) => @held = if @has_leak_at(x) { x } else { none }
-    :choose_held_leak => if @held is some(x) { @choose(x) }
-    :slide_leak(to) => if @held is some(x) { @slide_leak(x, cell_at(to).x, gesture) }
+    :hold_leak(x) => @gestures.held_leak = if @has_leak_at(x) { x } else { none }
+    :choose_held_leak => if @gestures.held_leak is some(x) { @choose(x) }
+    :slide_leak(to) => if @gestures.held_leak is some(x) { @slide_leak(x, cell_at(to).x, gesture) }
     :enter(chamber) => self = World { ..World(chamber), lamp: @lamp, seconds: @seconds }
     :stroke(tool, from, to) => @sculpt(tool, cell_at(from), cell_at(to), gesture)
     :undo => @undo()
@@ -308,11 +306,11 @@ pub fn World.apply(edit self, deed: Deed, gesture: Gesture? = none) {
 
 // A change begins with a gesture's first edit that alters the cave.
 fn World.change(edit self, made: Edit, gesture: Gesture?) {
-  if gesture is none or gesture != @maker {
+  if not @gestures.is_maker(gesture) {
     @crumble()
     if not made.alters(@cave) { return }
     @history.begin_change(@position, @bookmark())
-    @maker = gesture
+    @gestures.note_new_change(gesture)
   }
 
   @history.record(@position, made)
@@ -330,13 +328,8 @@ fn World.sculpt(edit self, tool: Tool, from: StrokeEnd, to: StrokeEnd, gesture: 
   }
 }
 
-// What a stroke brings down is part of the same change.
-fn World.finish_change(edit self) {
-  @crumble()
-  @maker = none
-}
-
-// The search for loose stone is slow, so it's only kept for a replay if it found some.
+// What a stroke brings down is part of its change, so this comes before time, a jump or another
+// change. The search for loose stone is slow, so it's only kept for a replay if it found some.
 fn World.crumble(edit self) {
   if not replace(edit @was_sculpted, false) { return }
   fallen = Edit.crumble.make(edit @cave)
@@ -415,10 +408,10 @@ fn World.move_leak(edit self, from: GridX, to: Int, gesture: Gesture?) {
     @cave.leaks.any(other => other.x != from and (other.x - to).abs() <= choosing_distance)
   if to == from or is_crowded or leak.mouth(@cave.stone, to) is none { return }
 
-  was_held = @held == from
+  was_held = @gestures.held_leak == from
   @change(:move_leak(from, to), gesture)
   @chosen = to
-  if was_held { @held = to }
+  if was_held { @gestures.held_leak = to }
 }
 
 fn cell_at(at: Vec2) -> StrokeEnd {
