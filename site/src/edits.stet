@@ -1,11 +1,21 @@
 // All that happens to a cave besides time, in a form that can be kept and done again.
+import shading { Vec2 }
 import ./cave { Cave }
 import ./pace { Pace }
 import ./sculpting
 import ./stone { Cell, GridX, Material }
 
 // A drag can go on far outside the window, but needn't be followed far.
-pub type StrokeEnd = Cell where -1000 <= it.x <= 1500 and -1000 <= it.y <= 1500
+const least_reach = -1_000
+const most_reach = 1_500
+
+// A column or a row that the pointer is followed to.
+pub type Reach = Int where least_reach <= it <= most_reach
+pub type StrokeEnd = Cell where least_reach <= it.x <= most_reach and least_reach <= it.y <= most_reach
+
+pub fn cell_at(at: Vec2) -> StrokeEnd { Cell { x: within_reach(at.x), y: within_reach(at.y) } }
+
+fn within_reach(cells: F32) -> Reach { cells.floor().to_int_clamped(least_reach, most_reach) }
 
 pub type Edit =
   | set_leak(x: GridX, pace: Pace)

@@ -5,7 +5,7 @@ import ./travels {
   one_leak_at_20_000, one_leak_at_50_000,
 }
 import ./gesture { Gesture }
-import ./world { Deed, World }
+import ./world { Deed, World, tap_with_pace }
 
 // The year that's shown, and the far end.
 fn years_of(world: World) -> (Int, Int) { (world.cave.year, world.history.timeline.last_year) }
@@ -42,7 +42,7 @@ test "a drag of the rate is one change, and a new change leaves nothing to redo"
   expect years_of(world) == (0, 0) and world.cave.leaks.is_empty()
   expect not world.history.can_undo() and world.history.can_redo() and world.is_worked
 
-  world.apply(:tap_roof(vec2(300, 100), 5))
+  tap_with_pace(edit world, vec2(300, 100), 5)
   expect world.history.can_undo() and not world.history.can_redo()
 }
 
@@ -114,7 +114,7 @@ test "what a stroke brings down belongs to it, even if the next deed comes in th
 test "time that runs between an Undo and its Redo isn't there after the next Undo" {
   var world = World(:bare)
   hurry_to(edit world, 2_000)
-  world.apply(:tap_roof(vec2(150, 100), 5))
+  tap_with_pace(edit world, vec2(150, 100), 5)
   hurry_to(edit world, 3_000)
 
   carry_out(edit world, :undo)
@@ -128,7 +128,7 @@ test "time that runs between an Undo and its Redo isn't there after the next Und
 test "fifty changes can be undone, and all redone" {
   var world = World(:bare)
   for k in 0..60 {
-    world.apply(:tap_roof(vec2(F32(20 + 6 * k), 100), 1))
+    tap_with_pace(edit world, vec2(F32(20 + 6 * k), 100), 1)
     world.step(:watch, none)
   }
 
@@ -158,7 +158,7 @@ test "after 600,000 years the Great Hall still has the latest 500,000" {
 test "a change is forgotten with its years, but a later one can still be undone" {
   set_time_limit(5m)
   var world = World(:bare)
-  world.apply(:tap_roof(vec2(150, 100), 1))
+  tap_with_pace(edit world, vec2(150, 100), 1)
   hurry_to(edit world, 30_000)
   before_plug = copy world.cave
   world.apply(:plug)
@@ -172,7 +172,7 @@ test "a change is forgotten with its years, but a later one can still be undone"
 test "Redo still works after time has run far past its years" {
   set_time_limit(5m)
   var world = World(:bare)
-  world.apply(:tap_roof(vec2(150, 100), 5))
+  tap_with_pace(edit world, vec2(150, 100), 5)
   hurry_to(edit world, 21_000)
   left = copy world.cave
 

@@ -3,13 +3,13 @@ import shading { vec2 }
 import ./history { Limits }
 import ./likeness { are_alike }
 import ./travels { carry_out, figures, figures_in, hurry_to, one_drag, one_leak_at_20_000 }
-import ./world { Deed, World }
+import ./world { Deed, World, tap_with_pace }
 
 const moved_at_50_000 = (688_780, 7_060, 19_360, 715_200)
 
 fn with_one_leak() -> World {
   var world = World(:bare)
-  world.apply(:tap_roof(vec2(150, 100), 5))
+  tap_with_pace(edit world, vec2(150, 100), 5)
   world
 }
 
@@ -44,7 +44,7 @@ test "a leak that's moved before it drips grows what one that was opened there w
   var moved = with_one_leak(), opened = World(:bare)
   moved.apply(:hold_leak(150))
   slide(edit moved, [350])
-  opened.apply(:tap_roof(vec2(350, 100), 5))
+  tap_with_pace(edit opened, vec2(350, 100), 5)
   hurry_to(edit moved, 20_000)
   hurry_to(edit opened, 20_000)
   expect figures(moved) == (249_523, 9_412, 29_065, 288_000) and are_alike(moved.cave, opened.cave)
@@ -55,7 +55,7 @@ test "a replay moves a leak at its own moment, and the choice stays with the pla
   expect figures_in(edit world, 50_000) == moved_at_50_000 and world.chosen == 350
   expect figures_in(edit world, 20_000) == one_leak_at_20_000 and world.chosen is none
 
-  world.apply(:tap_roof(vec2(150, 100), 1))
+  tap_with_pace(edit world, vec2(150, 100), 1)
   hurry_to(edit world, 20_992)
   expect leaks_of(world) == [(150, 5)] and world.chosen == 150
   hurry_to(edit world, 21_000)
@@ -83,7 +83,7 @@ test "a leak that's taken away and back in one year is still chosen after a repl
 
 test "a leak waits beside a neighbor on either side, and can be carried past it" {
   var world = with_one_leak()
-  world.apply(:tap_roof(vec2(200, 100), 2))
+  tap_with_pace(edit world, vec2(200, 100), 2)
   world.apply(:hold_leak(150))
   expect world.chosen == 200
 
@@ -115,15 +115,15 @@ test "a leak goes just where a tap could open one if it weren't there" (
   targets: [Column; 8],
 ) {
   var without = World(:bare)
-  for x in others { without.apply(:tap_roof(vec2(F32(x), 100), 2)) }
+  for x in others { tap_with_pace(edit without, vec2(F32(x), 100), 2) }
   without.apply(:stroke(:rock, vec2(F32(wall), 0), vec2(F32(wall), 255)))
 
   var world = copy without
-  world.apply(:tap_roof(vec2(150, 100), 5))
+  tap_with_pace(edit world, vec2(150, 100), 5)
   world.apply(:hold_leak(150))
   for x in targets {
     var tapped = copy without
-    tapped.apply(:tap_roof(vec2(F32(x), 100), 5))
+    tap_with_pace(edit tapped, vec2(F32(x), 100), 5)
     expected = leaks_of(if leaks_of(tapped) == leaks_of(without) { world } else { tapped })
     slide(edit world, [x])
     expect leaks_of(world) == expected
@@ -140,14 +140,14 @@ test "a drag that never moves its leak chooses it, and is no change" {
 
 test "travel, Undo, Redo and a plug end a drag, though a leak is then where it was held" {
   var world = with_one_leak()
-  world.apply(:tap_roof(vec2(300, 100), 2))
+  tap_with_pace(edit world, vec2(300, 100), 2)
   for deed in [Deed.set_pace(3), :undo, :hold_leak(150)] { carry_out(edit world, deed) }
   deeds: List<Deed> = each(
     [:travel(0)],
     [:step_back],
     [:undo],
     [:redo],
-    [:slide_leak(vec2(150, 0)), :plug, :tap_roof(vec2(150, 100), 5)],
+    [:slide_leak(vec2(150, 0)), :plug, :tap_roof(vec2(150, 100))],
   )
   for deed in deeds { carry_out(edit world, deed) }
   before = copy world.cave
@@ -157,12 +157,12 @@ test "travel, Undo, Redo and a plug end a drag, though a leak is then where it w
 
 test "a drag whose leak isn't there any more moves no other, and removes no years" {
   var world = moved_at_21_000()
-  world.apply(:tap_roof(vec2(60, 100), 2))
+  tap_with_pace(edit world, vec2(60, 100), 2)
   carry_out(edit world, :travel(20_000))
   is_held_in_time = each(false, true)
   if is_held_in_time { world.apply(:hold_leak(150)) }
   hurry_to(edit world, 50_400)
-  world.apply(:tap_roof(vec2(60, 100), 2))
+  tap_with_pace(edit world, vec2(60, 100), 2)
   if not is_held_in_time { world.apply(:hold_leak(150)) }
 
   slide(edit world, [100])
@@ -171,10 +171,10 @@ test "a drag whose leak isn't there any more moves no other, and removes no year
 
 test "a key splits a drag only if it makes a change, and the drag keeps its own leak" {
   var world = with_one_leak()
-  world.apply(:tap_roof(vec2(200, 100), 2))
+  tap_with_pace(edit world, vec2(200, 100), 2)
   world.apply(:hold_leak(150))
   slide(edit world, [195])
-  for deed in [Deed.nudge_leak(:right), :tap_roof(vec2(200, 100), 5)] { world.apply(deed) }
+  for deed in [Deed.nudge_leak(:right), :tap_roof(vec2(200, 100))] { world.apply(deed) }
 
   slide(edit world, [220])
   world.apply(:nudge_leak(:right))
@@ -188,7 +188,7 @@ test "a key splits a drag only if it makes a change, and the drag keeps its own 
 
 test "a drag is kept as one edit for each move, and an endless one stays within the limit" {
   var world = World(:bare, limits: Limits { edits: 2_000 })
-  world.apply(:tap_roof(vec2(150, 100), 5))
+  tap_with_pace(edit world, vec2(150, 100), 5)
   world.apply(:hold_leak(150))
   slide(edit world, [150, 500, 500, 0, 10])
   expect world.history.timeline.edit_count() == 3

@@ -12,7 +12,7 @@ import ./stone { Cell }
 import ./tools { Tool }
 import ./travels { finish, hurry_to }
 import ./gesture { Gesture }
-import ./world { Speed, World }
+import ./world { Speed, World, tap_with_pace }
 
 type Spot = Int where 0 <= it <= 2
 type Column = Int where 144 <= it <= 180
@@ -197,7 +197,7 @@ fn carry_out(edit world: World, action: Action, gesture: Gesture) {
     :step_back => world.apply(:step_back, gesture)
     :undo => world.apply(:undo, gesture)
     :redo => world.apply(:redo, gesture)
-    :tap(spot, pace) => world.apply(:tap_roof(vec2(F32(x_of(spot)), 100), pace), gesture)
+    :tap(spot, pace) => tap_with_pace(edit world, vec2(F32(x_of(spot)), 100), pace, gesture)
     :plug => world.apply(:plug, gesture)
     :drag_rate(first, second, speed) => for pace in [first, second] {
       world.apply(:set_pace(pace), gesture)

@@ -6,7 +6,7 @@ import ./travels {
   carry_out, cut_at_50_000, cut_pendant, figures, figures_in, finish, hurry_to, one_drag, one_leak,
   one_leak_at_20_000, one_leak_at_50_000,
 }
-import ./world { Deed, World }
+import ./world { Deed, World, tap_with_pace }
 
 test "the Great Hall goes back to year 0, and on to the cave that was left" {
   set_time_limit(5m)
@@ -69,11 +69,11 @@ test "a replay makes a cut again at its own moment, and carries on past the far 
 test "a leak isn't chosen in a year that hasn't got it, and choosing another loses nothing" {
   var world = one_leak()
   carry_out(edit world, :travel(50_000))
-  world.apply(:tap_roof(vec2(300, 100), 3))
+  tap_with_pace(edit world, vec2(300, 100), 3)
   carry_out(edit world, :travel(20_000))
   expect world.chosen is none and world.cave.leaks.size == 1
 
-  for deed in [Deed.set_pace(9), :plug, :tap_roof(vec2(150, 50), 9)] { world.apply(deed) }
+  for deed in [Deed.set_pace(9), :plug, :tap_roof(vec2(150, 50))] { world.apply(deed) }
   expect world.chosen_leak()?.pace == 5 and world.history.timeline.last_year == 50_000
   carry_out(edit world, :travel(50_000))
   expect world.cave.leaks.map(leak => leak.x) == [150, 300] and world.chosen == 150
@@ -81,7 +81,7 @@ test "a leak isn't chosen in a year that hasn't got it, and choosing another los
   // A replay plugs it.
   world.apply(:plug)
   carry_out(edit world, :step_back)
-  world.apply(:tap_roof(vec2(150, 50), 9))
+  tap_with_pace(edit world, vec2(150, 50), 9)
   hurry_to(edit world, 50_000)
   expect world.chosen is none
 }

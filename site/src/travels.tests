@@ -2,7 +2,7 @@
 import shading { vec2 }
 import ./survey { Survey }
 import ./gesture { Gesture }
-import ./world { Deed, World }
+import ./world { Deed, World, tap_with_pace }
 
 pub const one_drag = Gesture(1)
 
@@ -41,7 +41,7 @@ pub const cut_at_50_000 = (554_398, 7_863, 152_939, 715_200)
 // A bare chamber in which one leak has dripped for a little over 60,000 years.
 pub fn one_leak() -> World {
   var world = World(:bare)
-  world.apply(:tap_roof(vec2(150, 100), 5))
+  tap_with_pace(edit world, vec2(150, 100), 5)
   hurry_to(edit world, 60_400)
   world
 }

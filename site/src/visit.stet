@@ -288,7 +288,7 @@ pub fn use_tool_at_lamp(gesture: Gesture) {
   (at, half) = (lamp_place(), vec2(key_step() / 2, 0))
   hold_lamp(at)
   send(
-    if @tool == :leak { :tap_roof(at, none) } else { :stroke(@tool, at - half, at + half) },
+    if @tool == :leak { :tap_roof(at) } else { :stroke(@tool, at - half, at + half) },
     gesture,
   )
 }
@@ -358,7 +358,7 @@ fn send_tap(at: Vec2) {
   if @grip is some(:leak_mark(gesture)) {
     send(:choose_held_leak, gesture)
   } else if @tool == :leak {
-    send(:tap_roof(at, none), none)
+    send(:tap_roof(at), none)
   }
 }
 

@@ -2,7 +2,7 @@
 import shading { Vec2, vec2 }
 import ./cave { Cave, account_is_full, years_per_tick }
 import ./chambers { Chamber }
-import ./edits { Edit, StrokeEnd }
+import ./edits { Edit, Reach, StrokeEnd, cell_at }
 import ./flow { Side }
 import ./gesture { Gesture, Gestures }
 import ./history { Bookmark, History, Limits }
@@ -44,19 +44,19 @@ pub type World {
   pub readonly lamp: Vec2 = stroll(0),
   pub readonly seconds: F64 = 0,
   pub readonly is_worked: Bool = false,
-  was_sculpted: Bool = false,
+  must_seek_loose_stone: Bool = false,
   gestures: Gestures = Gestures(),
   pub readonly upsets: Upsets = Upsets {},
 }
-  claim @is_worked or not @was_sculpted
+  claim @is_worked or not @must_seek_loose_stone
 
 // What has happened to the cave that's shown, besides the work of water and time.
 pub data Upsets { has_drawn: Bool = false, has_jumped: Bool = false }
 
 // A deed may wait for a jump, so it says what was asked for, and nothing that the page has worked
-// out from the cave as it was. A tap that names no pace opens a leak at the world's.
+// out from the cave as it was.
 pub type Deed =
-  | tap_roof(at: Vec2, pace: Pace?)
+  | tap_roof(at: Vec2)
   | set_pace(Pace)
   | step_pace(steps: i8)
   | plug
@@ -225,11 +225,12 @@ pub fn World.apply(edit self, deed: Deed, gesture: Gesture? = none) {
 
   // Setting out for another year isn't a change, and loses nothing.
   claim if deed is :travel(_) | :step_back | :step_forward {
-    @is_worked == old @is_worked and (old @was_sculpted or identical(@history, old @history))
+    @is_worked == old @is_worked
+      and (old @must_seek_loose_stone or identical(@history, old @history))
   }
 
   // Until a gesture alters the stone or the leaks, it costs no years, Undo or Redo.
-  claim if deed is not :enter(_) and not deed.is_jump() and not old @was_sculpted {
+  claim if deed is not :enter(_) and not deed.is_jump() and not old @must_seek_loose_stone {
     if (gesture is none or gesture != old @gestures.maker)
         and @cave.stone == old @cave.stone
         and @cave.leaks == old @cave.leaks {
@@ -261,7 +262,7 @@ pub fn World.apply(edit self, deed: Deed, gesture: Gesture? = none) {
   // A step goes from the chosen leak's own pace, and leaves every other leak alone.
   claim if deed is :step_pace(steps)
       and (gesture else old @gestures.first_live) >= old @gestures.first_live
-      and not old @was_sculpted {
+      and not old @must_seek_loose_stone {
     @cave.leaks.size == old @cave.leaks.size
       and (every k, leak in old @cave.leaks { leak.x == old @chosen or @cave.leaks[k] == leak })
       and if old @chosen_leak() is some(leak) {
@@ -272,7 +273,7 @@ pub fn World.apply(edit self, deed: Deed, gesture: Gesture? = none) {
   // These move the leak that they're aimed at or do nothing, and never crowd two leaks together.
   // The exception is for stone that a stroke has just cut loose, which falls first.
   claim if deed is :hold_leak(_) | :choose_held_leak | :slide_leak(_) | :nudge_leak(_)
-      and not old @was_sculpted {
+      and not old @must_seek_loose_stone {
     aim = if deed is :nudge_leak(_) { old @chosen } else { old @gestures.held_leak }
     is_moved = aim is some(from)
       and @chosen is some(to)
@@ -286,7 +287,7 @@ pub fn World.apply(edit self, deed: Deed, gesture: Gesture? = none) {
   if deed.is_jump() { @gestures.end_all_before(gesture) }
 
   match deed {
-    :tap_roof(at, pace) => @open_or_choose(cell_at(at).x, pace else @pace, gesture)
+    :tap_roof(at) => @open_or_choose(cell_at(at).x, gesture)
     :set_pace(pace) => @set_pace(pace, gesture)
     :step_pace(steps) => @set_pace(stepped(@chosen_leak()?.pace else @pace, steps), gesture)
     :plug => if @chosen is some(x) { @change(:plug(x), gesture) }
@@ -316,7 +317,7 @@ fn World.change(edit self, made: Edit, gesture: Gesture?) {
   @history.record(@position, made)
   @follow_edit(made, made.make(edit @cave))
   @is_worked = true
-  if made.is_sculpting() { @was_sculpted = true }
+  if made.is_sculpting() { @must_seek_loose_stone = true }
 }
 
 fn World.sculpt(edit self, tool: Tool, from: StrokeEnd, to: StrokeEnd, gesture: Gesture?) {
@@ -331,7 +332,7 @@ fn World.sculpt(edit self, tool: Tool, from: StrokeEnd, to: StrokeEnd, gesture: 
 // What a stroke brings down is part of its change, so this comes before time, a jump or another
 // change. The search for loose stone is slow, so it's only kept for a replay if it found some.
 fn World.crumble(edit self) {
-  if not replace(edit @was_sculpted, false) { return }
+  if not replace(edit @must_seek_loose_stone, false) { return }
   fallen = Edit.crumble.make(edit @cave)
   if fallen.is_empty() { return }
   @history.record(@position, :crumble)
@@ -362,23 +363,19 @@ fn World.choose(edit self, x: GridX) {
   @follow_chosen_leak()
 }
 
-fn World.open_or_choose(edit self, x: Int, pace: Pace, gesture: Gesture?) {
-  proved require -1000 <= x <= 1500
-
+fn World.open_or_choose(edit self, x: Reach, gesture: Gesture?) {
   nearest = @cave.leaks.map(leak => leak.x).min_by(other => (other - x).abs())
   if nearest is some(other) and (other - x).abs() <= choosing_distance {
     @chosen = other
   } else if leak.mouth(@cave.stone, x) is not none {
-    @change(:set_leak(x, pace), gesture)
+    @change(:set_leak(x, @pace), gesture)
     @chosen = x
   }
 
   @follow_chosen_leak()
 }
 
-fn World.slide_leak(edit self, from: GridX, to: Int, gesture: Gesture?) {
-  proved require -1000 <= to <= 1500
-
+fn World.slide_leak(edit self, from: GridX, to: Reach, gesture: Gesture?) {
   @choose(from)
   @move_leak(from, to, gesture)
 }
@@ -397,10 +394,9 @@ spec fn may_move(cave: Cave, from: Int, to: Int) -> Bool {
     and any y in 0..stone.height { not cave.stone.is_bedrock(Cell { x: to, y }) }
 }
 
-fn World.move_leak(edit self, from: GridX, to: Int, gesture: Gesture?) {
-  proved require -1000 <= to <= 1500
+fn World.move_leak(edit self, from: GridX, to: Reach, gesture: Gesture?) {
   claim if not may_move(old @cave, from, to) { identical(self, old self) }
-  claim if may_move(old @cave, from, to) and not old @was_sculpted {
+  claim if may_move(old @cave, from, to) and not old @must_seek_loose_stone {
     @cave.has_moved_leak(old @cave, from, to) and @chosen == to
   }
 
@@ -412,8 +408,4 @@ fn World.move_leak(edit self, from: GridX, to: Int, gesture: Gesture?) {
   @change(:move_leak(from, to), gesture)
   @chosen = to
   if was_held { @gestures.held_leak = to }
-}
-
-fn cell_at(at: Vec2) -> StrokeEnd {
-  Cell { x: at.x.floor().to_int_clamped(-1000, 1500), y: at.y.floor().to_int_clamped(-1000, 1500) }
 }

@@ -1,22 +1,29 @@
 import ./stone { Stone, height, width }
 import ./travels { carry_out }
 
+// Taps as if the slider were at this pace. A visitor who set it first would change the chosen leak,
+// and one who set it afterward would make a second change.
+pub fn tap_with_pace(edit world: World, at: Vec2, pace: Pace, gesture: Gesture? = none) {
+  world.pace = pace
+  world.apply(:tap_roof(at), gesture)
+}
+
 fn leaks_of(world: World) -> List<(Int, Int)> {
   world.cave.leaks.map(leak => (leak.x, Int(leak.pace)))
 }
 
 test "a tap opens a leak, or chooses one that's close by" {
   var world = World(:bare)
-  world.apply(:tap_roof(vec2(100.5, 90), 2))
-  world.apply(:tap_roof(vec2(105.5, 90), 7))
-  world.apply(:tap_roof(vec2(96.5, 20), 9))
+  tap_with_pace(edit world, vec2(100.5, 90), 2)
+  tap_with_pace(edit world, vec2(105.5, 90), 7)
+  tap_with_pace(edit world, vec2(96.5, 20), 9)
   expect leaks_of(world) == [(100, 2), (105, 7)] and world.chosen == 100
 }
 
 test "only the chosen leak is changed or plugged" {
   var world = World(:bare)
-  world.apply(:tap_roof(vec2(100, 90), 2))
-  world.apply(:tap_roof(vec2(200, 90), 2))
+  tap_with_pace(edit world, vec2(100, 90), 2)
+  tap_with_pace(edit world, vec2(200, 90), 2)
   world.apply(:set_pace(8))
   expect leaks_of(world) == [(100, 2), (200, 8)]
 
@@ -26,23 +33,23 @@ test "only the chosen leak is changed or plugged" {
 
 test "a step past the fastest pace is no edit, and a new leak takes the pace that was left" {
   var world = World(:bare)
-  for deed in [Deed.step_pace(1), :tap_roof(vec2(100, 90), none)] { world.apply(deed) }
+  for deed in [Deed.step_pace(1), :tap_roof(vec2(100, 90))] { world.apply(deed) }
   expect leaks_of(world) == [(100, 4)]
 
   for _ in 0..20 { world.apply(:step_pace(1), Gesture(1)) }
-  world.apply(:tap_roof(vec2(200, 90), none))
+  world.apply(:tap_roof(vec2(200, 90)))
   expect leaks_of(world) == [(100, 9), (200, 9)] and world.history.timeline.edit_count() == 7
 }
 
 test "a tap beyond the walls opens nothing" {
   var world = World(:bare)
-  world.apply(:tap_roof(vec2(each(-30, 0, 511, 1e9), 90), 2))
+  tap_with_pace(edit world, vec2(each(-30, 0, 511, 1e9), 90), 2)
   expect world.cave.leaks.is_empty()
 }
 
 test "each nudge moves the chosen leak a cell, and is a change unless there's no room" {
   var world = World(:bare)
-  for (x, pace) in [(8, 2), (2, 7)] { world.apply(:tap_roof(vec2(F32(x), 90), pace)) }
+  for (x, pace) in [(8, 2), (2, 7)] { tap_with_pace(edit world, vec2(F32(x), 90), pace) }
   var places = List<Int?>()
   for side in [Side.left, :left, :right, :right, :right] {
     world.apply(:nudge_leak(side))
@@ -60,7 +67,7 @@ test "each nudge moves the chosen leak a cell, and is a change unless there's no
 
 test "a nudge does nothing if no leak is chosen" {
   var world = World(:bare)
-  for x in [100, 200] { world.apply(:tap_roof(vec2(F32(x), 90), 2)) }
+  for x in [100, 200] { tap_with_pace(edit world, vec2(F32(x), 90), 2) }
   for deed in [Deed.plug, :nudge_leak(each(Side.left, Side.right))] { world.apply(deed) }
   expect leaks_of(world) == [(100, 2)] and world.chosen is none
 }
@@ -76,7 +83,7 @@ test "each tool's stroke does its own work" {
 
 test "a straw whose roof is chiseled away falls in chips" {
   var world = World(:bare)
-  world.apply(:tap_roof(vec2(100, 90), 1))
+  tap_with_pace(edit world, vec2(100, 90), 1)
   for _ in 0..4_000 { world.step(:watch, none) }
   world.apply(:stroke(:chisel, vec2(80, 62), vec2(120, 62)))
   world.step(:watch, none)
@@ -152,7 +159,7 @@ test "wherever a visitor works, the walls stand, no stone floats, and the water 
   set_time_limit(5m)
   var world = World(:bare)
   for turn in turns {
-    world.apply(:tap_roof(vec2(F32(place.x + turn.leak), 100), turn.pace))
+    tap_with_pace(edit world, vec2(F32(place.x + turn.leak), 100), turn.pace)
     for _ in 0..40 { world.step(:hurry, none) }
     world.apply(:stroke(turn.tool, turn.from.at(place), turn.to.at(place)))
     world.step(:watch, none)
@@ -161,7 +168,7 @@ test "wherever a visitor works, the walls stand, no stone floats, and the water 
   }
 
   for (x, _) in leaks_of(world) {
-    world.apply(:tap_roof(vec2(F32(x), 100), 1))
+    tap_with_pace(edit world, vec2(F32(x), 100), 1)
     world.apply(:plug)
   }
 
