@@ -11,7 +11,9 @@ const most_reach = 1_500
 
 // A column or a row that the pointer is followed to.
 pub type Reach = Int where least_reach <= it <= most_reach
-pub type StrokeEnd = Cell where least_reach <= it.x <= most_reach and least_reach <= it.y <= most_reach
+
+pub type StrokeEnd = Cell
+  where least_reach <= it.x <= most_reach and least_reach <= it.y <= most_reach
 
 pub fn cell_at(at: Vec2) -> StrokeEnd { Cell { x: within_reach(at.x), y: within_reach(at.y) } }
 

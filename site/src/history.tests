@@ -1,11 +1,12 @@
 import shading { vec2 }
+import ./deeds { Deed }
+import ./gesture { Gesture }
 import ./likeness { are_alike }
 import ./travels {
   carry_out, cut_at_50_000, cut_pendant, figures, figures_in, hurry_to, one_drag, one_leak,
   one_leak_at_20_000, one_leak_at_50_000,
 }
-import ./gesture { Gesture }
-import ./world { Deed, World, tap_with_pace }
+import ./world { World, tap_with_pace }
 
 // The year that's shown, and the far end.
 fn years_of(world: World) -> (Int, Int) { (world.cave.year, world.history.timeline.last_year) }

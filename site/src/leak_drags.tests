@@ -5,9 +5,9 @@ import test_tabs { BrowserTab, css, wait }
 import ./chambers { Chamber }
 import ./leak { mouth }
 import ./visitor {
-  age, bottom_of_figures, flick, move_finger, put_finger, slide_finger, brightest_in, creep, drag,
-  enter, figures, go_to, has_water, hurry_past, is_air, look, open_cave, open_one_leak,
-  open_without_gpu, pinch, point_at, press_keys, tap, undo_all,
+  age, bottom_of_figures, brightest_in, creep, drag, enter, figures, flick, go_to, has_water,
+  hurry_past, is_air, look, move_finger, open_cave, open_one_leak, open_without_gpu, pinch,
+  point_at, press_keys, put_finger, slide_finger, tap, undo_all,
 }
 
 with test_tabs

@@ -1,9 +1,10 @@
 // Dragging a leak, and what the timeline and Undo make of that.
 import shading { vec2 }
+import ./deeds { Deed }
 import ./history { Limits }
 import ./likeness { are_alike }
 import ./travels { carry_out, figures, figures_in, hurry_to, one_drag, one_leak_at_20_000 }
-import ./world { Deed, World, tap_with_pace }
+import ./world { World, tap_with_pace }
 
 const moved_at_50_000 = (688_780, 7_060, 19_360, 715_200)
 

@@ -23,7 +23,7 @@ pub fn draw(world: World, camera: Camera2d, labels: [Area], canvas: HTMLCanvasEl
   var frame = Frame.new(canvas)
   pixel_size = camera.size.y / F32(frame.height)
   maps = Maps.draw(edit frame, world.cave.stone)
-  light = Light.cast(edit frame, maps, world.lamp, F32(world.seconds))
+  light = Light.cast(edit frame, maps, world.lamp.place, F32(world.lamp.seconds))
 
   scene = frame.render_to_texture(frame.width, frame.height, transparent, (edit pass) => {
     pass.camera = camera

@@ -4,6 +4,7 @@ import shading { vec2 }
 import ./cave { Cave }
 import ./chambers { Chamber }
 import ./flow { Side }
+import ./gesture { Gesture }
 import ./history { Limits }
 import ./likeness { are_alike }
 import ./pace { Pace }
@@ -11,7 +12,6 @@ import ./sculpting
 import ./stone { Cell }
 import ./tools { Tool }
 import ./travels { finish, hurry_to }
-import ./gesture { Gesture }
 import ./world { Speed, World, tap_with_pace }
 
 type Spot = Int where 0 <= it <= 2

@@ -1,12 +1,13 @@
 import shading { vec2 }
 import ./chambers { Chamber }
+import ./deeds { Deed }
 import ./likeness { are_alike }
 import ./survey { Survey }
 import ./travels {
   carry_out, cut_at_50_000, cut_pendant, figures, figures_in, finish, hurry_to, one_drag, one_leak,
   one_leak_at_20_000, one_leak_at_50_000,
 }
-import ./world { Deed, World, tap_with_pace }
+import ./world { World, tap_with_pace }
 
 test "the Great Hall goes back to year 0, and on to the cave that was left" {
   set_time_limit(5m)

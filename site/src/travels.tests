@@ -1,8 +1,9 @@
 // Steps for tests that take a world through time.
 import shading { vec2 }
-import ./survey { Survey }
+import ./deeds { Deed }
 import ./gesture { Gesture }
-import ./world { Deed, World, tap_with_pace }
+import ./survey { Survey }
+import ./world { World, tap_with_pace }
 
 pub const one_drag = Gesture(1)
 

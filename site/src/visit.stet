@@ -8,6 +8,7 @@ import extra/gestures
 import widgets/dialog
 import ./chambers { Chamber }
 import ./cracks
+import ./deeds { Deed }
 import ./dial { Dial }
 import ./flow { Side }
 import ./framing { Area, Framing, scene_size }
@@ -19,7 +20,7 @@ import ./picture
 import ./stone { Cell }
 import ./survey { Survey }
 import ./tools { Tool }
-import ./world { Deed, Speed, World, first_pace, step_seconds }
+import ./world { Speed, World, first_pace, step_seconds }
 
 const milliseconds_between_surveys = 190.0
 const cells_per_key_press: F32 = 6
@@ -149,7 +150,7 @@ fn carry_out_deeds(edit world: World) {
 }
 
 fn follow(world: World) {
-  (@lamp, @is_worked) = (world.lamp, world.is_worked)
+  (@lamp, @is_worked) = (world.lamp.place, world.is_worked)
   (@can_undo, @can_redo) = (world.history.can_undo(), world.history.can_redo())
   @mouths = world.cave.leaks.filter_map(leak => mouth(world.cave.stone, leak.x))
 
@@ -287,10 +288,7 @@ pub fn zoom_at_lamp(scale: F64) {
 pub fn use_tool_at_lamp(gesture: Gesture) {
   (at, half) = (lamp_place(), vec2(key_step() / 2, 0))
   hold_lamp(at)
-  send(
-    if @tool == :leak { :tap_roof(at) } else { :stroke(@tool, at - half, at + half) },
-    gesture,
-  )
+  send(if @tool == :leak { :tap_roof(at) } else { :stroke(@tool, at - half, at + half) }, gesture)
 }
 
 // The slider moves at once, but only the world knows which leak will be chosen when it hears this.

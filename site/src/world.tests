@@ -1,3 +1,5 @@
+import shading { vec2 }
+import ./flow { Side }
 import ./stone { Stone, height, width }
 import ./travels { carry_out }
 
