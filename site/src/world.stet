@@ -15,7 +15,7 @@ import ./stone { Cell, GridX }
 import ./timeline { Checkpoint, Position, step_at_or_after, step_at_or_before, years_per_step }
 import ./tools { Tool }
 
-part world/changes, world/leaks, world/time, world/travel
+part world/changes, world/leaks, world/promises, world/time, world/travel
 
 pub const first_pace: Pace = 3
 
@@ -82,66 +82,17 @@ pub fn World.apply(edit self, deed: Deed, gesture: Gesture? = none) {
   proved require @is_ready_for(deed)
   claim never panics except [account_is_full]
   claim terminates
-  claim deed is :enter(_) or @is_worked or (identical(@cave, old @cave) and not old @is_worked)
-
-  // Setting out for another year isn't a change, and loses nothing.
-  claim if deed is :travel(_) | :step_back | :step_forward {
-    @is_worked == old @is_worked
-      and (old @must_seek_loose_stone or identical(@history, old @history))
-  }
-
-  // Until a gesture alters the stone or the leaks, it costs no years, Undo or Redo.
-  claim if deed is not :enter(_) and not deed.is_jump() and not old @must_seek_loose_stone {
-    if (gesture is none or gesture != old @gestures.maker)
-        and @cave.stone == old @cave.stone
-        and @cave.leaks == old @cave.leaks {
-      identical(@history, old @history)
-        and (@is_worked, @gestures.maker) == (old @is_worked, old @gestures.maker)
-    }
-  }
+  claim marks_any_work(deed, old self, self)
+  claim travel_loses_nothing(deed, old self, self)
+  claim idling_costs_nothing(deed, gesture, old self, self)
+  claim jumps_end_gestures(deed, gesture, old self, self)
+  claim steps_chosen_pace(deed, gesture, old self, self)
+  claim moves_only_its_leak(deed, old self, self)
 
   // A gesture goes on with the change that it began, until another one or a jump comes between.
-  claim if gesture is not none and gesture == old @gestures.maker {
-    History.begin_change never called
-  }
-
-  claim if deed is not :enter(_) and not deed.is_jump() {
-    if History.begin_change never called {
-      @gestures.maker == old @gestures.maker
-    } else {
-      @gestures.maker == gesture
-    }
-  }
-
-  // After a jump, the rest of any gesture that was under way does nothing at all.
-  claim deed is :enter(_) or @gestures.first_live >= old @gestures.first_live
-  claim if gesture is some(own) {
-    (not deed.is_jump() or @gestures.first_live >= own)
-      and (own >= old @gestures.first_live or identical(self, old self))
-  }
-
-  // A step goes from the chosen leak's own pace, and leaves every other leak alone.
-  claim if deed is :step_pace(steps)
-      and (gesture else old @gestures.first_live) >= old @gestures.first_live
-      and not old @must_seek_loose_stone {
-    @cave.leaks.size == old @cave.leaks.size
-      and (every k, leak in old @cave.leaks { leak.x == old @chosen or @cave.leaks[k] == leak })
-      and if old @chosen_leak() is some(leak) {
-        @chosen_leak()?.pace == (leak.pace + steps).clamp(1, 9)
-      }
-  }
-
-  // These move the leak that they're aimed at or do nothing, and never crowd two leaks together.
-  // The exception is for stone that a stroke has just cut loose, which falls first.
-  claim if deed is :hold_leak(_) | :choose_held_leak | :slide_leak(_) | :nudge_leak(_)
-      and not old @must_seek_loose_stone {
-    aim = if deed is :nudge_leak(_) { old @chosen } else { old @gestures.held_leak }
-    is_moved = aim is some(from)
-      and @chosen is some(to)
-      and may_move(old @cave, from, to)
-      and @cave.has_moved_leak(old @cave, from, to)
-    (is_moved or (identical(@cave, old @cave) and identical(@history, old @history)))
-      and (are_apart(@cave.leaks) or not are_apart(old @cave.leaks))
+  claim if made_latest_change(gesture, old self) { History.begin_change never called }
+  claim if is_aimed_at_cave(deed) {
+    @gestures.maker == if History.begin_change never called { old @gestures.maker } else { gesture }
   }
 
   if @gestures.has_ended(gesture) { return }

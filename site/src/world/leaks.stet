@@ -45,23 +45,9 @@ fn World.slide_leak(edit self, from: GridX, to: Reach, gesture: Gesture?) {
   @move_leak(from, to, gesture)
 }
 
-spec fn are_apart(leaks: [Leak]) -> Bool {
-  every j, one in leaks {
-    every k, other in leaks { j == k or (one.x - other.x).abs() > 4 }
-  }
-}
-
-// A leak goes only where a tap could open one, if it weren't there itself.
-spec fn may_move(cave: Cave, from: Int, to: Int) -> Bool {
-  to != from
-    and (every other in cave.leaks { other.x == from or (other.x - to).abs() > 4 })
-    and 0 <= to < stone.width
-    and any y in 0..stone.height { not cave.stone.is_bedrock(Cell { x: to, y }) }
-}
-
 fn World.move_leak(edit self, from: GridX, to: Reach, gesture: Gesture?) {
   claim if not may_move(old @cave, from, to) { identical(self, old self) }
-  claim if may_move(old @cave, from, to) and not old @must_seek_loose_stone {
+  claim if may_move(old @cave, from, to) and is_settled(old self) {
     @cave.has_moved_leak(old @cave, from, to) and @chosen == to
   }
 
