@@ -5,24 +5,12 @@ import shading { Quad, Rgba, Vec2, abs, exp, fract, noise, rgb, saturate, smooth
 import ./cave { Cave }
 import ./framing { Area }
 import ./leak { mouth }
+import ./leak_marks { mark_above_mouth, mark_of }
 import ./pace { habits }
-import ./stone { Cell }
 import ./water
 
 const gold = rgb(1.6, 1, 0.3)
 const length: F32 = 56
-const mark_above_mouth: F32 = 9
-
-// This takes in the ring round a chosen leak's mark.
-const mark_reach: F32 = 5.2
-
-// A press that begins this many cells from a mark, or closer, chooses or moves its leak.
-const holding_distance: F32 = 8
-
-// A crack has to end this far down, for its mark and ring to be in the picture.
-const highest_end = 14
-
-type EndRow = Int where it >= highest_end
 
 // `phase` runs from 0 to 1 between one drop and the next.
 data Crack { mouth: Vec2, pace: F32, phase: F32, is_chosen: Bool }
@@ -41,27 +29,6 @@ pub fn draw(edit pass: RenderPass, cave: Cave, chosen: Int?, labels: [Area]) {
     crack => Quad.rectangle(crack.mouth - vec2(0, length / 2), vec2(14, length), 0),
     (pixel, crack) => crack.color_at(pixel.position_2d()),
   )
-}
-
-fn end_row(opening: Cell) -> EndRow { max(opening.y, highest_end) }
-
-// A mark that would be among the page's words is drawn below them. They're listed from the top.
-fn mark_of(opening: Cell, labels: [Area]) -> Vec2 {
-  var mark = vec2(F32(opening.x) + 0.5, F32(end_row(opening)) - mark_above_mouth)
-  for label in labels {
-    if label.is_within(mark_reach, mark) { mark.y = label.bottom_right.y + mark_reach }
-  }
-
-  mark
-}
-
-// The x of the leak that a press at this place would take. Of two that tie, it's the left one.
-pub fn leak_marked_near(place: Vec2, mouths: [Cell], labels: [Area]) -> Int? {
-  (distance, x) = try mouths
-    .sorted_by(opening => opening.x)
-    .map(opening => ((mark_of(opening, labels) - place).length(), opening.x))
-    .min_by(found => found.0)
-  if distance <= holding_distance { x } else { none }
 }
 
 fn Crack.color_at(self, at: Vec2) -> Rgba {

@@ -7,13 +7,13 @@ import shading { Vec2, vec2 }
 import extra/gestures
 import widgets/dialog
 import ./chambers { Chamber }
-import ./cracks
 import ./deeds { Deed }
 import ./dial { Dial }
 import ./flow { Side }
 import ./framing { Area, Framing, scene_size }
 import ./gesture { Gesture }
 import ./leak { mouth }
+import ./leak_marks { leak_marked_near }
 import ./news
 import ./pace { Pace, stepped }
 import ./picture
@@ -324,7 +324,7 @@ pub fn press(event: PointerEvent) {
 
 fn take_hold(at: Vec2) -> Grip? {
   if @tool != :leak { return :stroke(begin_gesture(), at) }
-  x = try cracks.leak_marked_near(at, @mouths, areas_under_plaque())
+  x = try leak_marked_near(at, @mouths, areas_under_plaque())
   gesture = begin_gesture()
   send(:hold_leak(x), gesture)
   :leak_mark(gesture)
