@@ -8,19 +8,20 @@ import widgets/tooltips
 import ./controls { Controls }
 import ./keys
 import ./plaque { Plaque }
+import ./pointer
 import ./visit
 
 view Page() {
-  <main class="dark" on.keydown={keys.press(event)} on.keyup={visit.lift_key(event)}>
+  <main class="dark" on.keydown={keys.press(event)} on.keyup={keys.lift(event)}>
     <canvas
       role="img"
       aria-label="A cave in which dripping water builds straws, curtains, stalagmites and columns."
       on.mount={await visit.play(element)}
-      on.pointerdown={visit.press(event)}
-      on.pointermove={visit.move(event)}
-      on.pointerup={visit.lift(event)}
-      on.pointercancel={visit.cancel(event)}
-      on.wheel.prevent={visit.turn_wheel(event)}
+      on.pointerdown={pointer.press(event)}
+      on.pointermove={pointer.move(event)}
+      on.pointerup={pointer.lift(event)}
+      on.pointercancel={pointer.cancel(event)}
+      on.wheel.prevent={pointer.turn_wheel(event)}
     ></canvas>
     if visit.dial.is_in_past() { <div class="past-frame"></div> }
     if visit.has_gpu == false { <p role="alert" class="no-gpu">"This page needs WebGPU."</p> }

@@ -3,10 +3,12 @@ import icons { Icon }
 import widgets/menus
 import ./chambers { Chamber }
 import ./guide { Guide }
+import ./hand
 import ./keys
 import ./pace { Pace }
 import ./timeline { years_per_step }
 import ./tools { Tool }
+import ./viewpoint
 import ./visit
 import ./world { Speed }
 
@@ -19,13 +21,13 @@ table likely_result(pace: Pace) -> Str {
 
 pub view Controls() {
   <footer>
-    if visit.is_narrow {
+    if viewpoint.is_narrow {
       <p class="hint">
-        if visit.tool == :leak { "Drag" } else { "Drag with two fingers" }
+        if hand.tool == :leak { "Drag" } else { "Drag with two fingers" }
         " to see the rest of the cave."
       </p>
     }
-    <p class="hint">{visit.tool.hint}</p>
+    <p class="hint">{hand.tool.hint}</p>
     <div class="controls">
       <div class="history">
         <YearSlider/>
@@ -84,7 +86,7 @@ view UndoButtons() {
 view ToolButtons() {
   <div class="segmented" role="group" aria-label="Tools">
     for tool in Tool.all {
-      <button aria-pressed={visit.tool == tool} on.click={visit.pick_up(tool)}>
+      <button aria-pressed={hand.tool == tool} on.click={hand.pick_up(tool)}>
         match tool {
           :leak => <Icon name={icons.droplet}/>
           :ceiling => <Icon name={icons.spline}/>

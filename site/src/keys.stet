@@ -1,16 +1,24 @@
-// Keyboard shortcuts.
+// What each key means.
+import shading { Vec2, vec2 }
 import widgets/shortcuts { Command }
+import ./deed_queue { begin_gesture, send }
 import ./flow { Side }
+import ./framing { scene_size }
+import ./gesture { Gesture }
+import ./hand
 import ./tools { Tool }
+import ./viewpoint
 import ./visit
 import ./world { Speed }
+
+const cells_per_key_press: F32 = 6
 
 pub type Key =
   | carry(right: Int, down: Int)
   | zoom(scale: F64)
   | use_tool
   | pick_up(Tool)
-  | change_pace(i8)
+  | step_pace(i8)
   | nudge_leak(Side)
   | plug
   | toggle(Speed)
@@ -31,8 +39,8 @@ pub const commands: List<Command<Key>> = [
   Command { id: :pick_up(:ceiling), label: "Draw the ceiling", keys: "2" },
   Command { id: :pick_up(:rock), label: "Build with rock", keys: "3" },
   Command { id: :pick_up(:chisel), label: "Chisel stone away", keys: "4" },
-  Command { id: :change_pace(-1), label: "Drip slower", keys: "s" },
-  Command { id: :change_pace(1), label: "Drip faster", keys: "f" },
+  Command { id: :step_pace(-1), label: "Drip slower", keys: "s" },
+  Command { id: :step_pace(1), label: "Drip faster", keys: "f" },
   Command { id: :nudge_leak(:left), label: "Move the leak left", keys: "a" },
   Command { id: :nudge_leak(:right), label: "Move the leak right", keys: "d" },
   Command { id: :plug, label: "Plug the leak", keys: "x" },
@@ -46,16 +54,19 @@ pub const commands: List<Command<Key>> = [
 
 var listener = shortcuts.Listener()
 
+// The gesture of each key that's down.
+var held_keys = Map<Text, Gesture>()
+
 pub fn press(event: KeyEvent) {
-  gesture = visit.press_key(event)
+  gesture = gesture_of(event)
   key = @listener.press(event, commands) else return
   match key {
-    :carry(right, down) => visit.carry_lamp(right, down)
-    :zoom(scale) => visit.zoom_at_lamp(scale)
-    :use_tool => visit.use_tool_at_lamp(gesture)
-    :pick_up(tool) => visit.pick_up(tool)
-    :change_pace(by) => visit.nudge_pace(by, gesture)
-    :nudge_leak(side) => visit.nudge_leak(side, gesture)
+    :carry(right, down) => carry_lamp(right, down)
+    :zoom(scale) => zoom_at_lamp(scale)
+    :use_tool => use_tool_at_lamp(gesture)
+    :pick_up(tool) => hand.pick_up(tool)
+    :step_pace(steps) => visit.step_pace(steps, gesture)
+    :nudge_leak(side) => send(:nudge_leak(side), gesture)
     :plug => visit.plug_leak(gesture)
     :toggle(speed) => visit.set_speed(if visit.speed == speed { :watch } else { speed })
     :undo => visit.undo()
@@ -64,6 +75,49 @@ pub fn press(event: KeyEvent) {
     :step_forward => visit.step_forward()
   }
 }
+
+pub fn lift(event: KeyEvent) { _ = @held_keys.swap_remove(event.key.lower_ascii()) }
+
+// Returns the gesture that the key begins or repeats. Shift may change its case meanwhile.
+fn gesture_of(event: KeyEvent) -> Gesture {
+  name = event.key.lower_ascii()
+  if event.repeat and @held_keys.get(name) is some(held) { return held }
+  gesture = begin_gesture()
+  @held_keys[name] = gesture
+  gesture
+}
+
+// ## The lamp
+
+fn carry_lamp(right: Int, down: Int) {
+  moved = hand.lamp_place() + vec2(F32(right), F32(down)) * key_step()
+  hold_lamp(moved.max(Vec2.zero()).min(scene_size))
+}
+
+fn zoom_at_lamp(scale: F64) {
+  viewpoint.zoom_about(hand.lamp_place(), scale)
+  hold_lamp(hand.lamp_place())
+}
+
+// A stroke is as long as a key moves the lamp, so that one joins up with the next.
+fn use_tool_at_lamp(gesture: Gesture) {
+  (at, half) = (hand.lamp_place(), vec2(key_step() / 2, 0))
+  hold_lamp(at)
+  send(
+    if hand.tool == :leak { :tap_roof(at) } else { :stroke(hand.tool, at - half, at + half) },
+    gesture,
+  )
+}
+
+fn hold_lamp(at: Vec2) {
+  hand.aim_at(at)
+  viewpoint.bring_into_view(at)
+}
+
+// Steps are finer in a closer view, down to a single cell.
+fn key_step() -> F32 { cells_per_key_press / F32(viewpoint.framing.magnification()) }
+
+// ## The rate slider
 
 table steps_on_slider(key: Str) -> i8? {
   "ArrowLeft" or "ArrowDown" or "PageDown" => -1
@@ -78,5 +132,5 @@ pub fn press_on_rate_slider(event: KeyEvent) {
   steps = steps_on_slider(event.key) else return
   event.prevent_default()
   event.stop_propagation()
-  visit.nudge_pace(steps, visit.press_key(event))
+  visit.step_pace(steps, gesture_of(event))
 }

@@ -1,5 +1,8 @@
 // The title, the cave's age and its account of the mineral, along the top of the page.
+import browser
+import ./framing { Area }
 import ./survey { Survey }
+import ./viewpoint
 
 pub view Plaque(survey: Survey, is_in_past: Bool) {
   <header class="plaque">
@@ -22,4 +25,15 @@ pub view Plaque(survey: Survey, is_in_past: Bool) {
 
 view Figure(label: Str, units: Int) {
   <div><dt>{label}</dt><dd>{units.with_commas()}</dd></div>
+}
+
+// The parts of the cave that are behind its words, from the top.
+pub fn areas_covered() -> List<Area> {
+  [".plaque > div", ".plaque > dl"].filter_map(selector => {
+    box = (try document.query_selector(selector)).get_bounding_client_rect()
+    Area {
+      top_left: viewpoint.framing.place_at(box.left, box.top),
+      bottom_right: viewpoint.framing.place_at(box.right, box.bottom),
+    }
+  })
 }

@@ -3,70 +3,37 @@ import browser
 import gpu
 import graphics
 import router
-import shading { Vec2, vec2 }
-import extra/gestures
 import widgets/dialog
 import ./chambers { Chamber }
+import ./deed_queue { begin_gesture, send }
 import ./deeds { Deed }
 import ./dial { Dial }
-import ./flow { Side }
-import ./framing { Area, Framing, scene_size }
 import ./gesture { Gesture }
-import ./leak { mouth }
-import ./leak_marks { leak_marked_near }
+import ./hand
 import ./news
 import ./pace { Pace, stepped }
 import ./picture
-import ./stone { Cell }
+import ./plaque
+import ./pointer
 import ./survey { Survey }
-import ./tools { Tool }
+import ./viewpoint
 import ./world { Speed, World, first_pace, step_seconds }
 
 const milliseconds_between_surveys = 190.0
-const cells_per_key_press: F32 = 6
 const milestone_years = 100_000
-
-// A jump gets this much of each frame.
-const most_legs_per_frame = 10
-const longest_catching_up = 40ms
 
 pub var has_gpu: Bool? = none
 pub var survey: Survey? = none
 pub var dial = Dial {}
 pub var marks: List<Int> = []
 pub var speed = Speed.watch
-pub var tool = Tool.leak
 pub var pace: Pace = first_pace
 pub var has_chosen_leak = false
 pub var can_undo = false
 pub var can_redo = false
 
 var is_worked = false
-var framing = Framing()
-var fingers = gestures.Pointers()
-var pointer: Vec2? = none
-
-pub live is_narrow = @framing.is_narrow()
-
-// Where the lamp was last drawn.
-var lamp = Vec2.zero()
-
-// Where the leaks that were last drawn come out of the roof.
-var mouths: List<Cell> = []
-
-// What a press on the cave has hold of. `end` is how far a stroke has got.
-type Grip = leak_mark(Gesture) | stroke(gesture: Gesture, end: Vec2)
-
-// A drag that has hold of nothing moves the view.
-var grip: Grip? = none
-
-// The gesture that began last, and those that are under way on the slider and the keys.
-var latest_gesture = Gesture(0)
 var on_slider: Gesture? = none
-var on_keys = Map<Text, Gesture>()
-
-// What the visitor has done that the world hasn't had yet.
-var deeds: List<(Deed, Gesture?)> = []
 
 // ## The loop
 
@@ -90,9 +57,9 @@ pub fn play(canvas: HTMLCanvasElement) {
   var last_survey = last_frame
   loop {
     now = await Window.next_frame()
-    @framing.resize(F64(canvas.client_width), F64(canvas.client_height))
-    was_awaited = world.is_busy() or not @deeds.is_empty()
-    carry_out_deeds(edit world)
+    viewpoint.resize(F64(canvas.client_width), F64(canvas.client_height))
+    was_awaited = world.is_busy() or not deed_queue.is_empty()
+    deed_queue.carry_out(edit world)
 
     // A replay's news is told from the year that it starts in.
     if world.upsets.has_jumped { report(edit world) }
@@ -101,7 +68,7 @@ pub fn play(canvas: HTMLCanvasElement) {
     unspent = min(unspent + (now - last_frame) / 1000.0, 6.25 * step_seconds)
     last_frame = now
     while unspent >= step_seconds {
-      world.step(@speed, @pointer)
+      world.step(@speed, hand.aim)
       unspent -= step_seconds
     }
 
@@ -117,51 +84,25 @@ pub fn play(canvas: HTMLCanvasElement) {
 
     if @has_gpu == true {
       graphics.resize_to_display(canvas, most_pixels: 2_500_000)
-      picture.draw(world, @framing.camera(), areas_under_plaque(), canvas)
+      picture.draw(world, viewpoint.framing.camera(), plaque.areas_covered(), canvas)
     }
-  }
-}
-
-fn areas_under_plaque() -> List<Area> {
-  [".plaque > div", ".plaque > dl"].filter_map(selector => {
-    box = (try document.query_selector(selector)).get_bounding_client_rect()
-    Area {
-      top_left: @framing.place_at(box.left, box.top),
-      bottom_right: @framing.place_at(box.right, box.bottom),
-    }
-  })
-}
-
-// A deed that has to wait for a jump holds up those behind it.
-fn carry_out_deeds(edit world: World) {
-  started = Clock.monotonic()
-  for _ in 0..most_legs_per_frame {
-    for (deed, gesture) in replace(edit @deeds, []) {
-      if @deeds.is_empty() and world.is_ready_for(deed) {
-        world.apply(deed, gesture)
-      } else {
-        send(deed, gesture)
-      }
-    }
-
-    if not world.is_busy() or Clock.monotonic() - started > longest_catching_up { return }
-    world.catch_up()
   }
 }
 
 fn follow(world: World) {
-  (@lamp, @is_worked) = (world.lamp.place, world.is_worked)
+  hand.copy_lamp_place(world)
+  pointer.copy_leak_mouths(world)
+  @is_worked = world.is_worked
   (@can_undo, @can_redo) = (world.history.can_undo(), world.history.can_redo())
-  @mouths = world.cave.leaks.filter_map(leak => mouth(world.cave.stone, leak.x))
 
   // A slider stays where it was put until the world has heard of that.
-  if @deeds.is_empty() {
+  if deed_queue.is_empty() {
     (@has_chosen_leak, @pace) = (world.chosen is not none, world.pace)
   }
 }
 
 fn turn_dial(world: World) {
-  if @deeds.is_empty() { @dial = Dial.of(world) } else { @dial.is_busy = world.is_busy() }
+  if deed_queue.is_empty() { @dial = Dial.of(world) } else { @dial.is_busy = world.is_busy() }
 }
 
 fn report(edit world: World) {
@@ -181,22 +122,19 @@ fn report(edit world: World) {
   }
 }
 
-fn send(deed: Deed, gesture: Gesture?) { @deeds.push((deed, gesture)) }
-
-fn begin_gesture() -> Gesture {
-  @latest_gesture = Gesture(Int(@latest_gesture).saturating_add(1))
-  @latest_gesture
-}
-
 // ## The controls
 
 pub fn set_speed(wanted: Speed) { @speed = wanted }
 
-pub fn pick_up(wanted: Tool) { @tool = wanted }
-
 pub fn slide_pace(wanted: Pace) {
   @pace = wanted
   send(:set_pace(wanted), @on_slider)
+}
+
+// The slider moves at once, but only the world knows which leak will be chosen when it hears this.
+pub fn step_pace(steps: i8, gesture: Gesture) {
+  @pace = stepped(@pace, steps)
+  send(:step_pace(steps), gesture)
 }
 
 pub fn grip_slider() { @on_slider = begin_gesture() }
@@ -216,17 +154,17 @@ pub fn step_forward() { jump(:step_forward) }
 
 // A deed that's still waiting may give these something to do.
 pub fn undo() {
-  if @can_undo or not @deeds.is_empty() { jump(:undo) }
+  if @can_undo or not deed_queue.is_empty() { jump(:undo) }
 }
 
 pub fn redo() {
-  if @can_redo or @deeds.any(((deed, _)) => deed == :undo) { jump(:redo) }
+  if @can_redo or deed_queue.has(:undo) { jump(:redo) }
 }
 
 // The news wasn't meant for that year.
 fn jump(deed: Deed) {
   news.clear()
-  drop_stroke()
+  pointer.drop_stroke()
   @speed = :pause
   send(deed, begin_gesture())
 }
@@ -250,7 +188,9 @@ pub action enter(chamber: Chamber) {
   }
 
   // Any deeds that are waiting for a jump were meant for the old cave.
-  @deeds = [(:enter(chamber), none), (:set_pace(@pace), none)]
+  deed_queue.clear()
+  send(:enter(chamber), none)
+  send(:set_pace(@pace), none)
   @survey = none
   news.clear()
 }
@@ -259,124 +199,4 @@ task ask_before_reloading {
   run while @is_worked
 
   await router.ask_before_leaving(leaving_question)
-}
-
-// ## The keyboard
-
-// Returns the gesture that the key begins or repeats. Shift may change its case meanwhile.
-pub fn press_key(event: KeyEvent) -> Gesture {
-  name = event.key.lower_ascii()
-  if event.repeat and @on_keys.get(name) is some(held) { return held }
-  gesture = begin_gesture()
-  @on_keys[name] = gesture
-  gesture
-}
-
-pub fn lift_key(event: KeyEvent) { _ = @on_keys.swap_remove(event.key.lower_ascii()) }
-
-pub fn carry_lamp(right: Int, down: Int) {
-  moved = lamp_place() + vec2(F32(right), F32(down)) * key_step()
-  hold_lamp(moved.max(Vec2.zero()).min(scene_size))
-}
-
-pub fn zoom_at_lamp(scale: F64) {
-  @framing.zoom_about(lamp_place(), scale)
-  hold_lamp(lamp_place())
-}
-
-// A stroke is as long as a key moves the lamp, so that one joins up with the next.
-pub fn use_tool_at_lamp(gesture: Gesture) {
-  (at, half) = (lamp_place(), vec2(key_step() / 2, 0))
-  hold_lamp(at)
-  send(if @tool == :leak { :tap_roof(at) } else { :stroke(@tool, at - half, at + half) }, gesture)
-}
-
-// The slider moves at once, but only the world knows which leak will be chosen when it hears this.
-pub fn nudge_pace(by: i8, gesture: Gesture) {
-  @pace = stepped(@pace, by)
-  send(:step_pace(by), gesture)
-}
-
-pub fn nudge_leak(side: Side, gesture: Gesture) { send(:nudge_leak(side), gesture) }
-
-fn hold_lamp(at: Vec2) {
-  @pointer = at
-  @framing.bring_into_view(at)
-}
-
-// Steps are finer in a closer view, down to a single cell.
-fn key_step() -> F32 { cells_per_key_press / F32(@framing.magnification()) }
-
-// Someone who hasn't pointed anywhere takes up the lamp where it has strolled to.
-fn lamp_place() -> Vec2 { @pointer else @lamp }
-
-// ## The pointer
-
-pub fn press(event: PointerEvent) {
-  if event.button != 0 { return }
-  @fingers.press(event)
-  at = @framing.place_at(event.x, event.y)
-  @pointer = at
-
-  // A second finger makes it a pinch.
-  @grip = if @fingers.count() == 1 { take_hold(at) } else { none }
-}
-
-fn take_hold(at: Vec2) -> Grip? {
-  if @tool != :leak { return :stroke(begin_gesture(), at) }
-  x = try leak_marked_near(at, @mouths, areas_under_plaque())
-  gesture = begin_gesture()
-  send(:hold_leak(x), gesture)
-  :leak_mark(gesture)
-}
-
-pub fn move(event: PointerEvent) {
-  if @fingers.move(event) is some(motion) {
-    at = @framing.place_at(event.x, event.y)
-    match @grip {
-      some(:leak_mark(gesture)) => send(:slide_leak(at), gesture)
-      some(:stroke(_, _)) => extend_stroke(at)
-      none => @framing.follow(motion)
-    }
-  }
-
-  @pointer = @framing.place_at(event.x, event.y)
-}
-
-pub fn lift(event: PointerEvent) {
-  at = @framing.place_at(event.x, event.y)
-  if @fingers.lift(event) { send_tap(at) }
-  extend_stroke(at)
-  @grip = none
-}
-
-// A tap on a mark took its leak as it went down, so it keeps that gesture, and a jump since then
-// has ended it. Any other is aimed only now, at the cave that's showing, so it needs none.
-fn send_tap(at: Vec2) {
-  if @grip is some(:leak_mark(gesture)) {
-    send(:choose_held_leak, gesture)
-  } else if @tool == :leak {
-    send(:tap_roof(at), none)
-  }
-}
-
-pub fn cancel(event: PointerEvent) {
-  @fingers.cancel(event)
-  @grip = none
-}
-
-fn extend_stroke(to: Vec2) {
-  some(:stroke(gesture, from)) = copy @grip else return
-  send(:stroke(@tool, from, to), gesture)
-  @grip = :stroke(gesture, to)
-}
-
-// The rest of its drag then moves the view.
-fn drop_stroke() {
-  if @grip is some(:stroke(_, _)) { @grip = none }
-}
-
-pub fn turn_wheel(event: PointerEvent) {
-  @framing.follow(gestures.wheel(event, always_zooms: true))
-  @pointer = @framing.place_at(event.x, event.y)
 }
