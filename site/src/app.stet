@@ -9,6 +9,7 @@ import ./controls { Controls }
 import ./keys
 import ./plaque { Plaque }
 import ./pointer
+import ./time_controls
 import ./visit
 
 view Page() {
@@ -23,13 +24,13 @@ view Page() {
       on.pointercancel={pointer.cancel(event)}
       on.wheel.prevent={pointer.turn_wheel(event)}
     ></canvas>
-    if visit.dial.is_in_past() { <div class="past-frame"></div> }
+    if time_controls.dial.is_in_past() { <div class="past-frame"></div> }
     if visit.has_gpu == false { <p role="alert" class="no-gpu">"This page needs WebGPU."</p> }
-    if visit.survey is some(survey) {
-      <Plaque survey={survey} is_in_past={visit.dial.is_in_past()}/>
+    if plaque.survey is some(survey) {
+      <Plaque shown={survey} is_in_past={time_controls.dial.is_in_past()}/>
     }
     <div role="status">
-      if visit.dial.is_busy { <p class="working">"Working…"</p> }
+      if time_controls.dial.is_busy { <p class="working">"Working…"</p> }
     </div>
     <Controls/>
     <dialog.ConfirmDialog/>

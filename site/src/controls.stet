@@ -5,11 +5,13 @@ import ./chambers { Chamber }
 import ./guide { Guide }
 import ./hand
 import ./keys
+import ./leak_controls
+import ./leaving
 import ./pace { Pace }
+import ./time_controls
 import ./timeline { years_per_step }
 import ./tools { Tool }
 import ./viewpoint
-import ./visit
 import ./world { Speed }
 
 table likely_result(pace: Pace) -> Str {
@@ -50,34 +52,38 @@ fn keep_arrows(event: KeyEvent) {
 }
 
 view YearSlider() {
+  live dial = time_controls.dial
+
   <div class="timeline">
     <label for="year">"Year"</label>
     <div class="track">
       <input
         id="year"
         type="range"
-        min={visit.dial.near_end()}
-        max={visit.dial.far_end()}
+        min={@dial.near_end()}
+        max={@dial.far_end()}
         step={years_per_step}
-        value={visit.dial.thumb()}
-        aria-valuetext="{visit.dial.year.with_commas()} of {visit.dial.last_year.with_commas()}"
-        on.input={visit.travel(value)}
+        value={@dial.thumb()}
+        aria-valuetext="{@dial.year.with_commas()} of {@dial.last_year.with_commas()}"
+        on.input={time_controls.travel(value)}
         on.keydown={keep_arrows(event)}
       />
       <div class="marks" aria-hidden="true">
-        for step in visit.marks { <span style.left="{visit.dial.percent_at(step)}%"></span> }
+        for step in time_controls.marked_years {
+          <span style.left="{@dial.percent_at(step)}%"></span>
+        }
       </div>
     </div>
-    <span class="far-end">{visit.dial.last_year.with_commas()}</span>
+    <span class="far-end">{@dial.last_year.with_commas()}</span>
   </div>
 }
 
 view UndoButtons() {
-  <button class="ghost small" disabled={not visit.can_undo} on.click={visit.undo()}>
+  <button class="ghost small" disabled={not time_controls.can_undo} on.click={time_controls.undo()}>
     <Icon name={icons.undo_2}/>
     "Undo"
   </button>
-  <button class="ghost small" disabled={not visit.can_redo} on.click={visit.redo()}>
+  <button class="ghost small" disabled={not time_controls.can_redo} on.click={time_controls.redo()}>
     <Icon name={icons.redo_2}/>
     "Redo"
   </button>
@@ -103,23 +109,27 @@ view LeakControls() {
   <div class="leak-controls">
     <label>
       <span class="pace">
-        if visit.has_chosen_leak { "This leak is " } else { "New leaks are " }
-        {likely_result(visit.pace)}
+        if leak_controls.has_chosen_leak { "This leak is " } else { "New leaks are " }
+        {likely_result(leak_controls.pace)}
       </span>
       <input
         type="range"
         aria-label="Drip rate"
         min="1"
         max="9"
-        value={visit.pace}
-        on.pointerdown={visit.grip_slider()}
-        on.input={visit.slide_pace(value)}
-        on.pointerup={visit.let_go_of_slider()}
-        on.change={visit.let_go_of_slider()}
+        value={leak_controls.pace}
+        on.pointerdown={leak_controls.grip_slider()}
+        on.input={leak_controls.slide_pace(value)}
+        on.pointerup={leak_controls.let_go_of_slider()}
+        on.change={leak_controls.let_go_of_slider()}
         on.keydown={keys.press_on_rate_slider(event)}
       />
     </label>
-    <button class="small" disabled={not visit.has_chosen_leak} on.click={visit.plug_leak()}>
+    <button
+      class="small"
+      disabled={not leak_controls.has_chosen_leak}
+      on.click={leak_controls.plug_leak()}
+    >
       "Plug"
     </button>
   </div>
@@ -128,7 +138,7 @@ view LeakControls() {
 view SpeedButtons() {
   <div class="segmented" role="group" aria-label="Time">
     for speed in Speed.all {
-      <button aria-pressed={visit.speed == speed} on.click={visit.set_speed(speed)}>
+      <button aria-pressed={time_controls.speed == speed} on.click={time_controls.set_speed(speed)}>
         match speed {
           :pause => <Icon name={icons.pause}/>
           :watch => <Icon name={icons.play}/>
@@ -144,7 +154,7 @@ view ChamberMenu() {
   <menus.Menu class="ghost small">
     view label() { "New cave" }
     for chamber in Chamber.all {
-      <menus.MenuItem on.click={visit.enter(chamber)}>{chamber.title}</menus.MenuItem>
+      <menus.MenuItem on.click={leaving.enter(chamber)}>{chamber.title}</menus.MenuItem>
     }
   </menus.Menu>
 }

@@ -6,9 +6,10 @@ import ./flow { Side }
 import ./framing { scene_size }
 import ./gesture { Gesture }
 import ./hand
+import ./leak_controls
+import ./time_controls
 import ./tools { Tool }
 import ./viewpoint
-import ./visit
 import ./world { Speed }
 
 const cells_per_key_press: F32 = 6
@@ -65,14 +66,15 @@ pub fn press(event: KeyEvent) {
     :zoom(scale) => zoom_at_lamp(scale)
     :use_tool => use_tool_at_lamp(gesture)
     :pick_up(tool) => hand.pick_up(tool)
-    :step_pace(steps) => visit.step_pace(steps, gesture)
+    :step_pace(steps) => leak_controls.step_pace(steps, gesture)
     :nudge_leak(side) => send(:nudge_leak(side), gesture)
-    :plug => visit.plug_leak(gesture)
-    :toggle(speed) => visit.set_speed(if visit.speed == speed { :watch } else { speed })
-    :undo => visit.undo()
-    :redo => visit.redo()
-    :step_back => visit.step_back()
-    :step_forward => visit.step_forward()
+    :plug => leak_controls.plug_leak(gesture)
+    :toggle(speed) =>
+      time_controls.set_speed(if time_controls.speed == speed { :watch } else { speed })
+    :undo => time_controls.undo()
+    :redo => time_controls.redo()
+    :step_back => time_controls.step_back()
+    :step_forward => time_controls.step_forward()
   }
 }
 
@@ -132,5 +134,5 @@ pub fn press_on_rate_slider(event: KeyEvent) {
   steps = steps_on_slider(event.key) else return
   event.prevent_default()
   event.stop_propagation()
-  visit.step_pace(steps, gesture_of(event))
+  leak_controls.step_pace(steps, gesture_of(event))
 }

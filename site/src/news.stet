@@ -1,11 +1,25 @@
 // Announcements, which are shown one at a time.
 import widgets/toasts
+import ./survey { Survey }
+
+const milestone_years = 100_000
 
 var showing: Text? = none
 var waiting = Deque<Text>()
 
+// Tells what water and time have done between two surveys. A stroke can add to the count of columns
+// too, as by splitting one, so a new one is news only if nothing was drawn.
+pub fn announce_growth(earlier: Survey, latest: Survey, has_drawn: Bool) {
+  if latest.columns > earlier.columns and not has_drawn {
+    announce("A column has closed. Water runs down its side now.")
+  }
+
+  milestone = latest.year / milestone_years * milestone_years
+  if milestone > earlier.year { announce("The cave is {milestone.with_commas()} years old.") }
+}
+
 // In a hurry, columns can close faster than anyone reads, so the same news doesn't wait twice.
-pub fn announce(text: Str) {
+fn announce(text: Str) {
   if @showing is none {
     @showing = text
   } else if not @waiting.any(other => other == text) {

@@ -4,21 +4,29 @@ import ./framing { Area }
 import ./survey { Survey }
 import ./viewpoint
 
-pub view Plaque(survey: Survey, is_in_past: Bool) {
+// A cave that has just been entered hasn't been surveyed yet.
+pub var survey: Survey? = none
+
+// Returns the survey that it replaces.
+pub fn show(latest: Survey) -> Survey? { replace(edit @survey, latest) }
+
+pub fn clear() { @survey = none }
+
+pub view Plaque(shown: Survey, is_in_past: Bool) {
   <header class="plaque">
     <div>
       <h1>"Drip by Drip"</h1>
       <p class="age">
-        "{(survey.year / 100 * 100).with_commas()} years"
-        if survey.columns > 0 { " · {survey.columns.with_noun("column", "columns")}" }
+        "{(shown.year / 100 * 100).with_commas()} years"
+        if shown.columns > 0 { " · {shown.columns.with_noun("column", "columns")}" }
       </p>
       if is_in_past { <p class="badge warning">"In the past"</p> }
     </div>
     <dl aria-label="Units of mineral">
-      <Figure label="In stone" units={survey.in_stone}/>
-      <Figure label="In drops" units={survey.in_drops}/>
-      <Figure label="Drained" units={survey.drained}/>
-      <Figure label="All mineral" units={survey.seeped}/>
+      <Figure label="In stone" units={shown.in_stone}/>
+      <Figure label="In drops" units={shown.in_drops}/>
+      <Figure label="Drained" units={shown.drained}/>
+      <Figure label="All mineral" units={shown.seeped}/>
     </dl>
   </header>
 }
