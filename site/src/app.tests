@@ -1,12 +1,10 @@
 import test_tabs { becomes_true, css, open_tab, wait }
-import ./visitor {
-  bottom_of_figures, brightest_in, brightness, color_at, drag, enter, has_water, is_air, look,
-  open_cave, open_without_gpu, pinch, point_at, tap, touch,
+import ./test_helpers/page_steps {
+  bottom_of_figures, brightest_in, brightness, color_at, column_news, drag, enter, figures,
+  has_water, is_air, look, open_cave, open_without_gpu, pinch, point_at, press_keys, tap, touch,
 }
 
 with test_tabs
-
-const column_news = "A column has closed. Water runs down its side now."
 
 test "stone is drawn where it has grown, and the lamp shines through it" {
   set_time_limit(10m)
@@ -59,7 +57,7 @@ test "a tap opens a leak, which is marked in the roof until it's plugged" {
 test "a leak keeps its mark when the roof is chiseled away to the top" {
   set_time_limit(10m)
   tab = open_cave()
-  for key in ["p", "4"] { tab.press(key) }
+  press_keys(tab, "p 4")
   tap(tab, 258, 3)
   point_at(tab, 300, 130)
   look(tab)
@@ -69,7 +67,7 @@ test "a leak keeps its mark when the roof is chiseled away to the top" {
 test "a leak in a high roof has its mark below the figures, and not among them" {
   set_time_limit(10m)
   tab = open_cave()
-  for key in ["p", "4"] { tab.press(key) }
+  press_keys(tab, "p 4")
   drag(tab, (478, 60), (478, 16))
   point_at(tab, 200, 130)
   look(tab)
@@ -114,7 +112,7 @@ test "the plaque follows one drop's mineral into the stone and down the drain" {
 
   tab.click("Pause")
   enter(tab, "A bare chamber")
-  expect tab.texts(css(".age")) == ["0 years"] and tab.texts(css("dd")) == ["0", "0", "0", "0"]
+  expect tab.texts(css(".age")) == ["0 years"] and figures(tab) == "0 / 0 / 0 / 0"
 
   tab.click("Ceiling")
   drag(tab, (230, 100), (280, 100))
@@ -128,11 +126,11 @@ test "the plaque follows one drop's mineral into the stone and down the drain" {
 
   // The drop appears in the first of those 24 ticks, sheds 1 unit in the next, and then 20 in each
   // of the 45 for which it hangs.
-  expect tab.texts(css("dd")) == ["441", "1,959", "0", "2,400"]
+  expect figures(tab) == "441 / 1,959 / 0 / 2,400"
 
   tab.click("Watch")
   wait(3s)
-  expect tab.texts(css("dd")) == ["901", "0", "1,499", "2,400"]
+  expect figures(tab) == "901 / 0 / 1,499 / 2,400"
 }
 
 test "hurrying closes columns and passes a hundred thousand years" {
@@ -188,15 +186,11 @@ test "the keys in the guide find a leak, slow it, plug it and pause" {
   tab.click("Back to the cave")
 
   // The lamp starts at 165, and the leak at 216 has a pace of 5.
-  for _ in 0..8 { tab.press("right") }
-  tab.press("u")
-  wait(200ms)
-  tab.press("s")
-  wait(200ms)
+  press_keys(tab, "right ".repeat(8) + "u")
+  press_keys(tab, "s")
   expect tab.value("Drip rate") == "4" and not tab.is_disabled("Plug")
 
-  for key in ["x", "p", "4"] { tab.press(key) }
-  wait(200ms)
+  press_keys(tab, "x p 4")
   expect tab.is_disabled("Plug")
   expect tab.texts(css("[aria-pressed=true]")) == ["Chisel", "Pause"]
 }
@@ -204,8 +198,7 @@ test "the keys in the guide find a leak, slow it, plug it and pause" {
 test "a leak that's opened at the strolling lamp is a new one, and not the one in the middle" {
   set_time_limit(10m)
   tab = open_without_gpu()
-  tab.press("u")
-  wait(200ms)
+  press_keys(tab, "u")
   expect tab.texts(css(".pace")) == ["This leak is steady: stalactites"]
 }
 
@@ -216,7 +209,7 @@ test "the keys take up the lamp wherever it has strolled to" {
   tab.click("Pause")
   enter(tab, "A bare chamber")
   wait(delay)
-  for key in keys.words() { tab.press(key) }
+  press_keys(tab, keys)
 
   // A tap there finds that leak, and doesn't open a faster one.
   tap(tab, 450, 150)
@@ -247,16 +240,13 @@ test "the keys reach the leaks at both ends of the cave, in any window and zoome
   width = each(390, 1600)
   tab.resize(width, 480)
   expect tab.bounding_box(css("canvas")).width == F64(width)
-  tab.press("p")
-  wait(100ms)
+  press_keys(tab, "p")
   (zooms, cells_per_press) = each((0, 6), (1, 3))
   for _ in 0..zooms { tab.press("i") }
 
   // From the lamp at 166 to the leak at 36, and on to the one at 478.
   for (key, cells, pace) in [("left", 132, "2"), ("right", 444, "7")] {
-    for _ in 0..cells / cells_per_press { tab.press(key) }
-    tab.press("u")
-    wait(200ms)
+    press_keys(tab, "{key} ".repeat(cells / cells_per_press) + "u")
     expect tab.value("Drip rate") == pace
   }
 }
@@ -326,30 +316,29 @@ test "a pinch with the chisel in hand cuts nothing, though one finger does" {
   tab.click("Pause")
   tab.click("Chisel")
   wait(300ms)
-  figures = tab.texts(css("dd"))
+  before = figures(tab)
 
   // The first finger starts on a stalagmite.
   pinch(tab, (278, 205), 20, 10)
   wait(300ms)
-  expect tab.texts(css("dd")) == figures
+  expect figures(tab) == before
 
   touch(tab, 258, 205)
   wait(300ms)
-  expect tab.texts(css("dd")) != figures
+  expect figures(tab) != before
 }
 
 test "a new cave replaces one that's been worked on only if the visitor agrees" {
   set_time_limit(10m)
   tab = open_without_gpu()
-  for key in ["p", "u"] { tab.press(key) }
-  wait(300ms)
-  figures = tab.texts(css("dd"))
+  press_keys(tab, "p u")
+  before = figures(tab)
 
   enter(tab, "A bare chamber")
-  expect tab.texts(css("dd")) == figures
+  expect figures(tab) == before
   tab.click("Stay")
   wait(300ms)
-  expect tab.texts(css("dd")) == figures
+  expect figures(tab) == before
 
   enter(tab, "A bare chamber")
   tab.click("Leave")
@@ -367,13 +356,8 @@ test "after any kind of work, both ways out of the cave ask first" {
 
   // The lamp goes to the leak at 142, to slow it, plug it, open another, or use each tool. The
   // chisel has to go up to the roof to find any stone.
-  for _ in 0..4 { tab.press("left") }
-  for key in each("u s", "u x", "left left u", "2 u", "3 u", "4 up up up up up up up up up up u")
-      .words() {
-    tab.press(key)
-  }
-
-  wait(200ms)
+  work = each("u s", "u x", "left left u", "2 u", "3 u", "4 up up up up up up up up up up u")
+  press_keys(tab, "left left left left {work}")
 
   enter(tab, "A bare chamber")
   expect tab.is_visible("Leave this cave?")

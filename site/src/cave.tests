@@ -1,4 +1,4 @@
-import ./likeness { are_alike }
+import ./test_helpers/likeness { are_alike }
 
 const roof = 60
 const floor = 200

@@ -1,5 +1,5 @@
 import random
-import ./sketches { sketch, spot }
+import ./test_helpers/sketches { drop_at, sketch, spot }
 
 const room = """
   ###############
@@ -10,8 +10,6 @@ const room = """
   ...............
   ###############
   """
-
-fn drop_at(at: Cell, pace: Pace) -> Drop { Drop { at, start: at, heading: :right, pace } }
 
 test "a drop hangs for its leak's interval, and lands straight below" {
   cave = sketch(room)

@@ -1,5 +1,5 @@
-import ./sketches { sketch, spot }
 import ./stone { Layer, capacity }
+import ./test_helpers/sketches { sketch, spot }
 
 // Follows water from a cell until it lets go or pools, and returns which it did, and where.
 fn follow(stone: Stone, start: Cell, first_heading: Side) -> (Move, Cell) {

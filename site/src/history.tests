@@ -1,8 +1,8 @@
 import shading { vec2 }
 import ./deeds { Deed }
 import ./gesture { Gesture }
-import ./likeness { are_alike }
-import ./travels {
+import ./test_helpers/likeness { are_alike }
+import ./test_helpers/world_steps {
   carry_out, cut_at_50_000, cut_pendant, figures, figures_in, hurry_to, one_drag, one_leak,
   one_leak_at_20_000, one_leak_at_50_000,
 }

@@ -1,6 +1,6 @@
 // Strokes that alter no stone, on the page.
 import test_tabs { css }
-import ./visitor {
+import ./test_helpers/page_steps {
   age, drag, enter, far_end, figures, go_to, hurry_past, open_without_gpu, point_at, press_keys,
   tap,
 }

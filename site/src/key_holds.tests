@@ -1,7 +1,7 @@
 // Holding a key down, and what Undo makes of that.
 import random { Rng }
 import test_tabs { BrowserTab, wait }
-import ./visitor {
+import ./test_helpers/page_steps {
   age, drag, drag_rate, far_end, figures, go_to, has_water, hurry_past, look, open_cave,
   open_one_leak, open_without_gpu, point_at, point_at_rate, press_keys, tap, undo_all,
 }

@@ -4,16 +4,13 @@ import random
 import test_tabs { BrowserTab, css, wait }
 import ./chambers { Chamber }
 import ./leak { mouth }
-import ./visitor {
+import ./test_helpers/page_steps {
   age, bottom_of_figures, brightest_in, creep, drag, enter, figures, flick, go_to, has_water,
-  hurry_past, is_air, look, move_finger, open_cave, open_one_leak, open_without_gpu, pinch,
+  hurry_past, is_air, look, mark_y, move_finger, open_cave, open_one_leak, open_without_gpu, pinch,
   point_at, press_keys, put_finger, slide_finger, tap, undo_all,
 }
 
 with test_tabs
-
-// How far down the marks are in a bare chamber's roof, and at 258 in the Great Hall's.
-const mark_y = 53.0
 
 fn take_hold(tab: BrowserTab, x: F64) {
   point_at(tab, x + 0.5, mark_y)

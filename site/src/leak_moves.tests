@@ -2,21 +2,13 @@
 import shading { vec2 }
 import ./deeds { Deed }
 import ./history { Limits }
-import ./likeness { are_alike }
-import ./travels { carry_out, figures, figures_in, hurry_to, one_drag, one_leak_at_20_000 }
+import ./test_helpers/likeness { are_alike }
+import ./test_helpers/world_steps {
+  carry_out, figures, figures_in, hurry_to, leaks_of, one_drag, one_leak_at_20_000, with_one_leak,
+}
 import ./world { World, tap_with_pace }
 
 const moved_at_50_000 = (688_780, 7_060, 19_360, 715_200)
-
-fn with_one_leak() -> World {
-  var world = World(:bare)
-  tap_with_pace(edit world, vec2(150, 100), 5)
-  world
-}
-
-fn leaks_of(world: World) -> List<(Int, Int)> {
-  world.cave.leaks.map(leak => (leak.x, Int(leak.pace)))
-}
 
 fn slide(edit world: World, places: [Int]) {
   for x in places { world.apply(:slide_leak(vec2(F32(x), 200)), one_drag) }

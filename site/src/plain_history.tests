@@ -6,12 +6,12 @@ import ./chambers { Chamber }
 import ./flow { Side }
 import ./gesture { Gesture }
 import ./history { Limits }
-import ./likeness { are_alike }
 import ./pace { Pace }
 import ./sculpting
 import ./stone { Cell }
+import ./test_helpers/likeness { are_alike }
+import ./test_helpers/world_steps { finish, hurry_to }
 import ./tools { Tool }
-import ./travels { finish, hurry_to }
 import ./world { Speed, World, tap_with_pace }
 
 type Spot = Int where 0 <= it <= 2

@@ -1,7 +1,5 @@
 import ./pace { Pace }
-import ./sketches { sketch, spot }
-
-fn drop_at(at: Cell, pace: Pace) -> Drop { Drop { at, start: at, heading: :right, pace } }
+import ./test_helpers/sketches { drop_at, sketch, spot }
 
 fn tick(edit drop: Drop, edit stone: Stone) {
   shed(edit drop, edit stone, 0)

@@ -1,15 +1,12 @@
 // What the visitor does while the page says that it's working.
 import random
 import test_tabs { BrowserTab, becomes_true, wait }
-import ./visitor {
-  age, enter, far_end, figures, flick, go_to, hurry_past, open_paused, open_without_gpu, press_keys,
-  touch,
+import ./test_helpers/page_steps {
+  age, enter, far_end, figures, flick, go_to, hurry_past, mark_y, open_paused, open_without_gpu,
+  press_keys, touch,
 }
 
 with test_tabs
-
-// How far down the marks are in a bare chamber's roof.
-const mark_y = 53.0
 
 fn wait_for_jump(tab: BrowserTab) {
   expect becomes_true(60s, () => not tab.is_visible("Working…"))

@@ -1,4 +1,4 @@
-import ./sketches { sketch, spot }
+import ./test_helpers/sketches { sketch, spot }
 
 const layer = Layer { year: 7 }
 

@@ -1,9 +1,9 @@
 import shading { vec2 }
 import ./chambers { Chamber }
 import ./deeds { Deed }
-import ./likeness { are_alike }
 import ./survey { Survey }
-import ./travels {
+import ./test_helpers/likeness { are_alike }
+import ./test_helpers/world_steps {
   carry_out, cut_at_50_000, cut_pendant, figures, figures_in, finish, hurry_to, one_drag, one_leak,
   one_leak_at_20_000, one_leak_at_50_000,
 }

@@ -1,22 +1,13 @@
 import test_tabs { BrowserTab, becomes_true, css, open_blank_tab, wait }
-import ./visitor {
-  age, drag, drag_rate, enter, far_end, figures, go_to, has_water, hurry_past, is_air, look,
-  open_cave, open_without_gpu, point_at, tap,
+import ./test_helpers/page_steps {
+  age, column_news, drag, drag_rate, enter, far_end, figures, go_to, has_water, hurry_past, is_air,
+  look, mark_y, open_cave, open_one_leak, open_without_gpu, point_at, press_keys, tap,
 }
 
 with test_tabs
 
-const column_news = "A column has closed. Water runs down its side now."
 const one_leak_at_20_000 = "270,964 / 9,265 / 7,771 / 288,000"
 const one_leak_at_50_000 = "699,566 / 7,863 / 7,771 / 715,200"
-
-fn grow_one_leak(tab: BrowserTab) {
-  tab.click("Pause")
-  enter(tab, "A bare chamber")
-  tab.type("Drip rate", "5")
-  tap(tab, 150, 150)
-  hurry_past(tab, 60_000)
-}
 
 fn press_button(tab: BrowserTab, label: Str) {
   tab.click(label)
@@ -95,7 +86,8 @@ test "a long jump says that it's working, and a change waits for it while the co
 test "a leak from a later year has no mark and isn't chosen, and looking round loses nothing" {
   set_time_limit(10m)
   tab = open_cave()
-  grow_one_leak(tab)
+  open_one_leak(tab)
+  hurry_past(tab, 60_000)
   go_to(tab, 50_000)
   expect figures(tab) == one_leak_at_50_000
   tap(tab, 300, 150)
@@ -110,7 +102,7 @@ test "a leak from a later year has no mark and isn't chosen, and looking round l
   tab.type("Drip rate", "9")
   wait(200ms)
   expect tab.texts(css(".pace")) == ["New leaks are pouring: mounds"]
-  tap(tab, 150, 53)
+  tap(tab, 150, mark_y)
   expect tab.value("Drip rate") == "5" and far_end(tab) == "50,000"
 
   go_to(tab, 50_000)
@@ -121,7 +113,7 @@ test "a leak from a later year has no mark and isn't chosen, and looking round l
 test "a replayed stroke that adds a column isn't announced" {
   set_time_limit(10m)
   tab = open_without_gpu()
-  for key in ["p", "2"] { tab.press(key) }
+  press_keys(tab, "p 2")
   drag(tab, (45, 176), (80, 176))
   go_to(tab, 60_000)
   expect tab.texts(css(".age")) == ["60,000 years"]
@@ -136,7 +128,8 @@ test "a replayed stroke that adds a column isn't announced" {
 test "one Undo mends a drag of the chisel, and after Redo a replay cuts the pendant again" {
   set_time_limit(10m)
   tab = open_cave()
-  grow_one_leak(tab)
+  open_one_leak(tab)
+  hurry_past(tab, 60_000)
   last_year = far_end(tab)
   go_to(tab, 50_000)
   tab.click("Chisel")
@@ -168,7 +161,8 @@ test "one Undo mends a drag of the chisel, and after Redo a replay cuts the pend
 test "one Undo takes back a drag of the rate, and New cave asks even when all is undone" {
   set_time_limit(10m)
   tab = open_without_gpu()
-  grow_one_leak(tab)
+  open_one_leak(tab)
+  hurry_past(tab, 60_000)
   go_to(tab, 20_000)
   drag_rate(tab, [5, 6, 7, 8, 9])
   hurry_past(tab, 50_000)
@@ -185,8 +179,7 @@ test "one Undo takes back a drag of the rate, and New cave asks even when all is
   press_button(tab, "Undo")
   expect age(tab) == 0 and tab.is_disabled("Undo") and tab.is_disabled("Plug")
   for (key, year) in [("y", 50_000), ("z", 0)] {
-    tab.press(key)
-    wait(300ms)
+    press_keys(tab, key)
     expect age(tab) == year
   }
 

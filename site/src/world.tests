@@ -1,17 +1,13 @@
 import shading { vec2 }
 import ./flow { Side }
 import ./stone { Stone, height, width }
-import ./travels { carry_out }
+import ./test_helpers/world_steps { carry_out, leaks_of }
 
 // Taps as if the slider were at this pace. A visitor who set it first would change the chosen leak,
 // and one who set it afterward would make a second change.
 pub fn tap_with_pace(edit world: World, at: Vec2, pace: Pace, gesture: Gesture? = none) {
   world.pace = pace
   world.apply(:tap_roof(at), gesture)
-}
-
-fn leaks_of(world: World) -> List<(Int, Int)> {
-  world.cave.leaks.map(leak => (leak.x, Int(leak.pace)))
 }
 
 test "a tap opens a leak, or chooses one that's close by" {

@@ -1,6 +1,6 @@
 // New cave: the chambers that it offers, what it keeps, and when it asks first.
 import test_tabs { css }
-import ../visitor { enter, figures, go_to, hurry_past, open_paused, tap }
+import ../test_helpers/page_steps { enter, figures, go_to, hurry_past, open_paused, tap }
 
 with test_tabs
 

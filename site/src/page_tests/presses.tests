@@ -1,6 +1,6 @@
 // What becomes of a press on the cave that's interrupted, or has a jump in the middle.
 import test_tabs { css, wait }
-import ../visitor {
+import ../test_helpers/page_steps {
   figures, go_to, move_finger, open_one_leak, open_paused, point_at, press_keys, put_finger, tap,
   undo_all,
 }

@@ -1,6 +1,6 @@
 // The Drip rate slider, by the pointer and by the keys.
 import test_tabs
-import ../visitor { open_one_leak, open_paused, press_keys }
+import ../test_helpers/page_steps { open_one_leak, open_paused, press_keys }
 
 with test_tabs
 

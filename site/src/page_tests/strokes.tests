@@ -1,6 +1,6 @@
 // Strokes of the Ceiling, Rock and Chisel tools.
 import test_tabs { wait }
-import ../visitor { drag, enter, figures, go_to, hurry_past, open_paused, tap }
+import ../test_helpers/page_steps { drag, enter, figures, go_to, hurry_past, open_paused, tap }
 
 with test_tabs
 

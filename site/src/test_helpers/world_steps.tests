@@ -1,9 +1,9 @@
 // Steps for tests that take a world through time.
 import shading { vec2 }
-import ./deeds { Deed }
-import ./gesture { Gesture }
-import ./survey { Survey }
-import ./world { World, tap_with_pace }
+import ../deeds { Deed }
+import ../gesture { Gesture }
+import ../survey { Survey }
+import ../world { World, tap_with_pace }
 
 pub const one_drag = Gesture(1)
 
@@ -23,6 +23,11 @@ pub fn hurry_to(edit world: World, year: Int) {
   }
 }
 
+// The place and the pace of each.
+pub fn leaks_of(world: World) -> List<(Int, Int)> {
+  world.cave.leaks.map(leak => (leak.x, Int(leak.pace)))
+}
+
 // In stone, in drops, drained and all the mineral.
 pub fn figures(world: World) -> (Int, Int, Int, Int) {
   survey = Survey.of(world.cave)
@@ -39,10 +44,16 @@ pub const one_leak_at_20_000 = (270_964, 9_265, 7_771, 288_000)
 pub const one_leak_at_50_000 = (699_566, 7_863, 7_771, 715_200)
 pub const cut_at_50_000 = (554_398, 7_863, 152_939, 715_200)
 
-// A bare chamber in which one leak has dripped for a little over 60,000 years.
-pub fn one_leak() -> World {
+// A bare chamber in year 0, with a leak at 150 whose pace is 5.
+pub fn with_one_leak() -> World {
   var world = World(:bare)
   tap_with_pace(edit world, vec2(150, 100), 5)
+  world
+}
+
+// The same, after it has dripped for a little over 60,000 years.
+pub fn one_leak() -> World {
+  var world = with_one_leak()
   hurry_to(edit world, 60_400)
   world
 }

@@ -1,5 +1,7 @@
 // Small caves for tests, drawn as text.
-import ./stone { Cell, Stone }
+import ../drop { Drop }
+import ../pace { Pace }
+import ../stone { Cell, Stone }
 
 // Sketches sit well away from the grid's edges, which are solid.
 const margin = 100
@@ -18,3 +20,5 @@ pub fn sketch(picture: Str) -> Stone {
 
   drawn
 }
+
+pub fn drop_at(at: Cell, pace: Pace) -> Drop { Drop { at, start: at, heading: :right, pace } }

@@ -3,6 +3,11 @@
 import test_tabs { BrowserTab, TestColor, css, open_blank_tab, wait }
 import ./window { Window }
 
+pub const column_news = "A column has closed. Water runs down its side now."
+
+// How far down the marks are in a bare chamber's roof, and at 258 in the Great Hall's.
+pub const mark_y = 53.0
+
 // For tests that only read the page's text.
 pub fn open_without_gpu(window: Window = :small) -> BrowserTab {
   visit_page(open_blank_tab(), window)

@@ -1,5 +1,5 @@
 // Compares whole caves, for tests.
-import ./cave { Cave }
+import ../cave { Cave }
 
 // Their luck is private, so a difference in that only shows as they grow.
 pub fn are_alike(one: Cave, other: Cave) -> Bool {
