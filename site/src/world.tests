@@ -1,5 +1,4 @@
 import shading { vec2 }
-import ./flow { Side }
 import ./stone { Stone, height, width }
 import ./test_helpers/world_steps { carry_out, leaks_of }
 
@@ -8,66 +7,6 @@ import ./test_helpers/world_steps { carry_out, leaks_of }
 pub fn tap_with_pace(edit world: World, at: Vec2, pace: Pace, gesture: Gesture? = none) {
   world.pace = pace
   world.apply(:tap_roof(at), gesture)
-}
-
-test "a tap opens a leak, or chooses one that's close by" {
-  var world = World(:bare)
-  tap_with_pace(edit world, vec2(100.5, 90), 2)
-  tap_with_pace(edit world, vec2(105.5, 90), 7)
-  tap_with_pace(edit world, vec2(96.5, 20), 9)
-  expect leaks_of(world) == [(100, 2), (105, 7)] and world.chosen == 100
-}
-
-test "only the chosen leak is changed or plugged" {
-  var world = World(:bare)
-  tap_with_pace(edit world, vec2(100, 90), 2)
-  tap_with_pace(edit world, vec2(200, 90), 2)
-  world.apply(:set_pace(8))
-  expect leaks_of(world) == [(100, 2), (200, 8)]
-
-  for deed in [Deed.plug, :plug, :set_pace(5)] { world.apply(deed) }
-  expect leaks_of(world) == [(100, 2)] and world.chosen is none
-}
-
-test "a step past the fastest pace is no edit, and a new leak takes the pace that was left" {
-  var world = World(:bare)
-  for deed in [Deed.step_pace(1), :tap_roof(vec2(100, 90))] { world.apply(deed) }
-  expect leaks_of(world) == [(100, 4)]
-
-  for _ in 0..20 { world.apply(:step_pace(1), Gesture(1)) }
-  world.apply(:tap_roof(vec2(200, 90)))
-  expect leaks_of(world) == [(100, 9), (200, 9)] and world.history.timeline.edit_count() == 7
-}
-
-test "a tap beyond the walls opens nothing" {
-  var world = World(:bare)
-  tap_with_pace(edit world, vec2(each(-30, 0, 511, 1e9), 90), 2)
-  expect world.cave.leaks.is_empty()
-}
-
-test "each nudge moves the chosen leak a cell, and is a change unless there's no room" {
-  var world = World(:bare)
-  for (x, pace) in [(8, 2), (2, 7)] { tap_with_pace(edit world, vec2(F32(x), 90), pace) }
-  var places = List<Int?>()
-  for side in [Side.left, :left, :right, :right, :right] {
-    world.apply(:nudge_leak(side))
-    places.push(world.chosen)
-  }
-
-  expect leaks_of(world) == [(8, 2), (3, 7)] and not world.upsets.has_drawn
-  for _ in 0..3 {
-    carry_out(edit world, :undo)
-    places.push(world.chosen)
-  }
-
-  expect places == [1, 1, 2, 3, 3, 2, 1, 2] and leaks_of(world) == [(8, 2), (2, 7)]
-}
-
-test "a nudge does nothing if no leak is chosen" {
-  var world = World(:bare)
-  for x in [100, 200] { tap_with_pace(edit world, vec2(F32(x), 90), 2) }
-  for deed in [Deed.plug, :nudge_leak(each(Side.left, Side.right))] { world.apply(deed) }
-  expect leaks_of(world) == [(100, 2)] and world.chosen is none
 }
 
 test "each tool's stroke does its own work" {

@@ -1,6 +1,8 @@
 // New cave: the chambers that it offers, what it keeps, and when it asks first.
-import test_tabs { css }
-import ../test_helpers/page_steps { enter, figures, go_to, hurry_past, open_paused, tap }
+import test_tabs { css, wait }
+import ../test_helpers/page_steps {
+  enter, figures, go_to, hurry_past, open_paused, open_without_gpu, press_keys, tap,
+}
 
 with test_tabs
 
@@ -36,4 +38,41 @@ test "a new cave keeps the tool, the speed and the rate, but not the chosen leak
   hurry_past(tab, 20_000)
   go_to(tab, 20_000)
   expect figures(tab) == "474,910 / 16,405 / 55,885 / 547,200"
+}
+
+test "a new cave replaces one that's been worked on only if the visitor agrees" {
+  set_time_limit(10m)
+  tab = open_without_gpu()
+  press_keys(tab, "p u")
+  before = figures(tab)
+
+  enter(tab, "A bare chamber")
+  expect figures(tab) == before
+  tab.click("Stay")
+  wait(300ms)
+  expect figures(tab) == before
+
+  enter(tab, "A bare chamber")
+  tab.click("Leave")
+  wait(300ms)
+  expect tab.texts(css(".age")) == ["0 years"]
+
+  // There's nothing to lose in the new one yet.
+  tab.reload()
+  expect tab.browser_messages() == []
+}
+
+test "after any kind of work, both ways out of the cave ask first" {
+  set_time_limit(10m)
+  tab = open_without_gpu()
+
+  // The lamp goes to the leak at 142, to slow it, plug it, open another, or use each tool. The
+  // chisel has to go up to the roof to find any stone.
+  work = each("u s", "u x", "left left u", "2 u", "3 u", "4 up up up up up up up up up up u")
+  press_keys(tab, "left left left left {work}")
+
+  enter(tab, "A bare chamber")
+  expect tab.is_visible("Leave this cave?")
+  tab.reload()
+  expect tab.browser_messages() == ["Leave site?"]
 }

@@ -63,6 +63,10 @@ pub fn go_to(tab: BrowserTab, year: Int) {
   expect age(tab) == year
 }
 
+// The figures that `open_one_leak` leads to.
+pub const one_leak_at_20_000 = "270,964 / 9,265 / 7,771 / 288,000"
+pub const one_leak_at_50_000 = "699,566 / 7,863 / 7,771 / 715,200"
+
 // A bare chamber in year 0, with a leak at 150 whose rate is 5.
 pub fn open_one_leak(tab: BrowserTab) {
   tab.click("Pause")
@@ -73,6 +77,11 @@ pub fn open_one_leak(tab: BrowserTab) {
 
 pub fn press_keys(tab: BrowserTab, keys: Str) {
   for key in keys.words() { tab.press(key) }
+  wait(300ms)
+}
+
+pub fn press_button(tab: BrowserTab, label: Str) {
+  tab.click(label)
   wait(300ms)
 }
 

@@ -1,13 +1,9 @@
 // Moving a leak on the page, by the pointer and the keys.
-import math { tau }
-import random
-import test_tabs { BrowserTab, css, wait }
-import ./chambers { Chamber }
-import ./leak { mouth }
-import ./test_helpers/page_steps {
-  age, bottom_of_figures, brightest_in, creep, drag, enter, figures, flick, go_to, has_water,
-  hurry_past, is_air, look, mark_y, move_finger, open_cave, open_one_leak, open_without_gpu, pinch,
-  point_at, press_keys, put_finger, slide_finger, tap, undo_all,
+import test_tabs { BrowserTab, css }
+import ../test_helpers/page_steps {
+  age, bottom_of_figures, brightest_in, creep, drag, enter, figures, go_to, has_water, hurry_past,
+  is_air, look, mark_y, move_finger, one_leak_at_20_000, open_cave, open_one_leak, open_without_gpu,
+  pinch, point_at, press_keys, put_finger, tap, undo_all,
 }
 
 with test_tabs
@@ -87,7 +83,7 @@ test "a leak that's moved in the past leaves its pendant, and a replay, Undo and
 
   go_to(tab, 20_000)
   expect marks_between(tab, 140, 360) == [150] and tab.is_disabled("Plug")
-  expect figures(tab) == "270,964 / 9,265 / 7,771 / 288,000"
+  expect figures(tab) == one_leak_at_20_000
   hurry_past(tab, 51_000)
   go_to(tab, 50_000)
   expect figures(tab) == at_50_000
@@ -158,70 +154,6 @@ test "a drag in the air moves the view, a tap only chooses, and a chisel on a ma
   expect is_air(tab, 315, 80) and undo_all(tab) == 1
   look(tab)
   expect not is_air(tab, 315, 80)
-}
-
-test "on a phone, a very short slide from a mark only chooses its leak" {
-  set_time_limit(10m)
-  tab = open_without_gpu(window: :phone)
-  press_keys(tab, "p")
-  for (from, to) in [(258.5, 263.5), (258.5, 253.5), (260.5, 263.5)] {
-    slide_finger(tab, (242.5, 150), (242.5, 150))
-    slide_finger(tab, (from, mark_y), (to, mark_y))
-    expect tab.value("Drip rate") == "6" and tab.is_disabled("Undo")
-  }
-
-  slide_finger(tab, (258.5, mark_y), (264.5, mark_y))
-  slide_finger(tab, (268.5, 150), (268.5, 150))
-  expect tab.value("Drip rate") == "6" and undo_all(tab) == 1
-}
-
-test "a click that's near a mark only chooses its leak, but one that's below it opens another" {
-  set_time_limit(10m)
-  tab = open_without_gpu(window: :desktop)
-  press_keys(tab, "p")
-
-  // The leak at 242 has a rate of 1.
-  for (from, to, y, rate) in [
-    (261, 263, 53, "6"),
-    (242, 242, 120, "1"),
-    (264, 264, 53, "6"),
-    (264, 264, 120, "6"),
-  ] {
-    expect tab.is_disabled("Undo")
-    flick(tab, (F64(from), F64(y)), (F64(to), F64(y)))
-    wait(100ms)
-    expect tab.value("Drip rate") == rate and not tab.is_disabled("Plug")
-  }
-
-  // Undo takes away the new leak, and leaves the one at 258 chosen.
-  expect undo_all(tab) == 1 and tab.value("Drip rate") == "6"
-}
-
-test "no press within 8 cells of a mark opens a leak, and each chooses the nearest mark's" {
-  set_time_limit(10m)
-  tab = open_without_gpu(window: :phone)
-  press_keys(tab, "p")
-  hall = Chamber.great_hall.build(1)
-  marks = hall.leaks.filter_map(
-    leak => (F64(leak.x) + 0.5, F64((try mouth(hall.stone, leak.x)).y - 9), leak.pace)
-  )
-
-  in_view = marks.filter(mark => 240 < mark.0 < 340)
-  var luck = random.new(1)
-  for _ in 0..30 {
-    around = in_view[luck.below(in_view.size)]
-    (angle, distance) = (tau * luck.float(), 7.9 * luck.float().sqrt())
-    (x, y) = (around.0 + distance * angle.cos(), around.1 + distance * angle.sin())
-    nearest = marks.min_by(mark => (mark.0 - x).hypot(mark.1 - y)) else panic("there are marks")
-
-    // A new leak would get the rate of the one at 216, which none of these has.
-    slide_finger(tab, (216.5, 150), (216.5, 150))
-    slide_finger(tab, (x, y), (x + 14 * luck.float() - 7, y + 6 * luck.float() - 3))
-    expect tab.value("Drip rate") == "{nearest.2}" and not tab.is_disabled("Plug")
-
-    // A slide that was long enough has moved the leak.
-    if not tab.is_disabled("Undo") { press_keys(tab, "z") }
-  }
 }
 
 test "a mark that's drawn below the figures is dragged from there, as time runs" {

@@ -1,7 +1,7 @@
 // What the visitor does while the page says that it's working.
 import random
-import test_tabs { BrowserTab, becomes_true, wait }
-import ./test_helpers/page_steps {
+import test_tabs { BrowserTab, becomes_true, css, wait }
+import ../test_helpers/page_steps {
   age, enter, far_end, figures, flick, go_to, hurry_past, mark_y, open_paused, open_without_gpu,
   press_keys, touch,
 }
@@ -18,6 +18,28 @@ fn flood(tab: BrowserTab, last_leak: Int) {
   enter(tab, "A bare chamber")
   tab.type("Drip rate", "9")
   for x in 3..=last_leak by 5 { touch(tab, F64(x) + 0.5, 150) }
+}
+
+test "a long jump says that it's working, and a change waits for it while the controls answer" {
+  set_time_limit(10m)
+  tab = open_without_gpu()
+  tab.click("Pause")
+  enter(tab, "A bare chamber")
+  for _ in 0..6 { tab.press("f") }
+  for _ in 0..55 {
+    for key in ["u", "right"] { tab.press(key) }
+  }
+
+  hurry_past(tab, 5_000)
+  tab.type("Year", "3000")
+  expect tab.is_visible("Working…") and age(tab) > 5_000
+  tab.press("3")
+  expect tab.texts(css("[aria-pressed=true]")) == ["Rock", "Pause"] and tab.is_visible("Working…")
+  tab.press("u")
+
+  expect becomes_true(10s, () => not tab.is_visible("Working…"))
+  wait(200ms)
+  expect age(tab) == 3_000 and far_end(tab) == "3,000"
 }
 
 test "S and F step the rate of a leak that was tapped during a jump" {
@@ -55,7 +77,7 @@ test "a click on a mark does nothing if the jump reaches a year that hasn't got 
   touch(tab, 203.5, 150)
 
   tab.type("Year", "19000")
-  flick(tab, (450.5, 53.5), (450.5, 53.5))
+  flick(tab, (450.5, mark_y + 0.5), (450.5, mark_y + 0.5))
   expect tab.is_visible("Working…")
   wait_for_jump(tab)
   expect tab.value("Drip rate") == "9" and tab.is_enabled("Plug") and far_end(tab) == "20,000"

@@ -3,15 +3,15 @@ import math { tau }
 import random
 import shading { Vec2, direction, vec2 }
 import test_tabs { BrowserTab, wait }
-import ./cave { Cave }
-import ./stone { Cell, Stone }
-import ./test_helpers/page_steps {
+import ../cave { Cave }
+import ../stone { Cell, Stone }
+import ../test_helpers/page_steps {
   color_at, enter, figures, flick, go_to, hurry_past, look, move_pointer, open_cave, point_at,
   press_keys,
 }
-import ./test_helpers/window { Window }
-import ./tools { Tool }
-import ./world { World }
+import ../test_helpers/window { Window }
+import ../tools { Tool }
+import ../world { World }
 
 with test_tabs
 

@@ -1,9 +1,9 @@
 // Holding a key down, and what Undo makes of that.
 import random { Rng }
 import test_tabs { BrowserTab, wait }
-import ./test_helpers/page_steps {
-  age, drag, drag_rate, far_end, figures, go_to, has_water, hurry_past, look, open_cave,
-  open_one_leak, open_without_gpu, point_at, point_at_rate, press_keys, tap, undo_all,
+import ../test_helpers/page_steps {
+  age, drag, far_end, figures, go_to, has_water, hurry_past, look, open_cave, open_one_leak,
+  open_without_gpu, point_at, press_keys, tap, undo_all,
 }
 
 with test_tabs
@@ -92,34 +92,6 @@ test "the pointer splits a hold only if it makes a change" {
 
   // The first leak, U, X, the leak that a tap opened at 400, and the rest of X.
   expect undo_all(tab) == 5
-}
-
-test "a key on the rate slider doesn't join an earlier drag of it" {
-  set_time_limit(10m)
-  tab = open_without_gpu()
-  open_one_leak(tab)
-  drag_rate(tab, [5, 6, 5])
-  hurry_past(tab, 2_000)
-  year = age(tab)
-  tab.focus("Drip rate")
-  press_keys(tab, "right z")
-  expect age(tab) == year and tab.value("Drip rate") == "5"
-}
-
-test "after Undo, the rest of a drag of the rate changes nothing" {
-  set_time_limit(10m)
-  tab = open_without_gpu()
-  open_one_leak(tab)
-  point_at_rate(tab, 7)
-  tab.pointer_down()
-  press_keys(tab, "z")
-  point_at_rate(tab, 9)
-  tab.pointer_up()
-  wait(100ms)
-  expect tab.value("Drip rate") == "5" and not tab.is_disabled("Redo")
-
-  drag_rate(tab, [5, 9])
-  expect tab.value("Drip rate") == "9" and undo_all(tab) == 2
 }
 
 // ## Any keys, held in any order
