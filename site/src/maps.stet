@@ -2,8 +2,10 @@
 // for each frame, so they can't fall behind the cave, or be lost with the GPU.
 import gpu
 import graphics { Frame, Texture }
-import shading { Rgba, Vec2, Vec3, black, exp, rgba, saturate, sqrt, transparent, vec2, vec3 }
+import shading { Rgba, Vec2, Vec3, exp, rgba, saturate, sqrt, transparent, vec2, vec3 }
 import ./stone { GridX, GridY, Stone, capacity, cell_count, height, width }
+
+part threads
 
 // Places in the picture are measured in cells.
 pub const grid_size = vec2(F32(width), F32(height))
@@ -16,13 +18,9 @@ pub type Maps { cover: Texture, threads: Texture, ages: Texture, bulk: Texture, 
 // How much of each there is around a point, from 0 to 1. Their edges are at about a half.
 pub data Cover { bedrock: F32, calcite: F32, curtain: F32 }
 
-// The cover is so soft that it loses stone which is a cell or two thick. These have only that stone
-// and the cells that it joins, from 1 in the middle of such a cell to 0 in the middle of the next.
-// `bareness` is 1 where a thread stands clear of any thicker stone.
-pub data Threads { bedrock: F32, calcite: F32, bareness: F32 }
-
-// A thread's edge is low enough for cells that meet only at a corner to be joined.
-pub const thread_edge: F32 = 0.36
+fn Cover.of(texel: Rgba) -> Cover {
+  Cover { bedrock: texel.r, calcite: texel.g, curtain: texel.b }
+}
 
 // Which way the calcite faces, and how many cells thick it is from front to back.
 pub data Relief { normal: Vec3, thickness: F32 }
@@ -30,21 +28,10 @@ pub data Relief { normal: Vec3, thickness: F32 }
 // When the calcite was laid, and how tightly its layers are packed.
 pub data Age { millennia: F32, change_per_cell: F32 }
 
-pub fn Maps.cover_at(self, at: Vec2) -> Cover {
-  texel = @cover.sample(at / grid_size)
-  Cover { bedrock: texel.r, calcite: texel.g, curtain: texel.b }
-}
-
-pub fn Maps.threads_at(self, at: Vec2) -> Threads {
-  texel = @threads.sample(at / grid_size)
-  Threads { bedrock: texel.r, calcite: texel.g, bareness: saturate(texel.b * 3) }
-}
+pub fn Maps.cover_at(self, at: Vec2) -> Cover { Cover.of(@cover.sample(at / grid_size)) }
 
 // The cover over a wide area, for soft shadows.
-pub fn Maps.bulk_at(self, at: Vec2) -> Cover {
-  texel = @bulk.sample(at / grid_size)
-  Cover { bedrock: texel.r, calcite: texel.g, curtain: texel.b }
-}
+pub fn Maps.bulk_at(self, at: Vec2) -> Cover { Cover.of(@bulk.sample(at / grid_size)) }
 
 pub fn Maps.relief_at(self, at: Vec2) -> Relief {
   texel = @relief.sample(at / grid_size)
@@ -69,8 +56,7 @@ pub fn Maps.draw(edit frame: Frame, stone: Stone) -> Maps {
   })
 
   cover = draw_map(edit frame, :rgba16_float, (x, y) => soften(cells, x, y).rgb().opaque())
-  thin = draw_map(edit frame, :rgba16_float, (x, y) => find_thin(cells, cover, x, y))
-  threads = draw_map(edit frame, :rgba16_float, (x, y) => join_up(cells, thin, x, y))
+  threads = draw_threads(edit frame, cells, cover)
   mean_ages = draw_map(edit frame, :r32_float, (x, y) => mean_age(cells, x, y))
   ages = draw_map(edit frame, :rg32_float, (x, y) => age_and_change(mean_ages, x, y))
   across = draw_map(edit frame, :rgba16_float, (x, y) => blur(step => {
@@ -126,51 +112,6 @@ fn soften(cells: Texture, x: GridX, y: GridY) -> Rgba {
   }
 
   sum / 16
-}
-
-// Whether a cell is bedrock, and whether it's solid calcite, each as 0 or 1.
-fn solids(cells: Texture, x: GridX, y: GridY) -> (F32, F32) {
-  cell = cells.load(x, y)
-  (cell.r, if cell.g > 0.9995 { 1 } else { 0 })
-}
-
-// Stone is thin if none of the cells around it is well inside stone of its kind. Calcite that only
-// coats the rock isn't bare.
-fn find_thin(cells: Texture, cover: Texture, x: GridX, y: GridY) -> Rgba {
-  // The walls and the roof go on beyond the grid.
-  if x == 0 or x == width - 1 or y == 0 { return black.opaque() }
-  ((bedrock, calcite), deepest) = (solids(cells, x, y), most_around(cover, x, y))
-  rgba(
-    if deepest.r < 0.9 { bedrock } else { 0 },
-    if deepest.g < 0.9 { calcite } else { 0 },
-    if deepest.r * bedrock + deepest.a * calcite < 0.8 { bedrock + calcite } else { 0 },
-    1,
-  )
-}
-
-// A thread of calcite reaches into the rock that it grows from, so no crag can part them.
-fn join_up(cells: Texture, thin: Texture, x: GridX, y: GridY) -> Rgba {
-  ((bedrock, calcite), near) = (solids(cells, x, y), most_around(thin, x, y))
-  own = thin.load(x, y)
-  rgba(
-    bedrock * near.r,
-    calcite * near.a + bedrock * near.g * thread_edge,
-    (own.r + own.g) * near.b,
-    1,
-  )
-}
-
-// The most of each color in a cell or its eight neighbors. The alpha is for red and green together.
-fn most_around(map: Texture, x: GridX, y: GridY) -> Rgba {
-  var most = black, both: F32 = 0
-  for down in -1..=1 {
-    for right in -1..=1 {
-      texel = map.load(x + right, y + down)
-      (most, both) = (most.max(texel.rgb()), max(both, texel.r + texel.g))
-    }
-  }
-
-  most.with_alpha(both)
 }
 
 fn mean_age(cells: Texture, x: GridX, y: GridY) -> Rgba {

@@ -18,6 +18,13 @@ const glow_samples = 32
 // Turning by this much each time spreads samples evenly around a point.
 const golden_angle: F32 = 2.4
 
+// Rock is drawn where its cover is over this.
+const rock_edge: F32 = 0.5
+
+// Between a thread of calcite and the rock beside it, the map of threads falls from 1 to
+// `thread_edge`. It passes this about where their cells meet.
+const thread_core = 1 - thread_edge
+
 // `labels` are where the page has words over the picture.
 pub fn draw(world: World, camera: Camera2d, labels: [Area], canvas: HTMLCanvasElement) {
   var frame = Frame.new(canvas)
@@ -55,9 +62,13 @@ fn cave_at(at: Vec2, maps: Maps, light: Light, pixel_size: F32) -> Rgb {
   edge = min(pixel_size * 0.35, 0.4)
   crags = (noise(at * 0.45) - 0.5) * 0.55
 
-  // Crags don't hide a thread of calcite that fills a crack.
-  craggy = min(cover.bedrock * (1 + crags), 1.5 - thread_edge - threads.calcite)
-  rock = max(smoothstep(0.5 - edge, 0.5 + edge, craggy), thread_shown(threads.bedrock, edge))
+  // Crags don't hide a thread of calcite that fills a crack. In the thread's core this limit is
+  // under the rock's edge, and away from any thread it's too high to matter.
+  most_rock = rock_edge + thread_core - threads.calcite
+  craggy = min(cover.bedrock * (1 + crags), most_rock)
+  rock =
+    max(smoothstep(rock_edge - edge, rock_edge + edge, craggy), thread_shown(threads.bedrock, edge))
+
   dripstone = max(
     smoothstep(0.55 - edge, 0.55 + edge, cover.calcite + min(cover.bedrock, cover.calcite)),
     thread_shown(threads.calcite, edge),
