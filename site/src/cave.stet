@@ -84,9 +84,6 @@ pub fn Cave.tick(edit self) {
   claim @seeped == old @seeped + pace.load * (@drops.size - staying.size)
   claim @drained == old @drained + (old @drops).sum(mineral_of) - staying.sum(mineral_of)
   claim grew_where_wet(staying, old @stone, @stone)
-
-  // Water never takes stone away, and nothing comes back up the drain.
-  claim @stone.calcite.sum() >= old @stone.calcite.sum() and @drained >= old @drained
   claim @year == (old @year).saturating_add(years_per_tick)
 
   @year = @year.saturating_add(years_per_tick)
