@@ -2,22 +2,11 @@
 import random { Rng }
 import test_tabs { BrowserTab, wait }
 import ../test_helpers/page_steps {
-  age, drag, far_end, figures, go_to, has_water, hurry_past, look, open_cave, open_one_leak,
+  age, drag, far_end, figures, go_to, has_water, hold, hurry_past, look, open_cave, open_one_leak,
   open_without_gpu, point_at, press_keys, tap, undo_all,
 }
 
 with test_tabs
-
-fn hold(tab: BrowserTab, key: Str, repeats: Int) {
-  tab.key_down(key)
-  for _ in 0..repeats {
-    wait(33ms)
-    tab.key_repeat(key)
-  }
-
-  tab.key_up(key)
-  wait(300ms)
-}
 
 // Whether the mark of a leak whose rate is 5 has its middle in this column.
 fn is_marked_at(tab: BrowserTab, x: F64) -> Bool {

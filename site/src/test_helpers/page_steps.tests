@@ -80,6 +80,17 @@ pub fn press_keys(tab: BrowserTab, keys: Str) {
   wait(300ms)
 }
 
+pub fn hold(tab: BrowserTab, key: Str, repeats: Int) {
+  tab.key_down(key)
+  for _ in 0..repeats {
+    wait(33ms)
+    tab.key_repeat(key)
+  }
+
+  tab.key_up(key)
+  wait(300ms)
+}
+
 pub fn press_button(tab: BrowserTab, label: Str) {
   tab.click(label)
   wait(300ms)
